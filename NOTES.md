@@ -1,0 +1,22 @@
+# Notes
+
+## Open questions about the spec
+1. **When can't the quotas cover the sibling guarantees?** A guarantee lapses when the child gets a
+   school that they prefer, so only the children who still need their seat are counted. A school
+   with more guarantees than seats can therefore pass, and whether it does can depend on the seed.
+   The stricter reading, to count every guarantee, would refuse matches that break no rule.
+2. **Does the guarantee hold at a school that the family didn't rank?** The spec makes no exception,
+   so yes: that school is added after their last choice. Several are added in order of their ids.
+3. **One lottery, or one for each school?** One. A child has the same number at every school.
+
+## Rules that must always hold
+1. My child never misses a school that we preferred while it has an empty seat, or has admitted a
+   child with lower priority.
+2. A child with a sibling at a school gets a seat there, or at one that the family prefers.
+3. No school gets more children than it has seats, and a child gets at most one seat, at a school on
+   their list.
+4. No other match that keeps rules 1 to 3 would give my child a school that we like better.
+5. The same data and seed give the same result, however the rows are ordered.
+6. If the quotas can't cover the guarantees, no match is issued, and every school that is short is
+   named with the number of seats that it lacks. A match is never refused if one keeps rules 1 to 3.
+7. What a family is told is true, and names no other child.
