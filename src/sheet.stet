@@ -1,0 +1,60 @@
+// Reads one of the office's CSV files, and collects its mistakes so that they can be fixed in one
+// go.
+import csv
+import unicode
+
+pub data Problem { file: Text, line: Size, message: Text }
+pub data BadInput { problems: List<Problem> }
+
+// What a row's handler fails with, to have the row reported.
+pub data BadRow { message: Text }
+
+// Calls `handle` with each row's line number and its cells in the order of `columns`. Other columns
+// and empty rows are ignored. If anything is wrong, this fails after the last row that it can read.
+pub fn for_each_row(file: Str, text: Str, columns: [Str], handle: fn(Size, [Str]) fails BadRow) {
+  var problems = List<Problem>()
+  {
+    var reader = csv.named_reader(text, ',')
+    reader.rename_columns(name => unicode.trim(name).lower_ascii())
+    positions = find_columns(file, reader.names, columns)
+    while reader.next() {
+      if reader.row.all(cell => unicode.trim(cell).is_empty()) { continue }
+      handle(reader.line, pick_cells(reader.row, positions)) catch e {
+        problems.push(Problem { file, line: reader.line, message: e.message })
+      }
+    }
+  } catch csv.ParseError(e) {
+    problems.push(Problem { file, line: e.line, message: "{e.kind.message()}" })
+  }
+
+  if not problems.is_empty() { fail BadInput { problems } }
+}
+
+fn find_columns(file: Str, header: [Text], columns: [Str]) -> List<Size> {
+  var positions = List<Size>(), problems = List<Problem>()
+  for column in columns {
+    match header.find_where(name => name == column) {
+      some(position) => positions.push(position)
+      none =>
+        problems.push(Problem { file, line: 1, message: "the column \"{column}\" is missing" })
+    }
+  }
+
+  if not problems.is_empty() { fail BadInput { problems } }
+  positions
+}
+
+// A line break or an escape in a name could forge a line of a report, so none is let in.
+fn pick_cells(row: [Text], positions: [Size]) -> List<Str> {
+  var cells = List<Str>()
+  for position in positions {
+    cell = unicode.trim(row[position])
+    for char in cell.chars {
+      if char.is_unsafe_to_print() { fail BadRow { message: "a cell has a control character" } }
+    }
+
+    cells.push(cell)
+  }
+
+  cells
+}

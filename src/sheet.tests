@@ -1,0 +1,27 @@
+// Returns the rows that were read, or else the problems.
+fn read(text: Str) -> List<Text> {
+  var rows = List<Text>()
+  for_each_row("f.csv", text, ["a", "b"], (line, cells) => {
+    if cells[0] == "bad" { fail BadRow { message: "refused" } }
+    rows.push("{line} {cells[0]}|{cells[1]}")
+  }) catch e {
+    return e.problems.map(problem => "{problem.line}: {problem.message}")
+  }
+
+  rows
+}
+
+test "columns are found by name, as a spreadsheet saves them" {
+  expect read("\u{feff}note, B ,A\r\n\"x\ny\",2, 1\u{a0}\r\n,,\r\n\r\n,\"4,5\",3\r\n")
+    == ["2 1|2", "6 3|4,5"]
+}
+
+test "every missing column is reported" {
+  expect read("a,c\n1,2\n") == [`1: the column "b" is missing`]
+  expect read("") == [`1: the column "a" is missing`, `1: the column "b" is missing`]
+}
+
+test "every bad row is reported, up to one that isn't CSV" {
+  expect read("a,b\nbad,1\n1,2\n\"x\ny\",3\n1,\"2\n")
+    == ["2: refused", "4: a cell has a control character", "6: a quote isn't closed"]
+}
