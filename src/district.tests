@@ -1,0 +1,98 @@
+const two_schools: Str = "Oak,2,staff; walk zone\nElm,0,\n"
+
+fn read_rows(schools: Str, choices: Str, priorities: Str) -> District {
+  read(
+    "school,seats,groups\n{schools}",
+    "child,rank,school\n{choices}",
+    "school,child,group\n{priorities}",
+  )
+}
+
+fn problems(schools: Str, choices: Str = "", priorities: Str = "") -> List<Text> {
+  _ = read_rows(schools, choices, priorities) catch e {
+    return e.problems.map(problem => "{problem.file}:{problem.line}: {problem.message}")
+  }
+
+  []
+}
+
+// Returns the first child's choices, each as a school and a group.
+fn first_list(choices: Str, priorities: Str) -> List<Text> {
+  district = read_rows(two_schools + "Ash,1,near\n", choices, priorities)
+  district.children[0].choices.map(choice => "{district.schools[choice.school].id} {choice.group}")
+}
+
+test "schools and children are sorted by id, and choices by rank" {
+  elm = Choice { school: 0, group: 1 }
+  oak = Choice { school: 1, group: 3 }
+  expect read_rows(two_schools, "ben,2,Elm\nann,1,Elm\nben,1,Oak\n", "") == District {
+    schools: [
+      School { id: "Elm", seats: 0, groups: ["sibling"] },
+      School { id: "Oak", seats: 2, groups: ["sibling", "staff", "walk zone"] },
+    ],
+    children: [
+      Child { id: "ann", choices: [elm], ranked: 1 },
+      Child { id: "ben", choices: [oak, elm], ranked: 2 },
+    ],
+  }
+}
+
+test "a child's best group counts" {
+  expect first_list("ann,1,Oak\n", "Oak,ann,walk zone\nOak,ann,staff\n") == ["Oak 1"]
+  expect first_list("ann,1,Oak\n", "Oak,ann,sibling\nOak,ann,staff\n") == ["Oak 0"]
+}
+
+test "a school that wasn't ranked is added only for a sibling, and in order of id" {
+  expect first_list("ann,1,Elm\n", "Oak,ann,staff\n") == ["Elm 1"]
+  expect first_list("ann,1,Elm\n", "Oak,ann,sibling\nAsh,ann,sibling\nOak,ann,sibling\n")
+    == ["Elm 1", "Ash 0", "Oak 0"]
+}
+
+test "mistakes in the schools" {
+  expect problems(
+    ",1,\nA,-1,\nA,1,\nB,,\nC,99999999999999999999,\nD,1,x;;y\nE,1,x;x\nF,1,Siblings\n"
+  )
+    == [
+      `schools.csv:2: the school is blank`,
+      `schools.csv:3: "-1" isn't a number of seats`,
+      `schools.csv:4: "A" is already on line 3`,
+      `schools.csv:5: "" isn't a number of seats`,
+      `schools.csv:6: "99999999999999999999" isn't a number of seats`,
+      `schools.csv:7: a group's name is blank`,
+      `schools.csv:8: the group "x" is listed twice`,
+      `schools.csv:9: leave out "Siblings": the group "sibling" is first at every school`,
+    ]
+}
+
+test "mistakes in the choices" {
+  expect problems(two_schools, ",1,Oak\nann,0,Oak\nann,1,oak\n") == [
+    `choices.csv:2: the child is blank`,
+    `choices.csv:3: "0" isn't a rank, such as 1 or 2`,
+    `choices.csv:4: the school "oak" isn't in schools.csv`,
+  ]
+  expect problems(two_schools, "ann,1,Oak\nben,2,Oak\nann,1,Elm\ncy,1,Oak\ncy,2,Oak\n") == [
+    `choices.csv:3: "ben" has a choice 2 but no choice 1`,
+    `choices.csv:4: "ann" already has a choice 1, on line 2`,
+    `choices.csv:6: "cy" ranks "Oak" twice`,
+  ]
+}
+
+test "mistakes in the priorities" {
+  expect problems(two_schools, "ann,1,Oak\n", "Ash,ann,staff\nOak,anne,sibling\nOak,ann,walk\n")
+    == [
+      `priorities.csv:2: the school "Ash" isn't in schools.csv`,
+      `priorities.csv:3: the child "anne" isn't in choices.csv`,
+      `priorities.csv:4: "Oak" has no group "walk", only sibling; staff; walk zone`,
+    ]
+}
+
+// Changes one byte of one file, or cuts the file off there.
+test "a damaged file is read or refused, and never panics" (position: u8, new_byte: u8?) {
+  var files: List<Text> = [two_schools, "ann,1,Oak\nann,2,Elm\nben,1,Elm\n", "Oak,ben,sibling\n"]
+  damaged = each(0..3)
+  var bytes = copy files[damaged].bytes
+  index = Int(position) % bytes.size
+  if new_byte is some(byte) { bytes[index] = byte } else { bytes.truncate(index) }
+  files[damaged] = bytes.utf8_lossy()
+  _ = problems(files[0], files[1], files[2])
+}
