@@ -1,0 +1,61 @@
+// What the enrollment office is shown.
+import csv
+import ./district { School }
+import ./matching { Shortfall, sibling_group }
+import ./outcome { Outcome, lottery_number }
+
+// Returns the match as CSV, with a row for each child.
+pub fn places(decided: Outcome) -> Text {
+  var sheet = csv.Writer.for_people(',', line_ending: :lf)
+  sheet.write_row(["child", "school", "choice", "group", "lottery"])
+  for placement in decided.placements {
+    child = placement.child
+    number = "{lottery_number(placement.drawn)}"
+    if placement.seat() is some(seat) {
+      school = decided.schools[seat.school]
+      choice = if placement.rank < child.ranked { "{placement.rank + 1}" } else { "unranked" }
+      group = if seat.group == school.ungrouped() { "" } else { school.groups[seat.group] }
+      sheet.write_row([child.id, school.id, choice, group, number])
+    } else {
+      sheet.write_row([child.id, "", "", "", number])
+    }
+  }
+
+  sheet.take_text()
+}
+
+pub fn summary(decided: Outcome) -> Text {
+  placed = decided.placements.count(placement => placement.seat() is not none)
+  children = decided.placements.size.with_noun("child", "children")
+  var lines: List<Text> = ["Placed {placed.with_commas()} of {children}."]
+
+  var guarantees = List.filled(decided.schools.size, 0)
+  for placement in decided.placements {
+    for choice in placement.child.choices {
+      if choice.group == sibling_group { guarantees[choice.school] += 1 }
+    }
+  }
+
+  for at, school in decided.schools {
+    if guarantees[at] <= school.seats { continue }
+    promised = guarantees[at].with_noun("sibling guarantee")
+    lines.push(
+      "Note: {school.id} has {promised} for {school.seats.with_noun("seat")}, "
+        + "and relies on children getting a school that they prefer."
+    )
+  }
+
+  lines.join("\n")
+}
+
+pub fn refusal(schools: [School], shortfalls: [Shortfall]) -> Text {
+  var text = "No match is issued, because the quotas can't cover the sibling guarantees."
+  for shortfall in shortfalls {
+    school = schools[shortfall.school]
+    needed = (school.seats + shortfall.seats).with_commas()
+    text.add("\n  {school.id} is {shortfall.seats.with_noun("seat")} short: ")
+    text.add("it has {school.seats.with_commas()} and needs {needed}.")
+  }
+
+  text
+}
