@@ -2,7 +2,8 @@
 import cli
 import io
 import ./district { District }
-import ./outcome
+import ./letter
+import ./outcome { Outcome }
 import ./report
 import ./sheet
 
@@ -10,51 +11,93 @@ const exit_shortfall: u8 = 1
 const exit_bad_input: u8 = 2
 const exit_output_lost: u8 = 3
 
-// An empty seed is most likely a shell variable that wasn't set.
-type Seed = Text where not it.is_blank(), "can't be blank"
+// A blank seed is most likely a shell variable that wasn't set. One with a stray carriage return
+// would draw a lottery that nobody could repeat from the seed as it was published.
+type Seed = Text where not it.is_blank() and not it.has_controls(), "has to be one line of text"
 
 // Matches children to schools by deferred acceptance.
 // FOLDER holds schools.csv, choices.csv and priorities.csv.
-data Options {
-  folder: cli.File,
+type Command =
+  | match(folder: cli.File, Lottery)  // print each child's school, as CSV
+  // explain results to some or all families
+  | explain(folder: cli.File, child: List<Text>, Lottery)
+
+data Lottery {
   seed: Seed,  // the text that the lottery is drawn from
 }
 
-Options is cli.Cli { folder as "FOLDER", seed as "--seed SEED" }
+Command is cli.Cli
+Lottery is cli.Cli { seed as "--seed SEED" }
+
+data Refused { exit_code: u8, message: Text }
 
 fn load(folder: Path) -> District {
   district.read(
     io.read_text("{folder}/{district.schools_file}"),
     io.read_text("{folder}/{district.choices_file}"),
     io.read_text("{folder}/{district.priorities_file}"),
-  )
+  ) catch e {
+    message = match e {
+      io.Error(reason) => "place-matcher: {reason}"
+      sheet.BadInput(bad) => report.problems(bad.problems)
+    }
+
+    fail Refused { exit_code: exit_bad_input, message }
+  }
+}
+
+fn decide(folder: Path, seed: Str) -> Outcome {
+  data = load(folder)
+  outcome.decide(data, seed) catch e {
+    fail Refused { exit_code: exit_shortfall, message: report.refusal(data.schools, e.shortfalls) }
+  }
+}
+
+// Returns the letters for these children, or for all of them if none is named.
+fn letters(decided: Outcome, ids: [Text]) -> List<Text> {
+  if ids.is_empty() {
+    return decided.placements.map(placement => letter.write(decided, placement))
+  }
+
+  ids.map(id => {
+    placement = decided.find(id) else fail Refused {
+      exit_code: exit_bad_input,
+      message: "place-matcher: the child \"{id}\" isn't in {district.choices_file}",
+    }
+
+    letter.write(decided, placement)
+  })
+}
+
+fn print(text: Str) {
+  io.write_stdout(text) catch e {
+    message = "place-matcher: the output is incomplete: {e}"
+    fail Refused { exit_code: exit_output_lost, message }
+  }
+}
+
+fn run(command: Command) {
+  match command {
+    :match(folder, lottery) => {
+      decided = decide(folder.path(), lottery.seed)
+      print(report.places(decided))
+      io.print_error(report.summary(decided))
+    }
+    :explain(folder, ids, lottery) => {
+      print(letters(decide(folder.path(), lottery.seed), ids).join("\n---\n\n"))
+    }
+  }
 }
 
 fn main() -> u8 {
-  options = cli.read<Options>("place-matcher", reject_repeats: true) catch e {
+  command = cli.read<Command>("place-matcher", reject_repeats: true) catch e {
     return cli.report(e)
   }
 
-  data = load(options.folder.path()) catch e {
-    match e {
-      io.Error(reason) => io.print_error("place-matcher: {reason}")
-      sheet.BadInput(bad) => for problem in bad.problems {
-        io.print_error("{problem.file}:{problem.line}: {problem.message}")
-      }
-    }
-
-    return exit_bad_input
+  run(command) catch refused {
+    io.print_error(refused.message)
+    return refused.exit_code
   }
 
-  decided = outcome.decide(data, options.seed) catch e {
-    io.print_error(report.refusal(data.schools, e.shortfalls))
-    return exit_shortfall
-  }
-
-  io.write_stdout(report.places(decided)) catch e {
-    return io.report(exit_output_lost, "place-matcher: the output is incomplete: {e}")
-  }
-
-  io.print_error(report.summary(decided))
   0
 }

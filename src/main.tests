@@ -18,7 +18,7 @@ test "the match has a row for each child" with scenarios {
     choices,
     "Oak,ann,staff\nAsh,dee,sibling\n",
     () => {
-      expect run_command("d --seed spring") == CommandResult {
+      expect run_command("match d --seed spring") == CommandResult {
         stdout: """
           child,school,choice,group,lottery
           ann,Oak,1,staff,4
@@ -37,7 +37,7 @@ test "quotas that can't cover the guarantees are named, and there is no match" w
   choices = "ann,1,Oak\nben,1,Oak\ncy,1,Oak\ndee,1,Elm\n"
   priorities = "Oak,ann,sibling\nOak,ben,sibling\nOak,cy,sibling\nElm,dee,sibling\n"
   with_district("Oak,1,\nElm,0,\nAsh,9,\n", choices, priorities, () => {
-    expect run_command("d --seed spring") == CommandResult {
+    expect run_command("match d --seed spring") == CommandResult {
       exit_code: 1,
       stderr: """
         No match is issued, because the quotas can't cover the sibling guarantees.
@@ -55,7 +55,7 @@ test "guarantees that fit only because one isn't used are pointed out" with scen
     "ann,1,Oak\nben,1,Elm\n",
     "Oak,ann,sibling\nOak,ben,sibling\n",
     () => {
-      expect run_command("d --seed spring") == CommandResult {
+      expect run_command("match d --seed spring") == CommandResult {
         stdout: "child,school,choice,group,lottery\nann,Oak,1,sibling,2\nben,Elm,1,,1\n",
         stderr: "Placed 2 of 2 children.\nNote: Oak has 2 sibling guarantees for 1 seat, "
           + "and relies on children getting a school that they prefer.\n",
@@ -66,13 +66,14 @@ test "guarantees that fit only because one isn't used are pointed out" with scen
 
 test "a name is quoted if it has to be, and can't run as a formula" with scenarios {
   with_district("\"Oak, North\",1,\n", "=1+1,1,\"Oak, North\"\n", "", () => {
-    expect run_command("d --seed spring").stdout.lines()[1] == `"'=1+1","Oak, North","1","","1"`
+    expect run_command("match d --seed spring").stdout.lines()[1]
+      == `"'=1+1","Oak, North","1","","1"`
   })
 }
 
 test "bad input exits with 2, and there is no match" with scenarios {
   with_district("Oak,1,\n", "ann,1,Elm\nben,x,Oak\n", "", () => {
-    expect run_command("d --seed spring") == CommandResult {
+    expect run_command("match d --seed spring") == CommandResult {
       exit_code: 2,
       stderr: """
         choices.csv:2: the school "Elm" isn't in schools.csv
@@ -81,7 +82,7 @@ test "bad input exits with 2, and there is no match" with scenarios {
         """,
     }
 
-    expect run_command("x --seed spring") == CommandResult {
+    expect run_command("match x --seed spring") == CommandResult {
       exit_code: 2,
       stderr: "place-matcher: \"x/schools.csv\": no such file or folder\n",
     }
@@ -90,16 +91,39 @@ test "bad input exits with 2, and there is no match" with scenarios {
 
 test "the office has to supply exactly one seed" with scenarios {
   with_district("", "", "", () => {
-    expect run_command("d --seed a").exit_code == 0
-    refused = run_command(each("d", "d --seed ''", "d --seed a --seed b"))
+    expect run_command("match d --seed a").exit_code == 0
+    refused = run_command(
+      each("match d", "match d --seed ''", "match d --seed 'a\r'", "match d --seed a --seed b")
+    )
     expect refused.exit_code == 2 and refused.stdout == "" and refused.stderr.contains("--seed")
   })
 }
 
 test "output that is lost exits with 3" with scenarios {
   with_district("", "", "", () => {
-    process = start_command("d --seed spring")
+    process = start_command("match d --seed spring")
     process.close_output()
     expect process.wait_for_exit(1m) == 3
+  })
+}
+
+test "explain writes to the families that are named, or else to all" with scenarios {
+  with_district("Oak,1,\n", "ann,1,Oak\nben,1,Oak\n", "", () => {
+    ann = run_command("explain d ann --seed spring").stdout
+    ben = run_command("explain d ben --seed spring").stdout
+    expect ann.starts_with("Result for ann: no seat") and ben.starts_with("Result for ben: a seat")
+    expect run_command("explain d --seed spring") == CommandResult { stdout: "{ann}\n---\n\n{ben}" }
+    id = each("al", "bea", "zed")
+    expect run_command("explain d ann {id} --seed spring") == CommandResult {
+      exit_code: 2,
+      stderr: "place-matcher: the child \"{id}\" isn't in choices.csv\n",
+    }
+  })
+}
+
+test "nothing is explained if there is no match" with scenarios {
+  with_district("Oak,0,\n", "ann,1,Oak\n", "Oak,ann,sibling\n", () => {
+    refused = run_command("explain d ann --seed spring")
+    expect refused.exit_code == 1 and refused == run_command("match d --seed spring")
   })
 }

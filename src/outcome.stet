@@ -17,6 +17,11 @@ pub data Placement { child: Child, drawn: Size, rank: Size }
 
 pub fn Placement.seat(self) -> Choice? { @child.choices.get(@rank) }
 
+pub fn Outcome.find(self, id: Str) -> read Placement? {
+  placement = try @placements.get(@placements.partition_point(each => each.child.id < id))
+  if placement.child.id == id { placement } else { none }
+}
+
 // Families see the lottery counted from 1.
 pub fn lottery_number(drawn: Size) -> Int { drawn + 1 }
 

@@ -3,11 +3,12 @@ import csv
 import ./district { School }
 import ./matching { Shortfall, sibling_group }
 import ./outcome { Outcome, lottery_number }
+import ./sheet { Problem }
 
 // Returns the match as CSV, with a row for each child.
 pub fn places(decided: Outcome) -> Text {
-  var sheet = csv.Writer.for_people(',', line_ending: :lf)
-  sheet.write_row(["child", "school", "choice", "group", "lottery"])
+  var out = csv.Writer.for_people(',', line_ending: :lf)
+  out.write_row(["child", "school", "choice", "group", "lottery"])
   for placement in decided.placements {
     child = placement.child
     number = "{lottery_number(placement.drawn)}"
@@ -15,13 +16,13 @@ pub fn places(decided: Outcome) -> Text {
       school = decided.schools[seat.school]
       choice = if placement.rank < child.ranked { "{placement.rank + 1}" } else { "unranked" }
       group = if seat.group == school.ungrouped() { "" } else { school.groups[seat.group] }
-      sheet.write_row([child.id, school.id, choice, group, number])
+      out.write_row([child.id, school.id, choice, group, number])
     } else {
-      sheet.write_row([child.id, "", "", "", number])
+      out.write_row([child.id, "", "", "", number])
     }
   }
 
-  sheet.take_text()
+  out.take_text()
 }
 
 pub fn summary(decided: Outcome) -> Text {
@@ -58,4 +59,8 @@ pub fn refusal(schools: [School], shortfalls: [Shortfall]) -> Text {
   }
 
   text
+}
+
+pub fn problems(found: [Problem]) -> Text {
+  found.map(problem => "{problem.file}:{problem.line}: {problem.message}").join("\n")
 }

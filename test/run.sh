@@ -11,12 +11,12 @@ printf 'school,child,group\n' > district/priorities.csv
 for child in ann ben cy dee eve; do
   echo "$(printf '%s' "June draw:$child" | sha256sum) $child"
 done | LC_ALL=C sort | awk '{ print $3 (NR <= 2 ? ",Oak,1,," : ",,,,") NR }' | sort > expected
-"$PROGRAM" district --seed 'June draw' > out
+"$PROGRAM" match district --seed 'June draw' > out
 tail -n +2 out | diff expected -
 
 printf 'Oak,%s,sibling\n' ann ben cy >> district/priorities.csv
 code=0
-"$PROGRAM" district --seed 'June draw' > out 2> err || code=$?
+"$PROGRAM" match district --seed 'June draw' > out 2> err || code=$?
 test "$code" = 1
 test ! -s out
 grep -qF 'Oak is 1 seat short' err
