@@ -3,7 +3,7 @@ import cli
 import io
 import ./district { District }
 import ./letter
-import ./outcome { Outcome }
+import ./outcome { Outcome, Placement }
 import ./report
 import ./sheet
 
@@ -53,20 +53,19 @@ fn decide(folder: Path, seed: Str) -> Outcome {
   }
 }
 
-// Returns the letters for these children, or for all of them if none is named.
-fn letters(decided: Outcome, ids: [Text]) -> List<Text> {
-  if ids.is_empty() {
-    return decided.placements.map(placement => letter.write(decided, placement))
-  }
-
-  ids.map(id => {
-    placement = decided.find(id) else fail Refused {
+// Prints the letters for these children, or for all of them if none is named.
+fn explain(decided: Outcome, ids: [Text]) {
+  named: List<Placement> = ids.map(id => {
+    decided.find(id) else fail Refused {
       exit_code: exit_bad_input,
       message: "place-matcher: the child \"{id}\" isn't in {district.choices_file}",
     }
-
-    letter.write(decided, placement)
   })
+
+  placements = if ids.is_empty() { decided.placements[..] } else { named[..] }
+  for at, placement in placements {
+    print((if at > 0 { "\n---\n\n" } else { "" }) + letter.write(decided, placement))
+  }
 }
 
 fn print(text: Str) {
@@ -83,9 +82,7 @@ fn run(command: Command) {
       print(report.places(decided))
       io.print_error(report.summary(decided))
     }
-    :explain(folder, ids, lottery) => {
-      print(letters(decide(folder.path(), lottery.seed), ids).join("\n---\n\n"))
-    }
+    :explain(folder, ids, lottery) => explain(decide(folder.path(), lottery.seed), ids)
   }
 }
 
