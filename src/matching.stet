@@ -1,5 +1,6 @@
 // Deferred acceptance. Schools and children are only numbers here, and the children are numbered
 // in the order of the lottery, so that a lower number wins a tie.
+part fairness, proofs/matching
 
 // A priority group at one school. A lower number is a higher priority.
 pub type Group = Size
@@ -39,40 +40,160 @@ fn is_behind(a: Standing, b: Standing) -> Bool {
 // and each heap in `held` has the child with the lowest priority on top.
 type Progress { ranks: List<Size>, held: List<Heap<Standing>> }
 
-// Has the child apply to their favorite remaining school, and returns whoever is turned away.
-fn Progress.apply(edit self, market: Market, child: Size) -> Size? {
-  choice = try market.choices[child].get(@ranks[child])
-  edit held = @held[choice.school]
-  held.push(Standing { group: choice.group, child }, is_behind)
-  if held.size <= market.seats[choice.school] { return none }
+// Has a school consider one more applicant, and returns the child whom it turns away, if any.
+fn consider(edit held: Heap<Standing>, seats: Size, applicant: Standing) -> Standing? {
+  proved require is_heap(held.items(), is_behind)
+  claim is_heap(held.items(), is_behind)
+  claim result is none
+    or result is some(last) and turns_away((old held).items(), held.items(), seats, applicant, last)
+  claim result is not none or takes_in((old held).items(), held.items(), seats, applicant)
+
+  held.push(applicant, is_behind)
+  if held.size <= seats { return none }
 
   // A school holds siblings even beyond its quota. Any excess at the end is its shortfall, which
   // would spill over and be counted at other schools too if they were sent on.
   last = held.peek() else panic("the school holds the child who just applied")
+  proof heap_root_is_minimum(held.items(), is_behind)
   if last.group == sibling_group { return none }
-
-  turned_away = last.child
   held.pop(is_behind)
-  @ranks[turned_away] += 1
-  turned_away
+}
+
+// Has the child apply to their favorite remaining school, and returns whoever is turned away.
+fn Progress.apply(edit self, market: Market, child: Size) -> Size? {
+  proved require child < @ranks.size and is_sound(market, @ranks, @held, child)
+  claim @ranks.size == old @ranks.size
+  claim if result is some(next) { next < @ranks.size }
+  claim is_sound(market, @ranks, @held, result else nobody)
+
+  spec before = @held
+  choice = market.choices[child].get(@ranks[child]) else {
+    prove every school in 0..@held.size {
+      holds_rightly(market, @ranks, nobody, school, @held[school].items())
+    } by {
+      after_bystanding(market, @ranks, child, nobody, school, @held[school].items())
+    }
+
+    return none
+  }
+
+  applicant = Standing { group: choice.group, child }
+  turned_away = consider(edit @held[choice.school], market.seats[choice.school], applicant) else {
+    proof after_taking_in(
+      market,
+      @ranks,
+      choice.school,
+      before[choice.school].items(),
+      @held[choice.school].items(),
+      applicant,
+    )
+    prove every school in 0..@held.size {
+      holds_rightly(market, @ranks, nobody, school, @held[school].items())
+    } by {
+      if school != choice.school {
+        after_bystanding(market, @ranks, child, nobody, school, @held[school].items())
+      }
+    }
+
+    return none
+  }
+
+  spec ranks = @ranks
+  proof after_turning_away(
+    market,
+    @ranks,
+    choice.school,
+    before[choice.school].items(),
+    @held[choice.school].items(),
+    applicant,
+    turned_away,
+  )
+  prove every school in 0..@held.size {
+    holds_rightly(market, @ranks, turned_away.child, school, @held[school].items())
+  } by {
+    if school != choice.school {
+      after_bystanding(market, @ranks, child, turned_away.child, school, @held[school].items())
+    }
+  }
+
+  @ranks[turned_away.child] += 1
+  prove every school in 0..@held.size {
+    holds_rightly(market, @ranks, turned_away.child, school, @held[school].items())
+  } by {
+    after_moving_on(market, ranks, @ranks, turned_away.child, school, @held[school].items())
+  }
+
+  turned_away.child
+}
+
+fn Progress.enter(edit self, market: Market) {
+  proved require @ranks.size < market.choices.size and is_sound(market, @ranks, @held, nobody)
+  claim @ranks.size == old @ranks.size + 1
+  claim is_sound(market, @ranks, @held, old @ranks.size)
+
+  spec ranks = @ranks
+  @ranks.push(0)
+  prove every school in 0..@held.size {
+    holds_rightly(market, @ranks, ranks.size, school, @held[school].items())
+  } by {
+    after_entering(market, ranks, @ranks, school, @held[school].items())
+  }
 }
 
 // The children enter one at a time, and each chain of moves runs out before the next one enters.
 // That ends in the same match as rounds in which everybody applies at once.
 fn defer_acceptance(market: Market) -> Progress {
+  claim result.ranks.size == market.choices.size
+  claim is_sound(market, result.ranks, result.held, nobody)
+
   var progress = Progress { ranks: [], held: List.filled(market.seats.size, Heap<Standing>()) }
+  prove every school in 0..progress.held.size {
+    holds_rightly(market, progress.ranks, nobody, school, progress.held[school].items())
+  } by {
+    at_the_start(market, progress.ranks, school, progress.held[school].items())
+  }
+
   for newcomer in 0..market.choices.size {
-    progress.ranks.push(0)
+    invariant progress.ranks.size == newcomer
+    invariant is_sound(market, progress.ranks, progress.held, nobody)
+
+    progress.enter(market)
     var moving: Size? = newcomer
-    while moving is some(child) { moving = progress.apply(market, child) }
+    while moving is some(child) {
+      invariant progress.ranks.size == newcomer + 1 and (moving else nobody) <= newcomer
+      invariant is_sound(market, progress.ranks, progress.held, moving else nobody)
+
+      moving = progress.apply(market, child)
+    }
   }
 
   progress
 }
 
 fn find_shortfalls(seats: [Size], intakes: [Intake]) -> List<Shortfall> {
+  proved require seats.size == intakes.size
+  claim every each in result {
+    each.school < seats.size
+      and each.seats > 0
+      and seats[each.school] + each.seats == intakes[each.school].admitted
+  }
+
+  claim every at, intake in intakes {
+    intake.admitted <= seats[at] or any each in result { each.school == at }
+  }
+
   var shortfalls = List<Shortfall>()
   for school, intake in intakes {
+    invariant every each in shortfalls {
+      each.school < seats.size
+        and each.seats > 0
+        and seats[each.school] + each.seats == intakes[each.school].admitted
+    }
+
+    invariant every at in 0..school {
+      intakes[at].admitted <= seats[at] or any each in shortfalls { each.school == at }
+    }
+
     if intake.admitted > seats[school] {
       shortfalls.push(Shortfall { school, seats: intake.admitted - seats[school] })
     }
@@ -83,8 +204,25 @@ fn find_shortfalls(seats: [Size], intakes: [Intake]) -> List<Shortfall> {
 
 // Fails if some school has fewer seats than children who need their guaranteed seat there.
 pub fn assign(market: Market) -> Assignment {
+  claim if succeeds {
+    is_fair(market, result.ranks) and fits_quotas(market, result.ranks)
+  }
+
+  // The numbers that families are told are those of the children who were placed.
+  claim if succeeds {
+    result.intakes.size == market.seats.size
+      and every school, intake in result.intakes { describes(market, result.ranks, school, intake) }
+  }
+
   Progress { ranks, held } = defer_acceptance(market)
   intakes = held.map(heap => Intake { admitted: heap.size, last: heap.peek() })
+  prove every school in 0..held.size {
+    is_fair_at(market, ranks, school) and describes(market, ranks, school, intakes[school])
+  } by {
+    heap_root_is_minimum(held[school].items(), is_behind)
+    at_the_end(market, ranks, school, held[school].items(), intakes[school])
+  }
+
   shortfalls = find_shortfalls(market.seats, intakes)
   if not shortfalls.is_empty() { fail QuotasTooSmall { shortfalls } }
 

@@ -1,0 +1,258 @@
+// Why deferred acceptance is fair. At any moment, at most one child is `moving`: they count as
+// placed at the school that they will ask next, but it doesn't hold them yet.
+part of matching
+
+const nobody: Int = -1
+
+spec fn is_held(
+  market: Market,
+  ranks: [Size],
+  moving: Int,
+  school: Int,
+  standing: Standing,
+) -> Bool {
+  standing.child != moving
+    and is_placed(market, ranks, standing.child, school)
+    and group_of(market, ranks, standing.child) == standing.group
+}
+
+spec fn all_outrank(held: [Standing], group: Int, child: Int) -> Bool {
+  every each: Standing {
+    if held.count_of(each) > 0 { outranks(each.group, each.child, group, child) }
+  }
+}
+
+spec fn all_siblings(held: [Standing]) -> Bool {
+  every each: Standing {
+    if held.count_of(each) > 0 { each.group == sibling_group }
+  }
+}
+
+// Whether a school that holds these children has good reason to turn this one away.
+spec fn may_refuse(held: [Standing], seats: Int, group: Int, child: Int) -> Bool {
+  group != sibling_group and held.size >= seats and all_outrank(held, group, child)
+}
+
+// What is true of each school between any two moves.
+spec fn holds_rightly(
+  market: Market,
+  ranks: [Size],
+  moving: Int,
+  school: Int,
+  held: [Standing],
+) -> Bool {
+  opaque
+  0 <= school < market.seats.size
+    and (every each: Standing {
+      held.count_of(each) == Int(is_held(market, ranks, moving, school, each))
+    })
+    and held.size + Int(is_placed(market, ranks, moving, school)) == admitted(market, ranks, school)
+    and (held.size <= market.seats[school] or all_siblings(held))
+    and every child: Int {
+      every rank: Int {
+        if missed(market, ranks, child, rank, school) {
+          may_refuse(held, market.seats[school], market.choices[child][rank].group, child)
+        }
+      }
+    }
+}
+
+spec fn is_sound(market: Market, ranks: [Size], held: [Heap<Standing>], moving: Int) -> Bool {
+  held.size == market.seats.size
+    and ranks.size <= market.choices.size
+    and (every child, rank in ranks { rank <= market.choices[child].size })
+    and (every school in 0..held.size { is_heap(held[school].items(), is_behind) })
+    and every school in 0..held.size {
+      holds_rightly(market, ranks, moving, school, held[school].items())
+    }
+}
+
+// The two things that a school can do with an applicant.
+spec fn takes_in(before: [Standing], after: [Standing], seats: Int, applicant: Standing) -> Bool {
+  after.size == before.size + 1
+    and (every each: Standing {
+      after.count_of(each) == before.count_of(each) + Int(each == applicant)
+    })
+    and (after.size <= seats or all_siblings(after))
+}
+
+spec fn turns_away(
+  before: [Standing],
+  after: [Standing],
+  seats: Int,
+  applicant: Standing,
+  last: Standing,
+) -> Bool {
+  after.size == before.size
+    and after.size >= seats
+    and last.group != sibling_group
+    and (every each: Standing {
+      after.count_of(each) + Int(each == last) == before.count_of(each) + Int(each == applicant)
+    })
+    and every each: Standing {
+      if after.count_of(each) > 0 { not outranks(last.group, last.child, each.group, each.child) }
+    }
+}
+
+// A change to one child's rank changes a school's count by that child alone.
+proof fn admitted_changes(market: Market, before: [Size], after: [Size], child: Int, school: Int) {
+  require 0 <= child < market.choices.size
+  require every other: Int {
+    other == child
+      or is_placed(market, before, other, school) == is_placed(market, after, other, school)
+  }
+
+  claim admitted(market, before, school) - Int(is_placed(market, before, child, school))
+    == admitted(market, after, school) - Int(is_placed(market, after, child, school))
+
+  count_differs_at(
+    range_list(0, market.choices.size),
+    child,
+    each => is_placed(market, before, each, school),
+    each => is_placed(market, after, each, school),
+  )
+}
+
+proof fn at_the_start(market: Market, ranks: [Size], school: Int, held: [Standing]) {
+  require ranks.size == 0, held.size == 0, 0 <= school < market.seats.size
+  claim holds_rightly(market, ranks, nobody, school, held)
+}
+
+proof fn after_entering(
+  market: Market,
+  before: [Size],
+  after: [Size],
+  school: Int,
+  held: [Standing],
+) {
+  require before.size < market.choices.size, after == before + [0]
+  require holds_rightly(market, before, nobody, school, held)
+  claim holds_rightly(market, after, before.size, school, held)
+
+  admitted_changes(market, before, after, before.size, school)
+  prove every child: Int {
+    every rank: Int {
+      missed(market, after, child, rank, school) == missed(market, before, child, rank, school)
+    }
+  }
+
+  prove every each: Standing {
+    is_held(market, after, before.size, school, each)
+      == is_held(market, before, nobody, school, each)
+  }
+}
+
+proof fn after_bystanding(
+  market: Market,
+  ranks: [Size],
+  moved: Int,
+  moving: Int,
+  school: Int,
+  held: [Standing],
+) {
+  require holds_rightly(market, ranks, moved, school, held)
+  require not is_placed(market, ranks, moved, school), not is_placed(market, ranks, moving, school)
+  claim holds_rightly(market, ranks, moving, school, held)
+}
+
+proof fn after_taking_in(
+  market: Market,
+  ranks: [Size],
+  school: Int,
+  before: [Standing],
+  after: [Standing],
+  applicant: Standing,
+) {
+  require 0 <= school < market.seats.size
+  require holds_rightly(market, ranks, applicant.child, school, before)
+  require is_held(market, ranks, nobody, school, applicant)
+  require takes_in(before, after, market.seats[school], applicant)
+  claim holds_rightly(market, ranks, nobody, school, after)
+}
+
+proof fn after_turning_away(
+  market: Market,
+  ranks: [Size],
+  school: Int,
+  before: [Standing],
+  after: [Standing],
+  applicant: Standing,
+  last: Standing,
+) {
+  require 0 <= school < market.seats.size
+  require holds_rightly(market, ranks, applicant.child, school, before)
+  require is_held(market, ranks, nobody, school, applicant)
+  require turns_away(before, after, market.seats[school], applicant, last)
+  claim is_held(market, ranks, nobody, school, last)
+  claim may_refuse(after, market.seats[school], last.group, last.child)
+  claim holds_rightly(market, ranks, last.child, school, after)
+
+  prove after.count_of(last) == 0
+  prove last == applicant or before.count_of(last) > 0
+  prove if last == applicant {
+    every each: Standing { after.count_of(each) == before.count_of(each) }
+  }
+}
+
+proof fn after_moving_on(
+  market: Market,
+  before: [Size],
+  after: [Size],
+  child: Int,
+  school: Int,
+  held: [Standing],
+) {
+  require 0 <= school < market.seats.size, 0 <= child < before.size <= market.choices.size
+  require after.size == before.size,
+    every other in 0..before.size { after[other] == before[other] + Int(other == child) }
+  require holds_rightly(market, before, child, school, held)
+  require if is_placed(market, before, child, school) {
+    may_refuse(held, market.seats[school], group_of(market, before, child), child)
+  }
+
+  claim holds_rightly(market, after, child, school, held)
+
+  admitted_changes(market, before, after, child, school)
+  prove every each: Standing {
+    is_held(market, after, child, school, each) == is_held(market, before, child, school, each)
+  }
+
+  prove every other: Int {
+    every rank: Int {
+      if missed(market, after, other, rank, school) {
+        missed(market, before, other, rank, school) or (other == child and rank == before[child])
+      }
+    }
+  }
+}
+
+proof fn placed_is_held(
+  market: Market,
+  ranks: [Size],
+  moving: Int,
+  school: Int,
+  held: [Standing],
+  child: Int,
+) {
+  require holds_rightly(market, ranks, moving, school, held)
+  require is_placed(market, ranks, child, school), child != moving, ranks.size <= 1 << 56
+  claim held.count_of(Standing { group: group_of(market, ranks, child), child }) > 0
+}
+
+proof fn at_the_end(market: Market, ranks: [Size], school: Int, held: [Standing], intake: Intake) {
+  require holds_rightly(market, ranks, nobody, school, held), ranks.size <= 1 << 56
+  require intake.admitted == held.size, intake.last == held.first()
+  require every each in held { not is_behind(each, held[0]) }
+  claim is_fair_at(market, ranks, school)
+  claim describes(market, ranks, school, intake)
+
+  prove every child: Int {
+    if is_placed(market, ranks, child, school) {
+      held.count_of(Standing { group: group_of(market, ranks, child), child }) > 0
+    }
+  } by {
+    placed_is_held(market, ranks, nobody, school, held, child)
+  }
+
+  if held.size > 0 { prove held.count_of(held[0]) > 0 }
+}
