@@ -93,3 +93,24 @@ pub spec fn describes(market: Market, ranks: [Size], school: Int, intake: Intake
       }
   }
 }
+
+// No fair match gives any of these children a school that they prefer.
+pub spec fn is_unbeaten(market: Market, ranks: [Size]) -> Bool {
+  ranks.size <= market.choices.size and every other: List<Size> {
+    if is_fair(market, other) {
+      every child, rank in ranks { rank <= other[child] }
+    }
+  }
+}
+
+// The shortfalls name just the schools that are over their quotas, and say by how much.
+pub spec fn lists_shortfalls(market: Market, ranks: [Size], shortfalls: [Shortfall]) -> Bool {
+  (every each in shortfalls {
+    each.school < market.seats.size
+      and each.seats > 0
+      and each.seats == admitted(market, ranks, each.school) - market.seats[each.school]
+  })
+    and every school, seats in market.seats {
+      admitted(market, ranks, school) <= seats or any each in shortfalls { each.school == school }
+    }
+}

@@ -117,6 +117,14 @@ fn Progress.apply(edit self, market: Market, child: Size) -> Size? {
   }
 
   @ranks[turned_away.child] += 1
+  proof still_unbeaten(
+    market,
+    ranks,
+    @ranks,
+    choice.school,
+    @held[choice.school].items(),
+    turned_away,
+  )
   prove every school in 0..@held.size {
     holds_rightly(market, @ranks, turned_away.child, school, @held[school].items())
   } by {
@@ -208,6 +216,21 @@ pub fn assign(market: Market) -> Assignment {
     is_fair(market, result.ranks) and fits_quotas(market, result.ranks)
   }
 
+  claim if succeeds { is_unbeaten(market, result.ranks) }
+
+  // A refusal is never needless, and its shortfalls are those of the best fair match.
+  claim if fails {
+    every other: List<Size> { not (is_fair(market, other) and fits_quotas(market, other)) }
+  }
+
+  claim if fails QuotasTooSmall { shortfalls } {
+    any best: List<Size> {
+      is_fair(market, best)
+        and is_unbeaten(market, best)
+        and lists_shortfalls(market, best, shortfalls)
+    }
+  }
+
   // The numbers that families are told are those of the children who were placed.
   claim if succeeds {
     result.intakes.size == market.seats.size
@@ -224,7 +247,18 @@ pub fn assign(market: Market) -> Assignment {
   }
 
   shortfalls = find_shortfalls(market.seats, intakes)
-  if not shortfalls.is_empty() { fail QuotasTooSmall { shortfalls } }
+  if not shortfalls.is_empty() {
+    prove is_fair(market, ranks)
+      and is_unbeaten(market, ranks)
+      and lists_shortfalls(market, ranks, shortfalls)
+    prove every other: List<Size> {
+      if is_fair(market, other) { not fits_quotas(market, other) }
+    } by {
+      shortfall_is_unavoidable(market, ranks, other, shortfalls[0].school)
+    }
+
+    fail QuotasTooSmall { shortfalls }
+  }
 
   Assignment { ranks, intakes }
 }

@@ -60,6 +60,7 @@ spec fn holds_rightly(
 spec fn is_sound(market: Market, ranks: [Size], held: [Heap<Standing>], moving: Int) -> Bool {
   held.size == market.seats.size
     and ranks.size <= market.choices.size
+    and is_unbeaten(market, ranks)
     and (every child, rank in ranks { rank <= market.choices[child].size })
     and (every school in 0..held.size { is_heap(held[school].items(), is_behind) })
     and every school in 0..held.size {
@@ -255,4 +256,96 @@ proof fn at_the_end(market: Market, ranks: [Size], school: Int, held: [Standing]
   }
 
   if held.size > 0 { prove held.count_of(held[0]) > 0 }
+}
+
+proof fn count_is_monotone(items: [Int], narrow: fn(Int) -> Bool, wide: fn(Int) -> Bool) {
+  require every item in items { not narrow(item) or wide(item) }
+  claim items.count(narrow) <= items.count(wide)
+}
+
+proof fn admits_at_least(market: Market, ranks: [Size], other: [Size], school: Int) {
+  require every child: Int {
+    not is_placed(market, ranks, child, school) or is_placed(market, other, child, school)
+  }
+
+  claim admitted(market, ranks, school) <= admitted(market, other, school)
+
+  count_is_monotone(
+    range_list(0, market.choices.size),
+    child => is_placed(market, ranks, child, school),
+    child => is_placed(market, other, child, school),
+  )
+}
+
+// Gale and Shapley's argument. If some fair match gave `last` this school, it would also have to
+// give it to everybody whom the school holds, since they outrank `last` and can do no better. That
+// is more children than there are seats.
+proof fn no_fair_match_admits(
+  market: Market,
+  ranks: [Size],
+  other: [Size],
+  school: Int,
+  held: [Standing],
+  last: Standing,
+) {
+  require ranks.size <= market.choices.size, 0 <= school < market.seats.size
+  require holds_rightly(market, ranks, last.child, school, held)
+  require is_held(market, ranks, nobody, school, last)
+  require may_refuse(held, market.seats[school], last.group, last.child)
+  require is_fair(market, other), every child, rank in ranks { rank <= other[child] }
+  claim other[last.child] != ranks[last.child]
+
+  if other[last.child] == ranks[last.child] {
+    prove is_fair_at(market, other, school) and is_placed(market, other, last.child, school)
+    prove every child: Int {
+      if is_placed(market, ranks, child, school) { is_placed(market, other, child, school) }
+    } by {
+      if child != last.child {
+        placed_is_held(market, ranks, last.child, school, held, child)
+        prove not missed(market, other, child, ranks[child], school)
+      }
+    }
+
+    admits_at_least(market, ranks, other, school)
+  }
+}
+
+proof fn still_unbeaten(
+  market: Market,
+  before: [Size],
+  after: [Size],
+  school: Int,
+  held: [Standing],
+  last: Standing,
+) {
+  require before.size <= market.choices.size, 0 <= school < market.seats.size
+  require holds_rightly(market, before, last.child, school, held)
+  require is_held(market, before, nobody, school, last)
+  require may_refuse(held, market.seats[school], last.group, last.child)
+  require is_unbeaten(market, before)
+  require after.size == before.size,
+    every other in 0..before.size { after[other] == before[other] + Int(other == last.child) }
+  claim is_unbeaten(market, after)
+
+  prove every other: List<Size> {
+    if is_fair(market, other) { other[last.child] != before[last.child] }
+  } by {
+    no_fair_match_admits(market, before, other, school, held, last)
+  }
+}
+
+// A school that is over its quota admits only siblings, who can do no better and may do no worse.
+proof fn shortfall_is_unavoidable(market: Market, ranks: [Size], other: List<Size>, school: Int) {
+  require is_fair(market, ranks), is_unbeaten(market, ranks), is_fair(market, other)
+  require 0 <= school < market.seats.size, admitted(market, ranks, school) > market.seats[school]
+  claim admitted(market, other, school) >= admitted(market, ranks, school)
+
+  prove is_fair_at(market, ranks, school) and is_fair_at(market, other, school)
+  prove every child: Int {
+    if is_placed(market, ranks, child, school) { is_placed(market, other, child, school) }
+  } by {
+    prove not missed(market, other, child, ranks[child], school)
+  }
+
+  admits_at_least(market, ranks, other, school)
 }
