@@ -64,6 +64,7 @@ fn Progress.apply(edit self, market: Market, child: Size) -> Size? {
   proved require child < @ranks.size and is_sound(market, @ranks, @held, child)
   claim @ranks.size == old @ranks.size
   claim if result is some(next) { next < @ranks.size }
+  claim @ranks.sum() == old @ranks.sum() + Int(result is not none)
   claim is_sound(market, @ranks, @held, result else nobody)
 
   spec before = @held
@@ -171,7 +172,10 @@ fn defer_acceptance(market: Market) -> Progress {
       invariant progress.ranks.size == newcomer + 1 and (moving else nobody) <= newcomer
       invariant is_sound(market, progress.ranks, progress.held, moving else nobody)
 
+      decreases most_moves(market, newcomer + 1) - progress.ranks.sum() + Int(moving is not none)
+
       moving = progress.apply(market, child)
+      proof moves_are_limited(market, progress.ranks)
     }
   }
 
@@ -212,11 +216,20 @@ fn find_shortfalls(seats: [Size], intakes: [Intake]) -> List<Shortfall> {
 
 // Fails if some school has fewer seats than children who need their guaranteed seat there.
 pub fn assign(market: Market) -> Assignment {
+  claim terminates
+  claim never panics
   claim if succeeds {
     is_fair(market, result.ranks) and fits_quotas(market, result.ranks)
   }
 
   claim if succeeds { is_unbeaten(market, result.ranks) }
+
+  // The broken promise that would hurt most, said without any of the terms above.
+  claim if succeeds {
+    every child, list in market.choices {
+      every rank, choice in list { choice.group != sibling_group or result.ranks[child] <= rank }
+    }
+  }
 
   // A refusal is never needless, and its shortfalls are those of the best fair match.
   claim if fails {
@@ -258,6 +271,12 @@ pub fn assign(market: Market) -> Assignment {
     }
 
     fail QuotasTooSmall { shortfalls }
+  }
+
+  prove every child, list in market.choices {
+    every rank, choice in list {
+      choice.group != sibling_group or not missed(market, ranks, child, rank, choice.school)
+    }
   }
 
   Assignment { ranks, intakes }

@@ -349,3 +349,17 @@ proof fn shortfall_is_unavoidable(market: Market, ranks: [Size], other: List<Siz
 
   admits_at_least(market, ranks, other, school)
 }
+
+spec fn most_moves(market: Market, children: Int) -> Int {
+  range_list(0, children)
+    .sum(child => if 0 <= child < market.choices.size { market.choices[child].size } else { 0 })
+}
+
+// Each move uses up one of the choices, which is why the moves come to an end.
+proof fn moves_are_limited(market: Market, ranks: [Size]) {
+  require ranks.size <= market.choices.size,
+    every child, rank in ranks { rank <= market.choices[child].size }
+  claim ranks.sum() <= most_moves(market, ranks.size)
+
+  if ranks.size > 0 { moves_are_limited(market, ranks[..ranks.size - 1]) }
+}
