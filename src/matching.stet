@@ -68,32 +68,12 @@ fn Progress.apply(edit self, market: Market, child: Size) -> Size? {
   claim is_sound(market, @ranks, @held, result else nobody)
 
   spec before = @held
-  choice = market.choices[child].get(@ranks[child]) else {
-    prove every school in 0..@held.size {
-      holds_rightly(market, @ranks, nobody, school, @held[school].items())
-    } by {
-      after_bystanding(market, @ranks, child, nobody, school, @held[school].items())
-    }
-
-    return none
-  }
+  choice = market.choices[child].get(@ranks[child]) else return none
 
   applicant = Standing { group: choice.group, child }
   turned_away = consider(edit @held[choice.school], market.seats[choice.school], applicant) else {
-    proof after_taking_in(
-      market,
-      @ranks,
-      choice.school,
-      before[choice.school].items(),
-      @held[choice.school].items(),
-      applicant,
-    )
     prove every school in 0..@held.size {
       holds_rightly(market, @ranks, nobody, school, @held[school].items())
-    } by {
-      if school != choice.school {
-        after_bystanding(market, @ranks, child, nobody, school, @held[school].items())
-      }
     }
 
     return none
@@ -109,13 +89,6 @@ fn Progress.apply(edit self, market: Market, child: Size) -> Size? {
     applicant,
     turned_away,
   )
-  prove every school in 0..@held.size {
-    holds_rightly(market, @ranks, turned_away.child, school, @held[school].items())
-  } by {
-    if school != choice.school {
-      after_bystanding(market, @ranks, child, turned_away.child, school, @held[school].items())
-    }
-  }
 
   @ranks[turned_away.child] += 1
   proof still_unbeaten(
@@ -156,14 +129,11 @@ fn defer_acceptance(market: Market) -> Progress {
   claim is_sound(market, result.ranks, result.held, nobody)
 
   var progress = Progress { ranks: [], held: List.filled(market.seats.size, Heap<Standing>()) }
-  prove every school in 0..progress.held.size {
-    holds_rightly(market, progress.ranks, nobody, school, progress.held[school].items())
-  } by {
-    at_the_start(market, progress.ranks, school, progress.held[school].items())
-  }
 
   for newcomer in 0..market.choices.size {
     invariant progress.ranks.size == newcomer
+
+    // Between chains, the match is the best fair one for the children who have entered.
     invariant is_sound(market, progress.ranks, progress.held, nobody)
 
     progress.enter(market)
@@ -175,7 +145,6 @@ fn defer_acceptance(market: Market) -> Progress {
       decreases most_moves(market, newcomer + 1) - progress.ranks.sum() + Int(moving is not none)
 
       moving = progress.apply(market, child)
-      proof moves_are_limited(market, progress.ranks)
     }
   }
 
@@ -196,16 +165,6 @@ fn find_shortfalls(seats: [Size], intakes: [Intake]) -> List<Shortfall> {
 
   var shortfalls = List<Shortfall>()
   for school, intake in intakes {
-    invariant every each in shortfalls {
-      each.school < seats.size
-        and each.seats > 0
-        and seats[each.school] + each.seats == intakes[each.school].admitted
-    }
-
-    invariant every at in 0..school {
-      intakes[at].admitted <= seats[at] or any each in shortfalls { each.school == at }
-    }
-
     if intake.admitted > seats[school] {
       shortfalls.push(Shortfall { school, seats: intake.admitted - seats[school] })
     }
@@ -218,10 +177,10 @@ fn find_shortfalls(seats: [Size], intakes: [Intake]) -> List<Shortfall> {
 pub fn assign(market: Market) -> Assignment {
   claim terminates
   claim never panics
-  claim if succeeds {
-    is_fair(market, result.ranks) and fits_quotas(market, result.ranks)
-  }
 
+  // These terms are defined in fairness.stet.
+  claim if succeeds { is_fair(market, result.ranks) }
+  claim if succeeds { fits_quotas(market, result.ranks) }
   claim if succeeds { is_unbeaten(market, result.ranks) }
 
   // The broken promise that would hurt most, said without any of the terms above.
@@ -255,15 +214,11 @@ pub fn assign(market: Market) -> Assignment {
   prove every school in 0..held.size {
     is_fair_at(market, ranks, school) and describes(market, ranks, school, intakes[school])
   } by {
-    heap_root_is_minimum(held[school].items(), is_behind)
     at_the_end(market, ranks, school, held[school].items(), intakes[school])
   }
 
   shortfalls = find_shortfalls(market.seats, intakes)
   if not shortfalls.is_empty() {
-    prove is_fair(market, ranks)
-      and is_unbeaten(market, ranks)
-      and lists_shortfalls(market, ranks, shortfalls)
     prove every other: List<Size> {
       if is_fair(market, other) { not fits_quotas(market, other) }
     } by {

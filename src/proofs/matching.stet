@@ -114,11 +114,6 @@ proof fn admitted_changes(market: Market, before: [Size], after: [Size], child: 
   )
 }
 
-proof fn at_the_start(market: Market, ranks: [Size], school: Int, held: [Standing]) {
-  require ranks.size == 0, held.size == 0, 0 <= school < market.seats.size
-  claim holds_rightly(market, ranks, nobody, school, held)
-}
-
 proof fn after_entering(
   market: Market,
   before: [Size],
@@ -131,44 +126,6 @@ proof fn after_entering(
   claim holds_rightly(market, after, before.size, school, held)
 
   admitted_changes(market, before, after, before.size, school)
-  prove every child: Int {
-    every rank: Int {
-      missed(market, after, child, rank, school) == missed(market, before, child, rank, school)
-    }
-  }
-
-  prove every each: Standing {
-    is_held(market, after, before.size, school, each)
-      == is_held(market, before, nobody, school, each)
-  }
-}
-
-proof fn after_bystanding(
-  market: Market,
-  ranks: [Size],
-  moved: Int,
-  moving: Int,
-  school: Int,
-  held: [Standing],
-) {
-  require holds_rightly(market, ranks, moved, school, held)
-  require not is_placed(market, ranks, moved, school), not is_placed(market, ranks, moving, school)
-  claim holds_rightly(market, ranks, moving, school, held)
-}
-
-proof fn after_taking_in(
-  market: Market,
-  ranks: [Size],
-  school: Int,
-  before: [Standing],
-  after: [Standing],
-  applicant: Standing,
-) {
-  require 0 <= school < market.seats.size
-  require holds_rightly(market, ranks, applicant.child, school, before)
-  require is_held(market, ranks, nobody, school, applicant)
-  require takes_in(before, after, market.seats[school], applicant)
-  claim holds_rightly(market, ranks, nobody, school, after)
 }
 
 proof fn after_turning_away(
@@ -187,12 +144,6 @@ proof fn after_turning_away(
   claim is_held(market, ranks, nobody, school, last)
   claim may_refuse(after, market.seats[school], last.group, last.child)
   claim holds_rightly(market, ranks, last.child, school, after)
-
-  prove after.count_of(last) == 0
-  prove last == applicant or before.count_of(last) > 0
-  prove if last == applicant {
-    every each: Standing { after.count_of(each) == before.count_of(each) }
-  }
 }
 
 proof fn after_moving_on(
@@ -212,19 +163,6 @@ proof fn after_moving_on(
   }
 
   claim holds_rightly(market, after, child, school, held)
-
-  admitted_changes(market, before, after, child, school)
-  prove every each: Standing {
-    is_held(market, after, child, school, each) == is_held(market, before, child, school, each)
-  }
-
-  prove every other: Int {
-    every rank: Int {
-      if missed(market, after, other, rank, school) {
-        missed(market, before, other, rank, school) or (other == child and rank == before[child])
-      }
-    }
-  }
 }
 
 proof fn placed_is_held(
@@ -251,30 +189,7 @@ proof fn at_the_end(market: Market, ranks: [Size], school: Int, held: [Standing]
     if is_placed(market, ranks, child, school) {
       held.count_of(Standing { group: group_of(market, ranks, child), child }) > 0
     }
-  } by {
-    placed_is_held(market, ranks, nobody, school, held, child)
   }
-
-  if held.size > 0 { prove held.count_of(held[0]) > 0 }
-}
-
-proof fn count_is_monotone(items: [Int], narrow: fn(Int) -> Bool, wide: fn(Int) -> Bool) {
-  require every item in items { not narrow(item) or wide(item) }
-  claim items.count(narrow) <= items.count(wide)
-}
-
-proof fn admits_at_least(market: Market, ranks: [Size], other: [Size], school: Int) {
-  require every child: Int {
-    not is_placed(market, ranks, child, school) or is_placed(market, other, child, school)
-  }
-
-  claim admitted(market, ranks, school) <= admitted(market, other, school)
-
-  count_is_monotone(
-    range_list(0, market.choices.size),
-    child => is_placed(market, ranks, child, school),
-    child => is_placed(market, other, child, school),
-  )
 }
 
 // Gale and Shapley's argument. If some fair match gave `last` this school, it would also have to
@@ -302,11 +217,8 @@ proof fn no_fair_match_admits(
     } by {
       if child != last.child {
         placed_is_held(market, ranks, last.child, school, held, child)
-        prove not missed(market, other, child, ranks[child], school)
       }
     }
-
-    admits_at_least(market, ranks, other, school)
   }
 }
 
@@ -340,26 +252,13 @@ proof fn shortfall_is_unavoidable(market: Market, ranks: [Size], other: List<Siz
   require 0 <= school < market.seats.size, admitted(market, ranks, school) > market.seats[school]
   claim admitted(market, other, school) >= admitted(market, ranks, school)
 
-  prove is_fair_at(market, ranks, school) and is_fair_at(market, other, school)
   prove every child: Int {
     if is_placed(market, ranks, child, school) { is_placed(market, other, child, school) }
-  } by {
-    prove not missed(market, other, child, ranks[child], school)
   }
-
-  admits_at_least(market, ranks, other, school)
-}
-
-spec fn most_moves(market: Market, children: Int) -> Int {
-  range_list(0, children)
-    .sum(child => if 0 <= child < market.choices.size { market.choices[child].size } else { 0 })
 }
 
 // Each move uses up one of the choices, which is why the moves come to an end.
-proof fn moves_are_limited(market: Market, ranks: [Size]) {
-  require ranks.size <= market.choices.size,
-    every child, rank in ranks { rank <= market.choices[child].size }
-  claim ranks.sum() <= most_moves(market, ranks.size)
-
-  if ranks.size > 0 { moves_are_limited(market, ranks[..ranks.size - 1]) }
+spec fn most_moves(market: Market, children: Int) -> Int {
+  range_list(0, children)
+    .sum(child => if 0 <= child < market.choices.size { market.choices[child].size } else { 0 })
 }
