@@ -20,3 +20,21 @@
 6. If the quotas can't cover the guarantees, no match is issued, and every school that is short is
    named with the number of seats that it lacks. A match is never refused if one keeps rules 1 to 3.
 7. What a family is told is true, and names no other child.
+
+## Other rules that a user would notice
+- Ids and group names have to match exactly, including their case. Column names may be in any case.
+  Spaces around a cell are dropped, and empty rows are skipped.
+- Nothing is guessed. These all stop the run: a school or a group that's listed twice, a gap or a tie
+  in a child's ranks, a school that a child ranks twice, a control character in a cell that is read,
+  and a school, a group or a child that the other files don't have.
+- So a child has to rank at least one school to take part, even with a sibling guarantee.
+- The files are checked in the order schools, choices, priorities, and a run stops at the first that
+  has mistakes.
+- A school can't list a group of its own called "sibling" or "siblings", in any case.
+- Any other group is ignored at a school that the child didn't rank.
+- A child with siblings at several schools counts toward a shortfall only at the first on their list.
+- Twins who apply together are two separate children, and may get different schools.
+- `match` notes each school that has more guarantees than seats, when they fit all the same.
+- The seed is required, can't be blank or have a control character, and is used exactly as given.
+- Children are printed in the byte order of their ids, unless `explain` names them.
+- A cell of the match that a spreadsheet would run as a formula, such as `=1+1`, gets a `'` before it.
