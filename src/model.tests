@@ -1,0 +1,230 @@
+// A slow, plain model of the whole program, for generated towns. It follows the words of SPEC.md
+// and README.md, and calls none of the program's code.
+import codec
+import random
+import sha256
+
+pub type SchoolName = ash | elm | oak | yew
+pub type GroupName = sibling | staff | near | twin
+
+// `groups` may repeat a school, or name one that isn't in `wishes`.
+pub data Family { wishes: List<SchoolName>, groups: List<(SchoolName, GroupName)> }
+  where wishes.size > 0, groups.size <= 3
+
+pub type Seats = Int where 0 <= it <= 4
+pub data Town { seats: [Seats; 4], families: List<Family> } where families.size <= 12
+
+// The texts of the three files.
+pub data Files { schools: Text, choices: Text, priorities: Text }
+
+// What `match` and `explain` should print. A refusal has only `notes`.
+pub data Printed { table: Text = "", notes: Text, letters: List<Text> = [] }
+
+// The schools differ in their groups, so that a name from the wrong school's list shows.
+fn own_groups(school: SchoolName) -> List<GroupName> {
+  match school {
+    :ash => [:staff, :near, :twin]
+    :elm => [:twin, :staff]
+    :oak => [:near, :twin, :staff]
+    :yew => []
+  }
+}
+
+fn groups_at(school: SchoolName) -> List<GroupName> { [GroupName.sibling] + own_groups(school) }
+
+fn ranked(family: Family) -> List<SchoolName> {
+  var list = List<SchoolName>()
+  for school in family.wishes { list.push_unique(school) }
+  list
+}
+
+// Generated towns are mostly small and quiet. In this one, long lists compete for a few seats.
+pub fn crowded_town(number: u32) -> Town {
+  var rng = random.new(number), families = List<Family>()
+  for _ in 0..rng.between(6, 12) {
+    wishes = rng.sample(SchoolName.all, rng.between(1, 4))
+    groups =
+      List.filled_by(rng.below(4), _ => (SchoolName.all[rng.below(4)], GroupName.all[rng.below(4)]))
+    families.push(Family { wishes, groups })
+  }
+
+  Town { seats: [rng.below(4), rng.below(4), rng.below(4), rng.below(4)], families }
+}
+
+pub fn shuffled_files(town: Town, order: u32) -> Files {
+  var schools = SchoolName.all.map(school => {
+    groups = own_groups(school).map(group => "{group.name}").join(";")
+    "{school.name},{town.seats[Int(school)]},{groups}"
+  })
+
+  var choices = List<Text>(), priorities = List<Text>()
+  for child, family in town.families {
+    for at, school in ranked(family) { choices.push("c{child},{at + 1},{school.name}") }
+    for (school, group) in family.groups {
+      if groups_at(school).has(group) { priorities.push("{school.name},c{child},{group.name}") }
+    }
+  }
+
+  var rng = random.new(order)
+  rng.shuffle(edit schools)
+  rng.shuffle(edit choices)
+  rng.shuffle(edit priorities)
+  Files {
+    schools: "school,seats,groups\n" + schools.join("\n"),
+    choices: "child,rank,school\n" + choices.join("\n"),
+    priorities: "school,child,group\n" + priorities.join("\n"),
+  }
+}
+
+// `trying` is the index in `list` of the school that the child is applying to.
+data Pupil { id: Text, family: Family, list: List<SchoolName>, number: Int, trying: Int = 0 }
+
+fn ticket(seed: Str, id: Str) -> Text { codec.hex(sha256.sha256(concat([seed, ":", id]))) }
+
+fn enroll(town: Town, seed: Str) -> List<Pupil> {
+  tickets = List.filled_by(town.families.size, child => ticket(seed, "c{child}"))
+  var pupils = List<Pupil>()
+  for child, family in town.families {
+    var list = ranked(family)
+    for school in SchoolName.all {
+      if family.groups.has((school, :sibling)) { list.push_unique(school) }
+    }
+
+    number = 1 + tickets.count(other => other < tickets[child])
+    pupils.push(Pupil { id: "c{child}", family, list, number })
+  }
+
+  pupils.sorted_by(pupil => pupil.id[..])
+}
+
+fn Pupil.group(self, school: SchoolName) -> GroupName? {
+  groups_at(school).first_where(group => @family.groups.has((school, group)))
+}
+
+fn Pupil.priority(self, school: SchoolName) -> (Int, Int) {
+  (groups_at(school).find_where(group => @group(school) == group) else 99, @number)
+}
+
+// Returns the children who are at the school, with the highest priority first.
+fn roll(pupils: [Pupil], school: SchoolName) -> List<Pupil> {
+  applicants = pupils.filter(pupil => pupil.list.get(pupil.trying) == school)
+  applicants.sorted_by(pupil => pupil.priority(school))
+}
+
+// Plays rounds until nobody moves. A sibling stays even if there is no seat.
+fn settle(town: Town, edit pupils: List<Pupil>) {
+  loop {
+    var turned_away = List<Text>()
+    for school in SchoolName.all {
+      for position, pupil in roll(pupils, school) {
+        if position >= town.seats[Int(school)] and pupil.group(school) != GroupName.sibling {
+          turned_away.push(pupil.id)
+        }
+      }
+    }
+
+    if turned_away.is_empty() { return }
+    for edit pupil in pupils {
+      if turned_away.has(pupil.id) { pupil.trying += 1 }
+    }
+  }
+}
+
+fn seats_text(count: Int) -> Text {
+  if count == 1 { "1 seat" } else { "{count} seats" }
+}
+
+fn shortfalls(town: Town, pupils: [Pupil]) -> Text {
+  var text = ""
+  for school in SchoolName.all {
+    (has, needs) = (town.seats[Int(school)], roll(pupils, school).size)
+    if needs > has {
+      text.add("\n  {school.name} is {seats_text(needs - has)} short: ")
+      text.add("it has {has} and needs {needs}.")
+    }
+  }
+
+  text
+}
+
+fn row(pupil: Pupil) -> Text {
+  school = pupil.list.get(pupil.trying) else return "{pupil.id},,,,{pupil.number}\n"
+  choice = ranked(pupil.family).find(school).map(at => "{at + 1}") else "unranked"
+  "{pupil.id},{school.name},{choice},{pupil.group(school)?.name else ""},{pupil.number}\n"
+}
+
+fn summary(town: Town, pupils: [Pupil]) -> Text {
+  placed = SchoolName.all.sum(school => roll(pupils, school).size)
+  var text =
+    "Placed {placed} of {pupils.size} {if pupils.size == 1 { "child" } else { "children" }}."
+  for school in SchoolName.all {
+    seats = town.seats[Int(school)]
+    siblings = town.families.count(family => family.groups.has((school, :sibling)))
+    if siblings > seats {
+      text.add("\nNote: {school.name} has {siblings} sibling guarantee")
+      text.add("{if siblings == 1 { "" } else { "s" }} for {seats_text(seats)}, ")
+      text.add("and relies on children getting a school that they prefer.")
+    }
+  }
+
+  text
+}
+
+fn group_text(group: GroupName?) -> Text {
+  group.map(each => "the group \"{each.name}\"") else "no priority group"
+}
+
+fn verdict(town: Town, pupils: [Pupil], pupil: Pupil, at: Int) -> Text {
+  school = pupil.list[at]
+  group = pupil.group(school)
+  own_group = "\n  Your child is in {group_text(group)} there."
+  if at > pupil.trying { return "not needed." }
+  if at == pupil.trying and group == GroupName.sibling {
+    return "seat offered.\n  A sibling is enrolled there, so it is guaranteed."
+  }
+
+  if at == pupil.trying { return "seat offered.{own_group}" }
+
+  seats = town.seats[Int(school)]
+  if seats == 0 { return "no seat.\n  The school has no seats to offer." }
+
+  last = roll(pupils, school)[seats - 1]
+  cutoff = if last.group(school) == group {
+    "So is the last child admitted, whose lottery number is {last.number}."
+  } else {
+    "The last child admitted is in {group_text(last.group(school))}, which comes earlier."
+  }
+
+  "no seat.\n  The school filled its {seats_text(seats)} with children of higher priority."
+    + "{own_group}\n  {cutoff}"
+}
+
+fn letter(town: Town, seed: Str, pupils: [Pupil], pupil: Pupil) -> Text {
+  seat = pupil.list.get(pupil.trying).map(school => "a seat at {school.name}")
+  var text = "Result for {pupil.id}: {seat else "no seat at any school that you ranked"}.\n\n"
+  for at, school in pupil.list {
+    label = if pupil.family.wishes.has(school) { "Choice {at + 1}" } else { "Added for a sibling" }
+    text.add("{label}, {school.name}: {verdict(town, pupils, pupil, at)}\n")
+  }
+
+  text.add("\nYour child's lottery number is {pupil.number} of {pupils.size}. ")
+  text.add("Within a group, lower numbers go first.\nThe numbers follow the order of the tickets. ")
+  text + "Yours is the SHA-256 of \"{seed}:{pupil.id}\":\n  {ticket(seed, pupil.id)}\n"
+}
+
+pub fn printed(town: Town, seed: Str) -> Printed {
+  var pupils = enroll(town, seed)
+  settle(town, edit pupils)
+  short = shortfalls(town, pupils)
+  if not short.is_empty() {
+    return Printed {
+      notes: "No match is issued, because the quotas can't cover the sibling guarantees.{short}",
+    }
+  }
+
+  Printed {
+    table: "child,school,choice,group,lottery\n" + pupils.map(row).join(""),
+    notes: summary(town, pupils),
+    letters: pupils.map(pupil => letter(town, seed, pupils, pupil)),
+  }
+}
