@@ -1,5 +1,7 @@
 // These tests run the real main on a simulated machine.
+import shlex
 import server/scenarios { CommandResult, run_command, start_command, write_file }
+import ./model
 
 // With the seed "spring", the lottery's order is ben, cy, dee, ann.
 fn with_district(schools: Str, choices: Str, priorities: Str, scene: fn()) {
@@ -93,10 +95,55 @@ test "the office has to supply exactly one seed" with scenarios {
   with_district("", "", "", () => {
     expect run_command("match d --seed a").exit_code == 0
     refused = run_command(
-      each("match d", "match d --seed ''", "match d --seed 'a\r'", "match d --seed a --seed b")
+      each(
+        "match d",
+        "match d --seed ''",
+        "match d --seed ' '",
+        "match d --seed 'a\r'",
+        "match d --seed a --seed b",
+      )
     )
     expect refused.exit_code == 2 and refused.stdout == "" and refused.stderr.contains("--seed")
   })
+}
+
+// Runs both commands, and expects just what the model prints for this seed.
+fn expect_as_modeled(town: model.Town, seed: Str) {
+  files = model.shuffled_files(town, 1)
+  expected = model.printed(town, seed)
+  exit_code: u8 = if expected.table.is_empty() { 1 } else { 0 }
+  write_file("d/schools.csv", files.schools)
+  write_file("d/choices.csv", files.choices)
+  write_file("d/priorities.csv", files.priorities)
+  expect run_command(shlex.join(["match", "d", "--seed={seed}"]))
+    == CommandResult { exit_code, stdout: expected.table, stderr: expected.notes + "\n" }
+  expect run_command(shlex.join(["explain", "d", "--seed={seed}"])) == CommandResult {
+    exit_code,
+    stdout: expected.letters.join("\n---\n\n"),
+    stderr: if exit_code == 0 { "" } else { expected.notes + "\n" },
+  }
+}
+
+test "the seed is used exactly as given" with scenarios {
+  family = model.Family { wishes: [:ash], groups: [] }
+  town = model.Town { seats: [2; 4], families: List.filled(8, family) }
+  seeds: List<Text> = [
+    " spring",
+    "spring ",
+    "spring\u{a0}",
+    "Spring  DRAW",
+    "007",
+    "-1",
+    "a:b=c,\"d\"",
+    "\u{e9}t\u{e9}",
+    "e\u{301}te\u{301}",
+    "long".repeat(100),
+  ]
+  with_district("", "", "", () => for seed in seeds { expect_as_modeled(town, seed) })
+}
+
+test "both commands print what the model does" (town: u32, seed: Seed) with scenarios {
+  with_district("", "", "", () => expect_as_modeled(model.crowded_town(town), seed))
 }
 
 test "output that is lost exits with 3" with scenarios {
