@@ -86,6 +86,31 @@ test "mistakes in the priorities" {
     ]
 }
 
+test "no group of a school's own can pass for the siblings" {
+  name = each("sibling", "siblings", "SIBLING", "sibLings")
+  expect problems("Oak,1,staff; {name}\n")
+    == ["schools.csv:2: leave out \"{name}\": the group \"sibling\" is first at every school"]
+}
+
+test "ids and groups match only in the same case" {
+  expect problems(two_schools, "ann,1,Oak\n", "oak,ann,staff\nOak,Ann,staff\nOak,ann,Sibling\n")
+    == [
+      `priorities.csv:2: the school "oak" isn't in schools.csv`,
+      `priorities.csv:3: the child "Ann" isn't in choices.csv`,
+      `priorities.csv:4: "Oak" has no group "Sibling", only sibling; staff; walk zone`,
+    ]
+  district = read_rows("oak,1,Near;near\nOak,2,\n", "ann,1,Oak\nAnn,1,oak\n", "oak,Ann,near\n")
+  expect district.children == [
+    Child { id: "Ann", choices: [Choice { school: 1, group: 2 }], ranked: 1 },
+    Child { id: "ann", choices: [Choice { school: 0, group: 1 }], ranked: 1 },
+  ]
+}
+
+test "a run stops at the first file that has mistakes" {
+  expect problems(",1,\n", ",1,Oak\n", "Ash,,\n") == [`schools.csv:2: the school is blank`]
+  expect problems(two_schools, ",1,Oak\n", "Ash,,\n") == [`choices.csv:2: the child is blank`]
+}
+
 // Changes one byte of one file, or cuts the file off there.
 test "a damaged file is read or refused, and never panics" (position: u8, new_byte: u8?) {
   var files: List<Text> = [two_schools, "ann,1,Oak\nann,2,Elm\nben,1,Elm\n", "Oak,ben,sibling\n"]

@@ -91,6 +91,16 @@ test "bad input exits with 2, and there is no match" with scenarios {
   })
 }
 
+test "a file that isn't UTF-8 is refused" with scenarios {
+  with_district("Oak,1,\n", "", "", () => {
+    write_file("d/choices.csv", concat(["child,rank,school\nzo", [0xeb], ",1,Oak\n"]))
+    expect run_command("match d --seed spring") == CommandResult {
+      exit_code: 2,
+      stderr: "place-matcher: \"d/choices.csv\": it isn't UTF-8 text\n",
+    }
+  })
+}
+
 test "the office has to supply exactly one seed" with scenarios {
   with_district("", "", "", () => {
     expect run_command("match d --seed a").exit_code == 0
@@ -147,8 +157,8 @@ test "both commands print what the model does" (town: u32, seed: Seed) with scen
 }
 
 test "output that is lost exits with 3" with scenarios {
-  with_district("", "", "", () => {
-    process = start_command("match d --seed spring")
+  with_district("Oak,1,\n", "ann,1,Oak\n", "", () => {
+    process = start_command("{each("match", "explain")} d --seed spring")
     process.close_output()
     expect process.wait_for_exit(1m) == 3
   })
@@ -160,6 +170,7 @@ test "explain writes to the families that are named, or else to all" with scenar
     ben = run_command("explain d ben --seed spring").stdout
     expect ann.starts_with("Result for ann: no seat") and ben.starts_with("Result for ben: a seat")
     expect run_command("explain d --seed spring") == CommandResult { stdout: "{ann}\n---\n\n{ben}" }
+    expect run_command("explain d ben ann --seed spring").stdout == "{ben}\n---\n\n{ann}"
     id = each("al", "bea", "zed")
     expect run_command("explain d ann {id} --seed spring") == CommandResult {
       exit_code: 2,

@@ -25,3 +25,14 @@ test "every bad row is reported, up to one that isn't CSV" {
   expect read("a,b\nbad,1\n1,2\n\"x\ny\",3\n1,\"2\n")
     == ["2: refused", "4: a cell has a control character", "6: a quote isn't closed"]
 }
+
+test "it isn't guessed which column or cell was meant" {
+  expect read("a,b,A\n1,2,3\n") == ["1: two columns have the same name"]
+  expect read(each("a,b\n1\n", "a,b\n1,2,3\n"))
+    == ["2: a row has a different number of cells than the header"]
+}
+
+test "nothing that could forge a line or move the cursor is let in" {
+  char = each("\r", "\t", "\u{1b}", "\u{85}", "\u{2028}", "\u{202e}")
+  expect read("a,b\n1,\"x{char}y\"\n") == ["2: a cell has a control character"]
+}
