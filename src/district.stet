@@ -1,4 +1,6 @@
 // The district's data, checked and put in an order that doesn't depend on the order of its rows.
+part rows, proofs/district
+
 import unicode
 import ./matching { Choice, Group, sibling_group }
 import ./sheet { BadInput, BadRow, Problem }
@@ -10,7 +12,25 @@ pub const priorities_file: Str = "priorities.csv"
 const sibling_name: Str = "sibling"
 
 // Both lists are sorted by id, and a Choice's school is an index into `schools`.
-pub data District { schools: List<School>, children: List<Child> }
+pub type District { pub readonly schools: List<School>, pub readonly children: List<Child> }
+  claim @children.strictly_sorted((a, b) => a.id < b.id)
+  claim every child in @children {
+    every choice in child.choices { choice.school < @schools.size }
+  }
+
+// A district, and the rows that it was read from. These terms are defined in rows.stet.
+pub type Reading {
+  pub readonly district: District,
+  school_rows: Rows,
+  choice_rows: Rows,
+  priority_rows: Rows,
+}
+  claim lists_schools(@school_rows, @district.schools)
+  claim lists_children(@choice_rows, @district.schools, @district.children)
+  claim names_are_known(@priority_rows, @district.schools, @district.children)
+  claim every child in @district.children {
+    has_priorities(@priority_rows, @district.schools, child) and adds_in_order(child)
+  }
 
 // `groups` has the names of the priority groups, best first, beginning with the siblings.
 pub data School { id: Text, seats: Size, groups: List<Text> }
@@ -22,18 +42,29 @@ pub data Child { id: Text, choices: List<Choice>, ranked: Size }
 pub fn School.ungrouped(self) -> Group { @groups.size }
 
 // Reads the texts of the three files, and fails with the problems of the first that has any.
-pub fn read(schools_text: Str, choices_text: Str, priorities_text: Str) -> District {
-  schools = read_schools(schools_text)
-  var children = read_choices(choices_text, schools)
-  read_priorities(priorities_text, schools, edit children)
-  District { schools, children }
+pub fn read(schools_text: Str, choices_text: Str, priorities_text: Str) -> Reading {
+  (schools, school_rows) = read_schools(schools_text)
+  (applicants, choice_rows) = read_choices(choices_text, schools)
+  var children = applicants
+  priority_rows = read_priorities(priorities_text, schools, edit children)
+  Reading { district: District { schools, children }, school_rows, choice_rows, priority_rows }
 }
 
 fn refusal(message: Str) -> BadRow { BadRow { message } }
 
-fn read_schools(text: Str) -> List<School> {
-  var schools = List<School>(), lines = Map<Text, Size>()
+fn read_schools(text: Str) -> (List<School>, Rows) {
+  claim if succeeds { lists_schools(result.1, result.0) }
+
+  var schools = List<School>(), lines = Map<Text, Size>(), seen = no_rows()
   sheet.for_each_row(schools_file, text, ["school", "seats", "groups"], (line, cells) => {
+    invariant schools.all_distinct(school => school.id)
+    invariant every school in schools { lines.has(school.id) }
+    invariant schools.size <= seen.size
+    invariant if schools.size == seen.size {
+      every at, row in seen { is_school_of(row, schools[at]) }
+    }
+
+    note_row(edit seen, cells)
     id = cells[0]
     if id.is_empty() { fail refusal("the school is blank") }
     if lines.get(id) is some(first) { fail refusal("\"{id}\" is already on line {first}") }
@@ -43,13 +74,16 @@ fn read_schools(text: Str) -> List<School> {
     schools.push(School { id, seats, groups: parse_groups(cells[2]) })
   })
 
+  prove schools.size == seen.size
   schools.sort_by(school => school.id[..])
-  schools
+  (schools, seen)
 }
 
 fn parse_count(cell: Str) -> Size? { Size.of(try cell.parse_digits(10)) }
 
 fn parse_groups(cell: Str) -> List<Text> {
+  claim if succeeds { result.size > 0 and result[0] == sibling_name }
+
   var groups: List<Text> = [sibling_name]
   if cell.is_empty() { return groups }
   for part in cell.split(';') {
@@ -69,6 +103,8 @@ fn parse_groups(cell: Str) -> List<Text> {
 }
 
 fn index_schools(schools: [School]) -> Map<Text, Size> {
+  claim every id, at in result { at < schools.size and schools[at].id == id }
+
   var index = Map<Text, Size>()
   for at, school in schools { index[school.id] = at }
   index
@@ -80,18 +116,44 @@ fn find_school(index: Map<Text, Size>, id: Str) -> Size {
 
 data ChoiceRow { rank: Size, school: Size, line: Size }
 
-fn read_choices(text: Str, schools: [School]) -> List<Child> {
+fn read_choices(text: Str, schools: [School]) -> (List<Child>, Rows) {
+  claim if succeeds { lists_children(result.1, schools, result.0) }
+  claim if succeeds {
+    every child in result.0 { has_no_groups(schools, child) }
+  }
+
   school_index = index_schools(schools)
-  var rows_by_child = Map<Text, List<ChoiceRow>>()
+  var rows_by_child = Map<Text, List<ChoiceRow>>(), seen = no_rows()
+  spec var kept = 0  // This falls behind `seen` for good if a row is refused.
   sheet.for_each_row(choices_file, text, ["child", "rank", "school"], (line, cells) => {
+    invariant kept <= seen.size
+    invariant if kept == seen.size { gathers(seen, schools, rows_by_child) }
+
+    note_row(edit seen, cells)
     if cells[0].is_empty() { fail refusal("the child is blank") }
     rank = parse_rank(cells[1]) else fail refusal("\"{cells[1]}\" isn't a rank, such as 1 or 2")
     school = find_school(school_index, cells[2])
     rows_by_child.get_or_insert(cells[0], []).push(ChoiceRow { rank, school, line })
+    spec kept += 1
   })
+
+  prove kept == seen.size
+  prove gathers(seen, schools, rows_by_child)
 
   var children = List<Child>(), problems = List<Problem>()
   for id, unsorted in rows_by_child {
+    invariant children.all_distinct(child => child.id)
+    invariant every child in children { not _rest.has(child.id) }
+    invariant every key, _ in rows_by_child {
+      _rest.has(key) or any child in children { child.id == key }
+    }
+
+    invariant if problems.is_empty() {
+      every child in children {
+        has_ranking(seen, schools, child) and has_no_groups(schools, child)
+      }
+    }
+
     rows = unsorted.sorted_by(row => row.rank)
     if ranking_problem(id, rows, schools) is some(problem) { problems.push(problem) }
     choices = rows.map(row => Choice { school: row.school, group: schools[row.school].ungrouped() })
@@ -103,7 +165,7 @@ fn read_choices(text: Str, schools: [School]) -> List<Child> {
   }
 
   children.sort_by(child => child.id[..])
-  children
+  (children, seen)
 }
 
 fn parse_rank(cell: Str) -> Size? {
@@ -114,6 +176,12 @@ fn parse_rank(cell: Str) -> Size? {
 // A child's rows, sorted by rank, have to count up from 1 and name different schools. A gap is
 // refused because it usually means that a row was lost, or that the child's id is mistyped in one.
 fn ranking_problem(child: Str, rows: [ChoiceRow], schools: [School]) -> Problem? {
+  claim if result is none {
+    every at, row in rows { row.rank == at + 1 }
+  }
+
+  claim if result is none { rows.all_distinct(row => row.school) }
+
   var seen = Set<Size>()
   for at, row in rows {
     message = if row.rank <= at {
@@ -132,12 +200,36 @@ fn ranking_problem(child: Str, rows: [ChoiceRow], schools: [School]) -> Problem?
   none
 }
 
-fn read_priorities(text: Str, schools: [School], edit children: List<Child>) {
+fn read_priorities(text: Str, schools: [School], edit children: List<Child>) -> Rows {
+  proved require schools.all_distinct(school => school.id), children.all_distinct(child => child.id)
+  proved require every school in schools { school.groups.size > 0 }
+  proved require every child in children { has_no_groups(schools, child) and has_valid_list(child) }
+
+  claim if succeeds { keeps_rankings(old children, children) }
+  claim if succeeds { names_are_known(result, schools, old children) }
+  claim if succeeds {
+    every child in children {
+      has_priorities(result, schools, child) and adds_in_order(child)
+    }
+  }
+
   school_index = index_schools(schools)
   var child_index = Map<Text, Size>()
   for at, child in children { child_index[child.id] = at }
 
+  var seen = no_rows()
+  spec var kept = 0
   sheet.for_each_row(priorities_file, text, ["school", "child", "group"], (_, cells) => {
+    invariant kept <= seen.size
+    invariant keeps_rankings(old children, children)
+    invariant every id, at in child_index { at < children.size and children[at].id == id }
+    invariant if kept == seen.size { names_are_known(seen, schools, old children) }
+    invariant if kept == seen.size {
+      every child in children { has_priorities(seen, schools, child) }
+    }
+
+    spec (earlier, before) = (seen, children)
+    note_row(edit seen, cells)
     school = find_school(school_index, cells[0])
     child = child_index.get(cells[1])
       else fail refusal("the child \"{cells[1]}\" isn't in {choices_file}")
@@ -145,16 +237,53 @@ fn read_priorities(text: Str, schools: [School], edit children: List<Child>) {
     group = groups.find_where(name => name == cells[2])
       else fail refusal("\"{cells[0]}\" has no group \"{cells[2]}\", only {groups.join("; ")}")
     children[child].join_group(school, group)
+    prove every at in 0..children.size {
+      if kept == earlier.size { has_priorities(seen, schools, children[at]) }
+    } by {
+      after_priority_row(
+        earlier,
+        seen,
+        schools,
+        before[at],
+        children[at],
+        children[child].id,
+        school,
+        group,
+      )
+    }
+
+    spec kept += 1
   })
 
-  // The added schools came in the order of the rows, which mustn't decide anything.
-  for edit child in children {
-    child.choices[child.ranked..].sort_by(choice => choice.school)
+  prove kept == seen.size
+
+  for at, edit child in children {
+    invariant keeps_rankings(old children, children)
+    invariant every each in children { has_priorities(seen, schools, each) }
+    invariant every done in 0..at { adds_in_order(children[done]) }
+
+    child.sort_added_schools()
   }
+
+  seen
+}
+
+// The added schools came in the order of the rows, which mustn't decide anything.
+fn Child.sort_added_schools(edit self) {
+  proved require has_valid_list(self)
+  claim keeps_ranking(old self, self) and adds_in_order(self)
+  claim every choice in @choices { (old @choices).has(choice) }
+  claim every choice in old @choices { @choices.has(choice) }
+  claim every at in @ranked..@choices.size { (old @choices)[@ranked..].has(@choices[at]) }
+
+  @choices[@ranked..].sort_by(choice => choice.school)
 }
 
 // A child's best group counts. Only a guarantee matters at a school that the family didn't rank.
 fn Child.join_group(edit self, school: Size, group: Group) {
+  proved require has_valid_list(self)
+  claim keeps_ranking(old self, self) and joins(old self, self, school, group)
+
   if edit @choices.first_where(each => each.school == school) is some(choice) {
     choice.group = min(choice.group, group)
   } else if group == sibling_group {

@@ -5,7 +5,7 @@ fn read_rows(schools: Str, choices: Str, priorities: Str) -> District {
     "school,seats,groups\n{schools}",
     "child,rank,school\n{choices}",
     "school,child,group\n{priorities}",
-  )
+  ).district
 }
 
 fn problems(schools: Str, choices: Str = "", priorities: Str = "") -> List<Text> {

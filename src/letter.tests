@@ -7,7 +7,7 @@ fn letter_for(id: Str) -> Text {
     "child,rank,school\nann,1,Ash\nann,2,Oak\nann,3,Elm\nann,4,Fir\nann,5,Yew\n"
       + "ben,1,Oak\ncy,1,Oak\ncy,2,Elm\ndee,1,Elm\n",
     "school,child,group\nOak,ben,staff\nOak,ann,near\nYew,dee,sibling\n",
-  )
+  ).district
   decided = outcome.decide(data, "spring")
   write(decided, decided.find(id) else panic("the test names a child who applied"))
 }

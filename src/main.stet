@@ -32,7 +32,7 @@ Lottery is cli.Cli { seed as "--seed SEED" }
 data Refused { exit_code: u8, message: Text }
 
 fn load(folder: Path) -> District {
-  district.read(
+  reading = district.read(
     io.read_text("{folder}/{district.schools_file}"),
     io.read_text("{folder}/{district.choices_file}"),
     io.read_text("{folder}/{district.priorities_file}"),
@@ -44,6 +44,8 @@ fn load(folder: Path) -> District {
 
     fail Refused { exit_code: exit_bad_input, message }
   }
+
+  reading.district
 }
 
 fn decide(folder: Path, seed: Str) -> Outcome {

@@ -5,7 +5,7 @@ import ./report
 
 fn printed(town: Town, seed: Str, order: u32) -> Printed {
   files = model.shuffled_files(town, order)
-  data = district.read(files.schools, files.choices, files.priorities)
+  data = district.read(files.schools, files.choices, files.priorities).district
   decided = decide(data, seed) catch e {
     return Printed { notes: report.refusal(data.schools, e.shortfalls) }
   }

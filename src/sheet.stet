@@ -31,6 +31,10 @@ pub fn for_each_row(file: Str, text: Str, columns: [Str], handle: fn(Size, [Str]
 }
 
 fn find_columns(file: Str, header: [Text], columns: [Str]) -> List<Size> {
+  claim if succeeds {
+    result.size == columns.size and every at, column in columns { header.get(result[at]) == column }
+  }
+
   var positions = List<Size>(), problems = List<Problem>()
   for column in columns {
     match header.find_where(name => name == column) {
@@ -46,6 +50,8 @@ fn find_columns(file: Str, header: [Text], columns: [Str]) -> List<Size> {
 
 // A line break or an escape in a name could forge a line of a report, so none is let in.
 fn pick_cells(row: [Text], positions: [Size]) -> List<Str> {
+  claim if succeeds { result.size == positions.size }
+
   var cells = List<Str>()
   for position in positions {
     cell = unicode.trim(row[position])
