@@ -32,6 +32,27 @@ pub type Reading {
     has_priorities(@priority_rows, @district.schools, child) and adds_in_order(child)
   }
 
+// Files that have the same rows, in any order, give the same district. Nothing else that is read
+// from them goes into a match or a letter.
+// - It's only tested that they are both accepted, or both refused.
+pub proof fn row_order_changes_nothing(a: Reading, b: Reading) {
+  require is_permutation(a.school_rows, b.school_rows)
+  require is_permutation(a.choice_rows, b.choice_rows)
+  require is_permutation(a.priority_rows, b.priority_rows)
+  claim a.district == b.district
+
+  same_schools(a.school_rows, b.school_rows, a.district.schools, b.district.schools)
+  prove every one in a.district.children { b.district.children.has(one) } by {
+    is_in_both(a, b, one)
+  }
+
+  prove every one in b.district.children { a.district.children.has(one) } by {
+    is_in_both(b, a, one)
+  }
+
+  same_members_sorted(a.district.children, b.district.children, (one, other) => one.id < other.id)
+}
+
 // `groups` has the names of the priority groups, best first, beginning with the siblings.
 pub data School { id: Text, seats: Size, groups: List<Text> }
 

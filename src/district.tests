@@ -1,3 +1,5 @@
+import random
+
 const two_schools: Str = "Oak,2,staff; walk zone\nElm,0,\n"
 
 fn read_rows(schools: Str, choices: Str, priorities: Str) -> District {
@@ -109,6 +111,50 @@ test "ids and groups match only in the same case" {
 test "a run stops at the first file that has mistakes" {
   expect problems(",1,\n", ",1,Oak\n", "Ash,,\n") == [`schools.csv:2: the school is blank`]
   expect problems(two_schools, ",1,Oak\n", "Ash,,\n") == [`choices.csv:2: the child is blank`]
+}
+
+// Every list of up to three rows is tried, and so every order of them.
+test "choices are accepted just if each child's ranks count up from 1, at different schools" {
+  var kinds = List<(Int, Int, Int)>()
+  for number in 0..18 { kinds.push((number % 2, 1 + number / 2 % 3, number / 6)) }
+  for number in 0..19 * 19 * 19 {
+    rows = [number % 19, number / 19 % 19, number / 361].filter_map(at => kinds.get(at))
+    is_valid = [0, 1].all(child => {
+      own = rows.filter(row => row.0 == child)
+      own.map(row => row.1).sorted() == List.filled_by(own.size, at => at + 1)
+        and Set.of(own.map(row => row.2)).size == own.size
+    })
+
+    choices = rows.map(((child, rank, school)) => "c{child},{rank},s{school}\n").join("")
+    expect problems("s0,1,\ns1,1,\ns2,1,\n", choices).is_empty() == is_valid
+  }
+}
+
+test "one more row is accepted or refused wherever it stands" (order: u32) {
+  var files: List<List<Text>> = [
+    ["Oak,2,staff", "Elm,1,", "Ash,0,near"],
+    ["ann,1,Oak", "ann,2,Elm", "ben,1,Elm"],
+    ["Oak,ann,staff", "Ash,ann,sibling", "Oak,ben,sibling"],
+  ]
+  extras: List<(Int, Text, Bool)> = [
+    (0, "Oak,2,staff", false),
+    (0, "Oak,3,staff", false),
+    (0, "Yew,x,", false),
+    (0, "Yew,1,", true),
+    (1, "ann,1,Oak", false),
+    (1, "ann,4,Ash", false),
+    (1, "ann,3,Ash", true),
+    (2, "Ash,ann,staff", false),
+    (2, "Ash,cy,sibling", false),
+    (2, "Ash,ann,near", true),
+    (2, "Ash,ann,sibling", true),
+  ]
+  (file, row, is_accepted) = extras[each(0..extras.size)]
+  files[file].push(row)
+  var rng = random.new(order)
+  for edit rows in files { rng.shuffle(edit rows) }
+  texts = files.map(rows => rows.join("\n"))
+  expect problems(texts[0], texts[1], texts[2]).is_empty() == is_accepted
 }
 
 // Changes one byte of one file, or cuts the file off there.
