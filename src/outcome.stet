@@ -26,12 +26,7 @@ pub fn Outcome.find(self, id: Str) -> read Placement? {
 pub fn lottery_number(drawn: Size) -> Int { drawn + 1 }
 
 pub fn decide(data: District, seed: Str) -> Outcome {
-  var positions = Map<Text, Size>()
-  for position, id in lottery.draw(seed, data.children.map(child => child.id)) {
-    positions[id] = position
-  }
-
-  drawn = data.children.map(child => positions.get(child.id) else panic("every child is drawn"))
+  drawn = lottery.positions(seed, data.children.map(child => child.id))
   var choices = List.filled(drawn.size, List<Choice>())
   for at, child in data.children { choices[drawn[at]] = child.choices }
 
