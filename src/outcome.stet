@@ -1,7 +1,9 @@
 // Draws the lottery for a district, runs the match, and puts the names back on its result.
+part promises, proofs/outcome
+
 import ./district { Child, District, School }
 import ./lottery
-import ./matching { Choice, Intake, Market }
+import ./matching { Choice, Intake, Market, QuotasTooSmall, Shortfall, sibling_group }
 
 // `placements` is sorted by the child's id, and `intakes` has an item for each of `schools`.
 pub data Outcome {
@@ -25,16 +27,65 @@ pub fn Outcome.find(self, id: Str) -> read Placement? {
 // Families see the lottery counted from 1.
 pub fn lottery_number(drawn: Size) -> Int { drawn + 1 }
 
-pub fn decide(data: District, seed: Str) -> Outcome {
-  drawn = lottery.positions(seed, data.children.map(child => child.id))
+// Numbers the children by their positions in the lottery, which is how `assign` breaks ties.
+fn market_of(data: District, drawn: [Size]) -> Market {
+  proved require drawn.size == data.children.size and is_numbering(drawn)
+  claim is_market_of(data, drawn, result)
+
   var choices = List.filled(drawn.size, List<Choice>())
   for at, child in data.children { choices[drawn[at]] = child.choices }
+  Market { seats: data.schools.map(school => school.seats), choices }
+}
 
-  assignment = matching.assign(Market { seats: data.schools.map(school => school.seats), choices })
+pub fn decide(data: District, seed: Str) -> Outcome {
+  // Each child gets their own result back, with the lottery number that their ticket gives them.
+  claim if succeeds {
+    result.seed == seed
+      and result.schools == data.schools
+      and result.placements.map(each => each.child) == data.children
+  }
+
+  claim if succeeds {
+    lottery.is_draw(
+      seed,
+      data.children.map(child => child.id),
+      result.placements.map(each => each.drawn),
+    )
+  }
+
+  // These terms are defined in promises.stet.
+  claim if succeeds { is_just(data, seed, ranks_of(result)) }
+  claim if succeeds { is_within_quotas(data, ranks_of(result)) }
+  claim if succeeds { is_best(data, seed, ranks_of(result)) }
+
+  // A refusal is never needless, and its shortfalls are those of the best just match.
+  claim if fails {
+    every other: List<Size> {
+      not (is_just(data, seed, other) and is_within_quotas(data, other))
+    }
+  }
+
+  claim if fails QuotasTooSmall { shortfalls } {
+    any best: List<Size> {
+      is_just(data, seed, best)
+        and is_best(data, seed, best)
+        and are_shortfalls(data, best, shortfalls)
+    }
+  }
+
+  drawn = lottery.positions(seed, data.children.map(child => child.id))
+  market = market_of(data, drawn)
+  prove follows_tickets(data, seed, drawn)
+  assignment = matching.assign(market) catch e {
+    proof refusal_carries_over(data, seed, drawn, market, e.shortfalls)
+    fail e
+  }
+
   var placements = List<Placement>()
   for at, child in data.children {
     placements.push(Placement { child, drawn: drawn[at], rank: assignment.ranks[drawn[at]] })
   }
 
+  proof carries_over(data, seed, drawn, market, assignment.ranks, placements.map(each => each.rank))
   Outcome { seed, schools: data.schools, intakes: assignment.intakes, placements }
 }

@@ -1,0 +1,98 @@
+// The rules of a match again, as a family would check them in an appeal: by ids and tickets, with
+// no renumbering. None of this runs. `ranks` has an item for each of the district's children, which
+// is the index of the choice that they got, or the size of their list if they got none.
+part of outcome
+
+pub spec fn ranks_of(decided: Outcome) -> [Size] { decided.placements.map(each => each.rank) }
+
+// The choice that the child got, if any.
+pub spec fn seat_of(data: District, ranks: [Size], child: Int) -> Choice? {
+  if 0 <= child < ranks.size and child < data.children.size {
+    data.children[child].choices.get(ranks[child])
+  } else {
+    none
+  }
+}
+
+pub spec fn attends(data: District, ranks: [Size], child: Int, school: Int) -> Bool {
+  seat_of(data, ranks, child) is some(seat) and seat.school == school
+}
+
+pub spec fn enrollment(data: District, ranks: [Size], school: Int) -> Int {
+  range_list(0, data.children.size).count(child => attends(data, ranks, child, school))
+}
+
+// Whether this child, at the school that they got, has priority over a rival in some group there.
+pub spec fn is_ahead(
+  data: District,
+  seed: [u8],
+  ranks: [Size],
+  child: Int,
+  rival: [u8],
+  group: Int,
+) -> Bool {
+  seat_of(data, ranks, child) is some(seat)
+    and (seat.group < group
+      or (seat.group == group and lottery.wins(seed, data.children[child].id, rival)))
+}
+
+// A child may only miss a school if they have no sibling there, it's full, and everybody in it has
+// higher priority.
+pub spec fn may_miss(
+  data: District,
+  seed: [u8],
+  ranks: [Size],
+  child: [u8],
+  choice: Choice,
+) -> Bool {
+  choice.group != sibling_group
+    and choice.school < data.schools.size
+    and enrollment(data, ranks, choice.school) >= data.schools[choice.school].seats
+    and every other in 0..data.children.size {
+      if attends(data, ranks, other, choice.school) {
+        is_ahead(data, seed, ranks, other, child, choice.group)
+      }
+    }
+}
+
+// Nobody has grounds for an appeal. A school may be over its quota, if it has only siblings.
+pub spec fn is_just(data: District, seed: [u8], ranks: [Size]) -> Bool {
+  ranks.size == data.children.size
+    and (every at, child in data.children {
+      ranks[at] <= child.choices.size and every rank in 0..ranks[at] {
+        may_miss(data, seed, ranks, child.id, child.choices[rank])
+      }
+    })
+    and every at, school in data.schools {
+      enrollment(data, ranks, at) <= school.seats or every child in 0..data.children.size {
+        if seat_of(data, ranks, child) is some(seat) {
+          seat.school != at or seat.group == sibling_group
+        }
+      }
+    }
+}
+
+pub spec fn is_within_quotas(data: District, ranks: [Size]) -> Bool {
+  every at, school in data.schools { enrollment(data, ranks, at) <= school.seats }
+}
+
+// No just match gives any child a school that they prefer.
+pub spec fn is_best(data: District, seed: [u8], ranks: [Size]) -> Bool {
+  ranks.size == data.children.size and every other: List<Size> {
+    if is_just(data, seed, other) {
+      every at, rank in ranks { rank <= other[at] }
+    }
+  }
+}
+
+// The shortfalls name just the schools that are over their quotas, and say by how much.
+pub spec fn are_shortfalls(data: District, ranks: [Size], shortfalls: [Shortfall]) -> Bool {
+  (every each in shortfalls {
+    each.school < data.schools.size
+      and each.seats > 0
+      and each.seats == enrollment(data, ranks, each.school) - data.schools[each.school].seats
+  })
+    and every at, school in data.schools {
+      enrollment(data, ranks, at) <= school.seats or any each in shortfalls { each.school == at }
+    }
+}

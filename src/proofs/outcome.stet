@@ -1,0 +1,277 @@
+// Why what `assign` proves of children in lottery order is true of the district's own children.
+// `by_draw` is a match with the children in lottery order, and `by_id` is the same match in the
+// order of the district.
+part of outcome
+
+spec fn is_numbering(drawn: [Size]) -> Bool {
+  drawn.all_distinct(position => position) and (every position in drawn { position < drawn.size })
+}
+
+// The index of the child who has this position.
+spec fn holder(drawn: [Size], position: Int) -> Int {
+  opaque
+  drawn.find_where(each => each == position) else 0
+}
+
+proof fn has_holders(drawn: [Size]) {
+  require is_numbering(drawn)
+  claim every position in 0..drawn.size {
+    0 <= holder(drawn, position) < drawn.size and drawn[holder(drawn, position)] == position
+  }
+
+  pigeonhole_in_range(drawn, position => position, 0, drawn.size)
+}
+
+spec fn is_market_of(data: District, drawn: [Size], market: Market) -> Bool {
+  drawn.size == data.children.size
+    and is_numbering(drawn)
+    and market.seats.size == data.schools.size
+    and market.choices.size == drawn.size
+    and (every at, school in data.schools { market.seats[at] == school.seats })
+    and every at, child in data.children { market.choices[drawn[at]] == child.choices }
+}
+
+spec fn follows_tickets(data: District, seed: [u8], drawn: [Size]) -> Bool {
+  drawn.size == data.children.size and every at, child in data.children {
+    every other_at, other in data.children {
+      (drawn[at] < drawn[other_at]) == lottery.wins(seed, child.id, other.id)
+    }
+  }
+}
+
+spec fn is_same_match(drawn: [Size], by_draw: [Size], by_id: [Size]) -> Bool {
+  by_draw.size == drawn.size
+    and by_id.size == drawn.size
+    and every at, position in drawn { position < drawn.size and by_draw[position] == by_id[at] }
+}
+
+proof fn counted_once(numbers: [Int], number: Int) {
+  require numbers.all_distinct(each => each)
+  claim numbers.count_of(number) == Int(numbers.has(number))
+
+  if numbers.size > 0 { counted_once(numbers[..numbers.size - 1], number) }
+}
+
+proof fn covers_range(positions: [Int]) {
+  require positions.all_distinct(each => each),
+    every each in positions { 0 <= each < positions.size }
+  claim is_permutation(positions, range_list(0, positions.size))
+
+  all = range_list(0, positions.size)
+  pigeonhole_in_range(positions, each => each, 0, positions.size)
+  prove every each in positions { all[each] == each and all.has(each) }
+  prove every each in all { positions.has(each) }
+  prove every each in positions + all {
+    positions.count_of(each) == 1 and all.count_of(each) == 1
+  } by {
+    prove positions.has(each) and all.has(each)
+    counted_once(positions, each)
+    counted_once(all, each)
+  }
+}
+
+proof fn same_counts(
+  data: District,
+  drawn: [Size],
+  market: Market,
+  by_draw: [Size],
+  by_id: [Size],
+  school: Int,
+) {
+  require is_market_of(data, drawn, market), is_same_match(drawn, by_draw, by_id)
+  claim enrollment(data, by_id, school) == matching.admitted(market, by_draw, school)
+
+  all = range_list(0, drawn.size)
+  positions = all.map(at => Int(drawn[at]))
+  covers_range(positions)
+  permutation_sum(
+    positions,
+    all,
+    position => Int(matching.is_placed(market, by_draw, position, school)),
+  )
+  count_same(
+    all,
+    at => attends(data, by_id, at, school),
+    at => matching.is_placed(market, by_draw, drawn[at], school),
+  )
+}
+
+proof fn fair_is_just(
+  data: District,
+  seed: [u8],
+  drawn: [Size],
+  market: Market,
+  by_draw: [Size],
+  by_id: [Size],
+) {
+  require is_market_of(data, drawn, market),
+    follows_tickets(data, seed, drawn),
+    is_same_match(drawn, by_draw, by_id)
+  require matching.is_fair(market, by_draw)
+  claim is_just(data, seed, by_id)
+
+  prove every school in 0..data.schools.size {
+    enrollment(data, by_id, school) == matching.admitted(market, by_draw, school)
+  } by {
+    same_counts(data, drawn, market, by_draw, by_id, school)
+  }
+
+  prove every at in 0..drawn.size {
+    every school in 0..data.schools.size {
+      attends(data, by_id, at, school) == matching.is_placed(market, by_draw, drawn[at], school)
+    }
+  }
+
+  prove every at, child in data.children {
+    by_id[at] <= child.choices.size and every rank in 0..by_id[at] {
+      matching.missed(market, by_draw, drawn[at], rank, child.choices[rank].school)
+    }
+  }
+}
+
+proof fn just_is_fair(
+  data: District,
+  seed: [u8],
+  drawn: [Size],
+  market: Market,
+  by_draw: [Size],
+  by_id: [Size],
+) {
+  require is_market_of(data, drawn, market),
+    follows_tickets(data, seed, drawn),
+    is_same_match(drawn, by_draw, by_id)
+  require is_just(data, seed, by_id)
+  claim matching.is_fair(market, by_draw)
+
+  has_holders(drawn)
+  prove every school in 0..data.schools.size {
+    enrollment(data, by_id, school) == matching.admitted(market, by_draw, school)
+  } by {
+    same_counts(data, drawn, market, by_draw, by_id, school)
+  }
+
+  prove every position in 0..drawn.size {
+    market.choices[position] == data.children[holder(drawn, position)].choices
+      and by_draw[position] == by_id[holder(drawn, position)]
+  }
+
+  prove every position in 0..drawn.size {
+    every school in 0..data.schools.size {
+      attends(data, by_id, holder(drawn, position), school)
+        == matching.is_placed(market, by_draw, position, school)
+    }
+  }
+
+  prove every school in 0..data.schools.size { matching.is_fair_at(market, by_draw, school) }
+}
+
+spec fn in_draw_order(drawn: [Size], by_id: [Size]) -> [Size] {
+  range_list(0, drawn.size).map(position => by_id.get(holder(drawn, position)) else 0)
+}
+
+spec fn in_id_order(drawn: [Size], by_draw: [Size]) -> [Size] {
+  drawn.map(position => by_draw.get(position) else 0)
+}
+
+// Each just match is one of those that `assign` has compared its own with.
+proof fn has_fair_twin(
+  data: District,
+  seed: [u8],
+  drawn: [Size],
+  market: Market,
+  by_id: List<Size>,
+) {
+  require is_market_of(data, drawn, market),
+    follows_tickets(data, seed, drawn),
+    is_just(data, seed, by_id)
+  claim any by_draw: List<Size> {
+    is_same_match(drawn, by_draw, by_id)
+      and matching.is_fair(market, by_draw)
+      and matching.fits_quotas(market, by_draw) == is_within_quotas(data, by_id)
+  }
+
+  has_holders(drawn)
+  twin = in_draw_order(drawn, by_id)
+  prove is_same_match(drawn, twin, by_id)
+  just_is_fair(data, seed, drawn, market, twin, by_id)
+  prove every school in 0..data.schools.size {
+    enrollment(data, by_id, school) == matching.admitted(market, twin, school)
+  } by {
+    same_counts(data, drawn, market, twin, by_id, school)
+  }
+}
+
+proof fn carries_over(
+  data: District,
+  seed: [u8],
+  drawn: [Size],
+  market: Market,
+  by_draw: [Size],
+  by_id: [Size],
+) {
+  require is_market_of(data, drawn, market),
+    follows_tickets(data, seed, drawn),
+    is_same_match(drawn, by_draw, by_id)
+  require matching.is_fair(market, by_draw), matching.is_unbeaten(market, by_draw)
+  claim is_just(data, seed, by_id) and is_best(data, seed, by_id)
+  claim every school in 0..data.schools.size {
+    enrollment(data, by_id, school) == matching.admitted(market, by_draw, school)
+  } by {
+    same_counts(data, drawn, market, by_draw, by_id, school)
+  }
+
+  fair_is_just(data, seed, drawn, market, by_draw, by_id)
+  prove every other: List<Size> {
+    if is_just(data, seed, other) {
+      every at, rank in by_id { rank <= other[at] }
+    }
+  } by {
+    has_fair_twin(data, seed, drawn, market, other)
+  }
+}
+
+proof fn refusal_carries_over(
+  data: District,
+  seed: [u8],
+  drawn: [Size],
+  market: Market,
+  shortfalls: [Shortfall],
+) {
+  require is_market_of(data, drawn, market), follows_tickets(data, seed, drawn)
+  require every other: List<Size> {
+    not (matching.is_fair(market, other) and matching.fits_quotas(market, other))
+  }
+
+  require any best: List<Size> {
+    matching.is_fair(market, best)
+      and matching.is_unbeaten(market, best)
+      and matching.lists_shortfalls(market, best, shortfalls)
+  }
+
+  claim every other: List<Size> {
+    if is_just(data, seed, other) { not is_within_quotas(data, other) }
+  } by {
+    has_fair_twin(data, seed, drawn, market, other)
+  }
+
+  claim any best: List<Size> {
+    is_just(data, seed, best)
+      and is_best(data, seed, best)
+      and are_shortfalls(data, best, shortfalls)
+  }
+
+  prove every by_draw: List<Size> {
+    if matching.is_fair(market, by_draw)
+        and matching.is_unbeaten(market, by_draw)
+        and matching.lists_shortfalls(market, by_draw, shortfalls) {
+      any best: List<Size> {
+        is_just(data, seed, best)
+          and is_best(data, seed, best)
+          and are_shortfalls(data, best, shortfalls)
+      }
+    }
+  } by {
+    carries_over(data, seed, drawn, market, by_draw, in_id_order(drawn, by_draw))
+    prove are_shortfalls(data, in_id_order(drawn, by_draw), shortfalls)
+  }
+}
