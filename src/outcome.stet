@@ -3,15 +3,16 @@ part promises, proofs/outcome
 
 import ./district { Child, District, School }
 import ./lottery
-import ./matching { Choice, Intake, Market, QuotasTooSmall, Shortfall, sibling_group }
+import ./matching { Choice, Intake, Market, QuotasTooSmall, Shortfall, Standing, sibling_group }
 
 // `placements` is sorted by the child's id, and `intakes` has an item for each of `schools`.
-pub data Outcome {
-  seed: Text,
-  schools: List<School>,
-  intakes: List<Intake>,
-  placements: List<Placement>,
+pub type Outcome {
+  pub readonly seed: Text,
+  pub readonly schools: List<School>,
+  pub readonly intakes: List<Intake>,
+  pub readonly placements: List<Placement>,
 }
+  claim @placements.strictly_sorted((a, b) => a.child.id < b.child.id)
 
 // `drawn` is how many children came before this one in the lottery, and `rank` is the index of the
 // choice that the child got, or the size of their list if they got none.
@@ -20,6 +21,10 @@ pub data Placement { child: Child, drawn: Size, rank: Size }
 pub fn Placement.seat(self) -> Choice? { @child.choices.get(@rank) }
 
 pub fn Outcome.find(self, id: Str) -> read Placement? {
+  // A family gets their own child's result, and every child who applied is found.
+  claim if result is some(found) { found.child.id == id and @placements.has(found) }
+  claim (result is not none) == @placements.any(each => each.child.id == id)
+
   placement = try @placements.get(@placements.partition_point(each => each.child.id < id))
   if placement.child.id == id { placement } else { none }
 }
@@ -58,6 +63,20 @@ pub fn decide(data: District, seed: Str) -> Outcome {
   claim if succeeds { is_within_quotas(data, ranks_of(result)) }
   claim if succeeds { is_best(data, seed, ranks_of(result)) }
 
+  // The cutoffs and the reasons that the letters are written from are true.
+  claim if succeeds {
+    result.intakes.size == data.schools.size
+      and every school, intake in result.intakes { is_cutoff(data, result, school, intake.last) }
+  }
+
+  claim if succeeds {
+    every placement in result.placements {
+      every rank, choice in placement.child.choices {
+        rank >= placement.rank or bears_out_letter(data, result, placement.drawn, choice)
+      }
+    }
+  }
+
   // A refusal is never needless, and its shortfalls are those of the best just match.
   claim if fails {
     every other: List<Size> {
@@ -86,6 +105,22 @@ pub fn decide(data: District, seed: Str) -> Outcome {
     placements.push(Placement { child, drawn: drawn[at], rank: assignment.ranks[drawn[at]] })
   }
 
-  proof carries_over(data, seed, drawn, market, assignment.ranks, placements.map(each => each.rank))
-  Outcome { seed, schools: data.schools, intakes: assignment.intakes, placements }
+  spec by_draw = assignment.ranks
+  decided = Outcome { seed, schools: data.schools, intakes: assignment.intakes, placements }
+  proof carries_over(data, seed, drawn, market, by_draw, ranks_of(decided))
+  prove every school, intake in decided.intakes {
+    is_cutoff(data, decided, school, intake.last)
+  } by {
+    cutoff_carries_over(data, drawn, market, by_draw, decided, school, intake)
+  }
+
+  prove every at, placement in decided.placements {
+    every rank, choice in placement.child.choices {
+      rank >= placement.rank or bears_out_letter(data, decided, placement.drawn, choice)
+    }
+  } by {
+    letter_is_borne_out(data, drawn, market, by_draw, decided, at)
+  }
+
+  decided
 }

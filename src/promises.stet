@@ -96,3 +96,31 @@ pub spec fn are_shortfalls(data: District, ranks: [Size], shortfalls: [Shortfall
       enrollment(data, ranks, at) <= school.seats or any each in shortfalls { each.school == at }
     }
 }
+
+// A school's cutoff is the group and the lottery position of a child who really is there, and whom
+// all of the others there are ahead of. It has none only if it admitted nobody.
+pub spec fn is_cutoff(data: District, decided: Outcome, school: Int, cutoff: Standing?) -> Bool {
+  ranks = ranks_of(decided)
+  last = cutoff else return enrollment(data, ranks, school) == 0
+  any at, placement in decided.placements {
+    seat_of(data, ranks, at) is some(seat)
+      and seat.school == school
+      and seat.group == last.group
+      and placement.drawn == last.child
+      and every other in 0..data.children.size {
+        if other != at and attends(data, ranks, other, school) {
+          is_ahead(data, decided.seed, ranks, other, placement.child.id, last.group)
+        }
+      }
+  }
+}
+
+// What a letter says of a school that the child missed: that it has no seats, or that it filled
+// them, down to an earlier group than the child's or a lower number in the same one.
+pub spec fn bears_out_letter(data: District, decided: Outcome, drawn: Int, choice: Choice) -> Bool {
+  school = data.schools.get(choice.school) else return false
+  intake = decided.intakes.get(choice.school) else return false
+  last = intake.last else return school.seats == 0
+  enrollment(data, ranks_of(decided), choice.school) == school.seats
+    and (last.group < choice.group or (last.group == choice.group and last.child < drawn))
+}

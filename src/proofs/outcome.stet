@@ -275,3 +275,67 @@ proof fn refusal_carries_over(
     prove are_shortfalls(data, in_id_order(drawn, by_draw), shortfalls)
   }
 }
+
+proof fn cutoff_carries_over(
+  data: District,
+  drawn: [Size],
+  market: Market,
+  by_draw: [Size],
+  decided: Outcome,
+  school: Int,
+  intake: Intake,
+) {
+  require is_market_of(data, drawn, market),
+    follows_tickets(data, decided.seed, drawn),
+    is_same_match(drawn, by_draw, ranks_of(decided))
+  require every at, placement in decided.placements {
+    placement.drawn == drawn[at] and placement.child == data.children[at]
+  }
+
+  require matching.describes(market, by_draw, school, intake)
+  claim is_cutoff(data, decided, school, intake.last)
+
+  same_counts(data, drawn, market, by_draw, ranks_of(decided), school)
+  has_holders(drawn)
+  prove every at in 0..drawn.size {
+    attends(data, ranks_of(decided), at, school)
+      == matching.is_placed(market, by_draw, drawn[at], school)
+  }
+
+  if intake.last is some(last) {
+    at = holder(drawn, last.child)
+    prove attends(data, ranks_of(decided), at, school)
+      and decided.placements[at].drawn == last.child
+  }
+}
+
+proof fn letter_is_borne_out(
+  data: District,
+  drawn: [Size],
+  market: Market,
+  by_draw: [Size],
+  decided: Outcome,
+  at: Int,
+) {
+  require is_market_of(data, drawn, market),
+    is_same_match(drawn, by_draw, ranks_of(decided)),
+    0 <= at < drawn.size
+  require matching.is_fair(market, by_draw), matching.fits_quotas(market, by_draw)
+  require decided.intakes.size == data.schools.size
+  require every school, intake in decided.intakes {
+    matching.describes(market, by_draw, school, intake)
+  }
+
+  require every school in 0..data.schools.size {
+    enrollment(data, ranks_of(decided), school) == matching.admitted(market, by_draw, school)
+  }
+
+  claim every rank, choice in data.children[at].choices {
+    rank >= decided.placements[at].rank or bears_out_letter(data, decided, drawn[at], choice)
+  }
+
+  prove every rank, choice in data.children[at].choices {
+    rank >= decided.placements[at].rank
+      or matching.missed(market, by_draw, drawn[at], rank, choice.school)
+  }
+}
