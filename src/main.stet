@@ -31,6 +31,35 @@ Lottery is cli.Cli { seed as "--seed SEED" }
 
 data Refused { exit_code: u8, message: Text }
 
+// The lottery is drawn once, from the seed exactly as it was given, and for the district just as it
+// was read.
+claim before outcome.decide(data, seed) {
+  not outcome.decide called
+    and (any cli.read<Command>(_, _, _, _, _) returned command { seed == seed_of(command) })
+    and any district.read(_, _, _) returned reading { data == reading.district }
+}
+
+// No match and no letter is printed after a refusal, or made from anything but what was decided.
+claim before io.write_stdout(_) { outcome.decide returned _ }
+
+claim before report.places(shown) {
+  any outcome.decide(_, _) returned decided { shown == decided }
+}
+
+claim before letter.write(shown, placement) {
+  any outcome.decide(_, _) returned decided {
+    shown == decided and decided.placements.has(placement)
+  }
+}
+
+claim never uses Stdout except [io.write_stdout, cli.read, cli.report]
+
+spec fn seed_of(command: Command) -> Text {
+  match command {
+    :match(_, lottery) | :explain(_, _, lottery) => lottery.seed
+  }
+}
+
 fn load(folder: Path) -> District {
   reading = district.read(
     io.read_text("{folder}/{district.schools_file}"),
