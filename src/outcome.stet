@@ -43,6 +43,9 @@ fn market_of(data: District, drawn: [Size]) -> Market {
 }
 
 pub fn decide(data: District, seed: Str) -> Outcome {
+  claim terminates
+  claim never panics
+
   // Each child gets their own result back, with the lottery number that their ticket gives them.
   claim if succeeds {
     result.seed == seed
@@ -62,6 +65,15 @@ pub fn decide(data: District, seed: Str) -> Outcome {
   claim if succeeds { is_just(data, seed, ranks_of(result)) }
   claim if succeeds { is_within_quotas(data, ranks_of(result)) }
   claim if succeeds { is_best(data, seed, ranks_of(result)) }
+
+  // The broken promise that would hurt most, said without any of the terms above.
+  claim if succeeds {
+    every placement in result.placements {
+      every rank, choice in placement.child.choices {
+        choice.group != sibling_group or placement.rank <= rank
+      }
+    }
+  }
 
   // The cutoffs and the reasons that the letters are written from are true.
   claim if succeeds {
