@@ -1,4 +1,5 @@
 import ./district
+import ./report
 
 // With the seed "spring", the lottery's order is ben, cy, dee, ann.
 fn letter_for(id: Str) -> Text {
@@ -41,6 +42,28 @@ test "a school that was added for a sibling isn't called a choice" {
   expect letter_for("dee").contains(
     "Added for a sibling, Yew: seat offered.\n  A sibling is enrolled there, so it is guaranteed.\n"
   )
+}
+
+// Generated towns have only four schools, with three groups at most.
+test "late choices and groups keep their own numbers and names" {
+  numbers = List.filled_by(12, at => at + 1)
+  groups = numbers.map(number => "g{number}").join(";")
+  data = district.read(
+    "school,seats,groups\n"
+      + numbers.map(number => "s{number},{Int(number > 10)},{groups}\n").join(""),
+    "child,rank,school\nben,1,s11\n" + numbers.map(number => "ann,{number},s{number}\n").join(""),
+    "school,child,group\ns11,ben,g10\ns11,ann,g11\ns12,ann,g12\n",
+  ).district
+  decided = outcome.decide(data, "spring")
+  expect report.places(decided).lines()[1..] == ["ann,s12,12,g12,2", "ben,s11,1,g10,1"]
+  expect write(decided, decided.placements[0]).contains("""
+    Choice 11, s11: no seat.
+      The school filled its 1 seat with children of higher priority.
+      Your child is in the group "g11" there.
+      The last child admitted is in the group "g10", which comes earlier.
+    Choice 12, s12: seat offered.
+      Your child is in the group "g12" there.
+    """)
 }
 
 test "a letter names no other child" {
