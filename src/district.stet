@@ -42,6 +42,8 @@ pub proof fn row_order_changes_nothing(a: Reading, b: Reading) {
   claim a.district == b.district
 
   same_schools(a.school_rows, b.school_rows, a.district.schools, b.district.schools)
+
+  // Each district has the other's children, and both lists are sorted.
   prove every one in a.district.children { b.district.children.has(one) } by {
     is_in_both(a, b, one)
   }

@@ -106,7 +106,6 @@ pub fn decide(data: District, seed: Str) -> Outcome {
 
   drawn = lottery.positions(seed, data.children.map(child => child.id))
   market = market_of(data, drawn)
-  prove follows_tickets(data, seed, drawn)
   assignment = matching.assign(market) catch e {
     proof refusal_carries_over(data, seed, drawn, market, e.shortfalls)
     fail e

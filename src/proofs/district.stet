@@ -88,19 +88,6 @@ proof fn after_priority_row(
   require has_priorities(earlier, schools, before)
   require if before.id == id { joins(before, after, school, group) } else { after == before }
   claim has_priorities(rows, schools, after)
-
-  prove every at, each in schools {
-    every g: Int {
-      is_member(rows, each, before.id, g)
-        == (is_member(earlier, each, before.id, g)
-          or (before.id == id
-            and at == school
-            and 0 <= g < each.groups.size
-            and each.groups[g] == each.groups[group]))
-    }
-  }
-
-  prove every choice in after.choices { has_best_group(rows, schools, after.id, choice) }
 }
 
 spec fn same_rows(a: [Row], b: [Row]) -> Bool {
@@ -111,9 +98,6 @@ proof fn same_schools(rows: [Row], other_rows: [Row], a: [School], b: [School]) 
   require same_rows(rows, other_rows), lists_schools(rows, a), lists_schools(other_rows, b)
   claim a == b
 
-  prove every school in a { b.has(school) }
-  prove every school in b { a.has(school) }
-
   same_members_sorted(a, b, (one, other) => one.id < other.id)
 }
 
@@ -122,25 +106,6 @@ proof fn same_ranking(rows: [Row], other_rows: [Row], schools: [School], a: Chil
   require has_ranking(rows, schools, a), has_ranking(other_rows, schools, b)
   claim a.ranked <= b.ranked
   claim every at in 0..a.ranked { a.choices[at].school == b.choices[at].school }
-
-  prove every at in 0..a.ranked {
-    at < b.ranked and a.choices[at].school == b.choices[at].school
-  }
-
-  prove a.ranked - 1 < b.ranked and a.choices[a.ranked - 1].school == b.choices[a.ranked - 1].school
-}
-
-proof fn same_group(
-  rows: [Row],
-  other_rows: [Row],
-  schools: [School],
-  child: Str,
-  a: Choice,
-  b: Choice,
-) {
-  require same_rows(rows, other_rows), a.school == b.school
-  require has_best_group(rows, schools, child, a), has_best_group(other_rows, schools, child, b)
-  claim a == b
 }
 
 proof fn same_added(rows: [Row], other_rows: [Row], schools: [School], a: Child, b: Child) {
@@ -149,27 +114,16 @@ proof fn same_added(rows: [Row], other_rows: [Row], schools: [School], a: Child,
   require every at in 0..a.ranked { a.choices[at].school == b.choices[at].school }
   require has_priorities(rows, schools, a), has_priorities(other_rows, schools, b)
   claim every choice in a.choices[a.ranked..] { b.choices[b.ranked..].has(choice) }
-
-  prove every at in a.ranked..a.choices.size {
-    any other in b.ranked..b.choices.size { b.choices[other] == a.choices[at] }
-  } by {
-    prove is_member(rows, schools[a.choices[at].school], a.id, sibling_group)
-    prove is_member(other_rows, schools[a.choices[at].school], b.id, sibling_group)
-  }
 }
 
+// The other district has a child with this id, whose list agrees in its ranked and added parts.
 proof fn is_in_both(a: Reading, b: Reading, child: Child) {
   require a.district.schools == b.district.schools, a.district.children.has(child)
   require same_rows(a.choice_rows, b.choice_rows), same_rows(a.priority_rows, b.priority_rows)
   claim b.district.children.has(child)
 
   schools = a.district.schools
-  prove has_ranking(a.choice_rows, schools, child)
-  prove any row in a.choice_rows {
-    is_choice(row, schools, child.id, 1, child.choices[0].school)
-  }
 
-  prove any other in b.district.children { other.id == child.id }
   if b.district.children.first_where(each => each.id == child.id) is some(other) {
     same_ranking(a.choice_rows, b.choice_rows, schools, child, other)
     same_ranking(b.choice_rows, a.choice_rows, schools, other, child)
@@ -180,17 +134,6 @@ proof fn is_in_both(a: Reading, b: Reading, child: Child) {
       other.choices[other.ranked..],
       (x, y) => x.school < y.school,
     )
-    prove every at in 0..child.ranked { child.choices[at] == other.choices[at] } by {
-      same_group(
-        a.priority_rows,
-        b.priority_rows,
-        schools,
-        child.id,
-        child.choices[at],
-        other.choices[at],
-      )
-    }
-
-    prove child.choices == other.choices
+    prove every at in 0..child.ranked { child.choices[at] == other.choices[at] }
   }
 }

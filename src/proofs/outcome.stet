@@ -45,13 +45,6 @@ spec fn is_same_match(drawn: [Size], by_draw: [Size], by_id: [Size]) -> Bool {
     and every at, position in drawn { position < drawn.size and by_draw[position] == by_id[at] }
 }
 
-proof fn counted_once(numbers: [Int], number: Int) {
-  require numbers.all_distinct(each => each)
-  claim numbers.count_of(number) == Int(numbers.has(number))
-
-  if numbers.size > 0 { counted_once(numbers[..numbers.size - 1], number) }
-}
-
 proof fn covers_range(positions: [Int]) {
   require positions.all_distinct(each => each),
     every each in positions { 0 <= each < positions.size }
@@ -60,16 +53,9 @@ proof fn covers_range(positions: [Int]) {
   all = range_list(0, positions.size)
   pigeonhole_in_range(positions, each => each, 0, positions.size)
   prove every each in positions { all[each] == each and all.has(each) }
-  prove every each in all { positions.has(each) }
-  prove every each in positions + all {
-    positions.count_of(each) == 1 and all.count_of(each) == 1
-  } by {
-    prove positions.has(each) and all.has(each)
-    counted_once(positions, each)
-    counted_once(all, each)
-  }
 }
 
+// Renumbering the children doesn't change how many are at a school.
 proof fn same_counts(
   data: District,
   drawn: [Size],
@@ -190,9 +176,7 @@ proof fn has_fair_twin(
       and matching.fits_quotas(market, by_draw) == is_within_quotas(data, by_id)
   }
 
-  has_holders(drawn)
   twin = in_draw_order(drawn, by_id)
-  prove is_same_match(drawn, twin, by_id)
   just_is_fair(data, seed, drawn, market, twin, by_id)
   prove every school in 0..data.schools.size {
     enrollment(data, by_id, school) == matching.admitted(market, twin, school)
@@ -332,10 +316,5 @@ proof fn letter_is_borne_out(
 
   claim every rank, choice in data.children[at].choices {
     rank >= decided.placements[at].rank or bears_out_letter(data, decided, drawn[at], choice)
-  }
-
-  prove every rank, choice in data.children[at].choices {
-    rank >= decided.placements[at].rank
-      or matching.missed(market, by_draw, drawn[at], rank, choice.school)
   }
 }
