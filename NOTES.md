@@ -26,7 +26,8 @@
   Spaces around a cell are dropped, and empty rows are skipped.
 - Nothing is guessed. These all stop the run: a school or a group that's listed twice, a gap or a tie
   in a child's ranks, a school that a child ranks twice, a control character in a cell that is read,
-  and a school, a group or a child that the other files don't have.
+  a column that's named twice, a row with more or fewer cells than the header, and a school, a group
+  or a child that the other files don't have.
 - So a child has to rank at least one school to take part, even with a sibling guarantee.
 - The files are checked in the order schools, choices, priorities, and a run stops at the first that
   has mistakes.

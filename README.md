@@ -61,22 +61,49 @@ the same files and seed.
 
 ## What's proved, and what's tested
 
-These are proved of the matching step (`assign` in src/matching.stet), for any seats, lists, groups and
-lottery order. src/fairness.stet has the exact terms.
+The proofs cover the way from the rows of the files to each child's result. They start after a file
+has been cut into cells, and stop before the result is put into words.
 
+**Proved of the rows,** whenever the files are accepted (src/rows.stet has the exact terms):
+
+- The district has just the schools, seats and children that the rows give.
+- Each child's list has the schools that they ranked, in order, and then any others where they have a
+  sibling. At each, they are in the best group that a row gives them.
+- No priority row names a school, a group or a child that the district lacks.
+- The same rows in any order give the same district. The result depends only on that and the seed.
+
+**Proved of the result,** for any district and seed (`decide` in src/outcome.stet, with its terms in
+src/promises.stet):
+
+- Each child gets their own result. The lottery numbers follow the tickets that are described above,
+  with no gap or repeat, and it's those tickets that break ties.
 - No child misses a school that they prefer while it has an empty seat, or has admitted someone with
   lower priority.
-- A child with a sibling at a school on their list gets that school, or one that they prefer.
+- A child with a sibling at a school gets that school, or one that they prefer.
 - No school is over its quota, and each child gets one school on their list, or none.
-- No other match that keeps those rules, with the same lottery, is better for any child.
-- A match is refused only if none keeps those rules with that lottery. The shortfalls are then exactly
+- No other match that keeps those rules, with the same seed, is better for any child.
+- A match is refused only if none keeps those rules with that seed. The shortfalls are then exactly
   the schools that would be over quota, and by how much, if siblings were admitted regardless.
-- The count and the last child admitted that it reports for each school are right.
-- It always ends, and never panics.
+- The cutoff that a letter is written from is that of the last child admitted. A school that a child
+  missed has no seats, or filled them with a cutoff that is ahead of that child.
+- Drawing the lottery and matching always end, and never panic, given enough memory.
 
-Everything around that step is only tested: reading the files, adding an unranked sibling's school to a
-list, drawing the lottery, turning ids into numbers and back, and writing the CSV and the letters. So
-it's tested, and not proved, that the order of the rows changes nothing. The tests compare generated
-districts with a plain model, shuffle their rows, and run 200,000 children through the built program.
+**Proved of the command:** it decides at most once, for the district that it read and with the seed
+just as it was parsed. It prints no match and no letter after a refusal. Looking up an id finds that
+child's result and no other.
+
+**Only tested:**
+
+- Parsing the command line, opening the right files, and cutting them into rows and cells, and a
+  `groups` cell into names.
+- That good files are accepted, and that the order of the rows doesn't decide whether they are. The
+  messages for mistakes give line numbers, so those do depend on the order.
+- All that is printed: the columns of the CSV, the summary, the refusal, the letters, and so that a
+  letter names no other child. The exit codes are only tested too.
+- That reading and printing don't panic. Indexes and sums there are checked at run time.
+
+The tests compare all that is printed, word for word, with a plain model (src/model.tests) on generated
+districts in shuffled rows. A script runs 200,000 children through the built program, and checks each
+row of the match against the files.
 
 A million children with ten choices each took about 7 seconds and 900 MB.
