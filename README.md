@@ -94,8 +94,8 @@ child's result and no other.
 
 **Only tested:**
 
-- Parsing the command line, opening the right files, and cutting them into rows and cells, and a
-  `groups` cell into names.
+- Parsing the command line, opening the right files, cutting them into rows and cells, dropping spaces
+  and empty rows, and cutting a `groups` cell into names.
 - That good files are accepted, and that the order of the rows doesn't decide whether they are. The
   messages for mistakes give line numbers, so those do depend on the order.
 - All that is printed: the columns of the CSV, the summary, the refusal, the letters, and so that a

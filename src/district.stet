@@ -76,6 +76,7 @@ pub fn read(schools_text: Str, choices_text: Str, priorities_text: Str) -> Readi
 fn refusal(message: Str) -> BadRow { BadRow { message } }
 
 fn read_schools(text: Str) -> (List<School>, Rows) {
+  claim if succeeds { are_all_that_were_read(result.1) }
   claim if succeeds { lists_schools(result.1, result.0) }
 
   var schools = List<School>(), lines = Map<Text, Size>(), seen = no_rows()
@@ -140,6 +141,7 @@ fn find_school(index: Map<Text, Size>, id: Str) -> Size {
 data ChoiceRow { rank: Size, school: Size, line: Size }
 
 fn read_choices(text: Str, schools: [School]) -> (List<Child>, Rows) {
+  claim if succeeds { are_all_that_were_read(result.1) }
   claim if succeeds { lists_children(result.1, schools, result.0) }
   claim if succeeds {
     every child in result.0 { has_no_groups(schools, child) }
@@ -160,7 +162,9 @@ fn read_choices(text: Str, schools: [School]) -> (List<Child>, Rows) {
     spec kept += 1
   })
 
+  // No row was refused, so every one has been gathered.
   prove kept == seen.size
+  prove are_all_that_were_read(seen)
   prove gathers(seen, schools, rows_by_child)
 
   var children = List<Child>(), problems = List<Problem>()
@@ -228,6 +232,7 @@ fn read_priorities(text: Str, schools: [School], edit children: List<Child>) -> 
   proved require every school in schools { school.groups.size > 0 }
   proved require every child in children { has_no_groups(schools, child) and has_valid_list(child) }
 
+  claim if succeeds { are_all_that_were_read(result) }
   claim if succeeds { keeps_rankings(old children, children) }
   claim if succeeds { names_are_known(result, schools, old children) }
   claim if succeeds {
