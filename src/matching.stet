@@ -71,13 +71,8 @@ fn Progress.apply(edit self, market: Market, child: Size) -> Size? {
   choice = market.choices[child].get(@ranks[child]) else return none
 
   applicant = Standing { group: choice.group, child }
-  turned_away = consider(edit @held[choice.school], market.seats[choice.school], applicant) else {
-    prove every school in 0..@held.size {
-      holds_rightly(market, @ranks, nobody, school, @held[school].items())
-    }
-
-    return none
-  }
+  turned_away =
+    consider(edit @held[choice.school], market.seats[choice.school], applicant) else return none
 
   spec ranks = @ranks
   proof after_turning_away(
