@@ -117,6 +117,14 @@ test "the office has to supply exactly one seed" with scenarios {
   })
 }
 
+test "a seed that could break or reorder a line of a letter is refused" with scenarios {
+  char = each("\n", "\u{1b}", "\u{85}", "\u{2028}", "\u{2029}", "\u{200e}", "\u{202e}")
+  with_district("Oak,1,\n", "ann,1,Oak\n", "", () => {
+    refused = run_command(shlex.join([each("match", "explain"), "d", "--seed=a{char}b"]))
+    expect refused.exit_code == 2 and refused.stdout == "" and refused.stderr.contains("--seed")
+  })
+}
+
 // Runs both commands, and expects just what the model prints for this seed.
 fn expect_as_modeled(town: model.Town, seed: Str) {
   files = model.shuffled_files(town, 1)

@@ -16,6 +16,21 @@ done | LC_ALL=C sort | awk '{ print $3 (NR <= 2 ? ",Oak,1,," : ",,,,") NR }' | s
 "$PROGRAM" match district --seed "$seed" > out
 tail -n +2 out | diff expected -
 
+# A seed with any byte in it gives the ticket that those very bytes give, or else is refused. Only
+# printable ASCII is text by itself, so an accent that was typed in Latin-1 isn't.
+for byte in $(seq 1 255); do
+  odd_seed=$(printf "a\\$(printf %03o "$byte")b")
+  code=0
+  "$PROGRAM" explain district ann --seed "$odd_seed" > out 2> err || code=$?
+  if [ "$byte" -ge 32 ] && [ "$byte" -le 126 ]; then
+    test "$code" = 0
+    test "$(tail -n 1 out)" = "  $(printf '%s' "$odd_seed:ann" | sha256sum | cut -c 1-64)"
+  elif [ "$code" != 2 ] || [ -s out ]; then
+    echo "a seed with the byte $byte wasn't refused"
+    exit 1
+  fi
+done
+
 printf 'Oak,%s,sibling\n' ann ben cy >> district/priorities.csv
 code=0
 "$PROGRAM" match district --seed "$seed" > out 2> err || code=$?
