@@ -36,6 +36,7 @@
 - A child with siblings at several schools counts toward a shortfall only at the first on their list.
 - Twins who apply together are two separate children, and may get different schools.
 - `match` notes each school that has more guarantees than seats, when they fit all the same.
-- The seed is required, can't be blank or have a control character, and is used exactly as given.
+- The seed is required, and is used exactly as given. It has to be UTF-8, and can't be blank or have a
+  control character. Here and in a cell, those include line separators and marks of text direction.
 - Children are printed in the byte order of their ids, unless `explain` names them.
 - A cell of the match that a spreadsheet would run as a formula, such as `=1+1`, gets a `'` before it.

@@ -48,17 +48,23 @@ fn find_columns(file: Str, header: [Text], columns: [Str]) -> List<Size> {
   positions
 }
 
-// A line break or an escape in a name could forge a line of a report, so none is let in.
+// A line break, an escape or a direction mark could forge a line of a report or a letter. This also
+// rules out the characters that stand for an argument's bytes when they aren't UTF-8.
+pub fn is_printable(text: Str) -> Bool {
+  for char in text.chars {
+    if char.is_unsafe_to_print() { return false }
+  }
+
+  true
+}
+
 fn pick_cells(row: [Text], positions: [Size]) -> List<Str> {
   claim if succeeds { result.size == positions.size }
 
   var cells = List<Str>()
   for position in positions {
     cell = unicode.trim(row[position])
-    for char in cell.chars {
-      if char.is_unsafe_to_print() { fail BadRow { message: "a cell has a control character" } }
-    }
-
+    if not is_printable(cell) { fail BadRow { message: "a cell has a control character" } }
     cells.push(cell)
   }
 
