@@ -16,6 +16,12 @@ test "columns are found by name, as a spreadsheet saves them" {
     == ["2 1|2", "6 3|4,5"]
 }
 
+test "an empty row is skipped, whatever its length and wherever it stands" {
+  empty = each("", " ", "\t", ",", " , ,", "\"\"")
+  expect read("a,b\n1,2\n{empty}\n3,4\n{empty}") == ["2 1|2", "4 3|4"]
+  expect read("{empty}\na,b\n1,2\n") == ["3 1|2"]
+}
+
 test "every missing column is reported" {
   expect read("a,c\n1,2\n") == [`1: the column "b" is missing`]
   expect read("") == [`1: the column "a" is missing`, `1: the column "b" is missing`]
