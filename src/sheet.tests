@@ -1,3 +1,5 @@
+import random
+
 // Returns the rows that were read, or else the problems.
 fn read(text: Str) -> List<Text> {
   var rows = List<Text>()
@@ -41,4 +43,54 @@ test "it isn't guessed which column or cell was meant" {
 test "nothing that could forge a line or move the cursor is let in" {
   char = each("\r", "\t", "\u{1b}", "\u{85}", "\u{2028}", "\u{202e}")
   expect read("a,b\n1,\"x{char}y\"\n") == ["2: a cell has a control character"]
+}
+
+// The text of a file, and the line on which each of its rows starts.
+data Saved { text: Text, lines: List<Int> }
+
+fn pick(edit rng: random.Rng, options: [Text]) -> Text { options[rng.below(options.size)] }
+
+fn saved_cell(edit rng: random.Rng, cell: Str) -> Text {
+  spaces: List<Text> = ["", "", " ", "\t", "\u{a0} "]
+  padded = pick(edit rng, spaces) + cell + pick(edit rng, spaces)
+  needs_quotes = cell.has(',') or cell.has('"') or cell.has('\n')
+  if needs_quotes or rng.chance(0.3) { "\"{padded.replace("\"", "\"\"")}\"" } else { padded }
+}
+
+// Writes a header and its rows in any of the ways that README.md and NOTES.md allow.
+fn save(edit rng: random.Rng, rows: [List<Text>]) -> Saved {
+  order = rng.sample([0, 1, 2], 3)
+  ending = pick(edit rng, ["\n", "\r\n"])
+  var text = pick(edit rng, ["", "\u{feff}"]), lines = List<Int>()
+  for at, row in rows {
+    while rng.chance(0.3) {
+      text.add(List.filled_by(rng.below(6), _ => saved_cell(edit rng, "")).join(",") + ending)
+    }
+
+    lines.push(1 + text.count("\n"))
+    cells = row + [if at == 0 { "note" } else { pick(edit rng, ["", "x", "x,y\n\n\"z\""]) }]
+    text.add(order.map(column => saved_cell(edit rng, cells[column])).join(",") + ending)
+  }
+
+  text.add(pick(edit rng, ["", " ", ","]))
+  Saved { text, lines }
+}
+
+// Returns a header and up to five rows, none of which is empty.
+fn some_rows(edit rng: random.Rng) -> List<List<Text>> {
+  cells: List<Text> = ["1", "a", "b", "Zo\u{eb} B", "x,y", "\"", ",", "#1", "'", ";"]
+  var rows: List<List<Text>> = [[pick(edit rng, ["a", "A"]), pick(edit rng, ["b", "B"])]]
+  for _ in 0..rng.below(6) {
+    rows.push(rng.sample([pick(edit rng, cells), pick(edit rng, cells + [""])], 2))
+  }
+
+  rows
+}
+
+test "every row is read as it was written, however the file is laid out" (layout: u32) {
+  var rng = random.new(layout)
+  rows = some_rows(edit rng)
+  saved = save(edit rng, rows)
+  expect read(saved.text)
+    == List.filled_by(rows.size - 1, at => "{saved.lines[at + 1]} {rows[at + 1].join("|")}")
 }
