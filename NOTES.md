@@ -23,7 +23,8 @@
 
 ## Other rules that a user would notice
 - Ids and group names have to match exactly, including their case. Column names may be in any case.
-  Spaces around a cell are dropped, and empty rows are skipped.
+  Spaces around a cell are dropped, but none may stand outside its quotes. A row that has only spaces
+  and commas is skipped, even above the header.
 - Nothing is guessed. These all stop the run: a school or a group that's listed twice, a gap or a tie
   in a child's ranks, a school that a child ranks twice, a control character in a cell that is read,
   a column that's named twice, a row with more or fewer cells than the header, and a school, a group

@@ -14,11 +14,14 @@ pub data BadRow { message: Text }
 pub fn for_each_row(file: Str, text: Str, columns: [Str], handle: fn(Size, [Str]) fails BadRow) {
   var problems = List<Problem>()
   {
-    var reader = csv.named_reader(text, ',')
-    reader.rename_columns(name => unicode.trim(name).lower_ascii())
-    positions = find_columns(file, reader.names, columns)
-    while reader.next() {
-      if reader.row.all(cell => unicode.trim(cell).is_empty()) { continue }
+    var reader = csv.reader(text, ',')
+    header = read_header(edit reader)
+    positions = find_columns(file, header, columns)
+    while next_row(edit reader) {
+      if reader.row.size != header.size {
+        fail csv.ParseError { line: reader.line, kind: :wrong_cell_count }
+      }
+
       handle(reader.line, pick_cells(reader.row, positions)) catch e {
         problems.push(Problem { file, line: reader.line, message: e.message })
       }
@@ -28,6 +31,27 @@ pub fn for_each_row(file: Str, text: Str, columns: [Str], handle: fn(Size, [Str]
   }
 
   if not problems.is_empty() { fail BadInput { problems } }
+}
+
+// Moves on to the next row that isn't empty, and returns false if there is none.
+fn next_row(edit reader: csv.Reader) -> Bool {
+  while reader.next() {
+    if reader.row.any(cell => not unicode.trim(cell).is_empty()) { return true }
+  }
+
+  false
+}
+
+// csv.named_reader would take an empty row for the header, and refuse one of another length.
+fn read_header(edit reader: csv.Reader) -> List<Text> {
+  if not next_row(edit reader) { return [] }
+  names = reader.row.map(name => unicode.trim(name).lower_ascii())
+  given = names.filter(name => not name.is_empty())
+  if Set.of(given).size < given.size {
+    fail csv.ParseError { line: reader.line, kind: :duplicate_column }
+  }
+
+  names
 }
 
 fn find_columns(file: Str, header: [Text], columns: [Str]) -> List<Size> {

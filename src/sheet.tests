@@ -34,6 +34,8 @@ test "every bad row is reported, up to one that isn't CSV" {
     == ["2: refused", "4: a cell has a control character", "6: a quote isn't closed"]
 }
 
+test "several columns may have no name" { expect read("a,,b, \n1,x,2,y\n") == ["2 1|2"] }
+
 test "it isn't guessed which column or cell was meant" {
   expect read("a,b,A\n1,2,3\n") == ["1: two columns have the same name"]
   expect read(each("a,b\n1\n", "a,b\n1,2,3\n"))
