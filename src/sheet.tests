@@ -26,6 +26,7 @@ test "an empty row is skipped, whatever its length and wherever it stands" {
 
 test "every missing column is reported" {
   expect read("a,c\n1,2\n") == [`1: the column "b" is missing`]
+  expect read("\n,,\na,c\n1,2\n") == [`3: the column "b" is missing`]
   expect read("") == [`1: the column "a" is missing`, `1: the column "b" is missing`]
 }
 
