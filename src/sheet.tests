@@ -97,3 +97,22 @@ test "every row is read as it was written, however the file is laid out" (layout
   expect read(saved.text)
     == List.filled_by(rows.size - 1, at => "{saved.lines[at + 1]} {rows[at + 1].join("|")}")
 }
+
+type Mistake = missing_column | repeated_column | refused_row | control_character
+
+test "a mistake is given with its own line, however the file is laid out" (layout: u32) {
+  var rng = random.new(layout)
+  var rows = some_rows(edit rng) + [["1", "2"]]
+  mistake = each(Mistake.all)
+  at = if mistake is :missing_column | :repeated_column { 0 } else { rng.between(1, rows.size - 1) }
+  rows[at][0] = match mistake {
+    :missing_column => "c"
+    :repeated_column => "b"
+    :refused_row => "bad"
+    :control_character => "x\ny"
+  }
+
+  saved = save(edit rng, rows)
+  [problem] = read(saved.text) else panic("one mistake is one problem")
+  expect problem.starts_with("{saved.lines[at]}: ")
+}
