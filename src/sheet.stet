@@ -16,7 +16,7 @@ pub fn for_each_row(file: Str, text: Str, columns: [Str], handle: fn(Size, [Str]
   {
     var reader = csv.reader(text, ',')
     header = read_header(edit reader)
-    positions = find_columns(file, header, columns)
+    positions = find_columns(file, reader.line, header, columns)
     while next_row(edit reader) {
       if reader.row.size != header.size {
         fail csv.ParseError { line: reader.line, kind: :wrong_cell_count }
@@ -54,7 +54,7 @@ fn read_header(edit reader: csv.Reader) -> List<Text> {
   names
 }
 
-fn find_columns(file: Str, header: [Text], columns: [Str]) -> List<Size> {
+fn find_columns(file: Str, line: Size, header: [Text], columns: [Str]) -> List<Size> {
   claim if succeeds {
     result.size == columns.size and every at, column in columns { header.get(result[at]) == column }
   }
@@ -63,8 +63,7 @@ fn find_columns(file: Str, header: [Text], columns: [Str]) -> List<Size> {
   for column in columns {
     match header.find_where(name => name == column) {
       some(position) => positions.push(position)
-      none =>
-        problems.push(Problem { file, line: 1, message: "the column \"{column}\" is missing" })
+      none => problems.push(Problem { file, line, message: "the column \"{column}\" is missing" })
     }
   }
 
