@@ -94,6 +94,12 @@ test "no group of a school's own can pass for the siblings" {
     == ["schools.csv:2: leave out \"{name}\": the group \"sibling\" is first at every school"]
 }
 
+test "a group that only looks like the siblings is refused" {
+  expect problems("Oak,1,sibling\u{200b}\n") == [
+    "schools.csv:2: leave out \"sibling\u{200b}\": the group \"sibling\" is first at every school",
+  ]
+}
+
 test "ids and groups match only in the same case" {
   expect problems(two_schools, "ann,1,Oak\n", "oak,ann,staff\nOak,Ann,staff\nOak,ann,Sibling\n")
     == [
