@@ -100,6 +100,20 @@ test "a group that only looks like the siblings is refused" {
   ]
 }
 
+test "no invisible character lets a group pass for the siblings, wherever it stands" {
+  name = each("sibling", " SIBLINGS ")
+  for code in u32(0)..0xe1000 {
+    char = Char.of(code) else continue
+    if not unicode.is_default_ignorable(char) { continue }
+    for at in 0..=name.size {
+      expect problems("Oak,1,staff;{name[..at]}{char}{name[at..]}\n").size == 1
+    }
+  }
+
+  // Other names may need such a character, as Persian ones need this one.
+  expect problems("Oak,1,a\u{200c}b;half-sibling\n") == []
+}
+
 test "ids and groups match only in the same case" {
   expect problems(two_schools, "ann,1,Oak\n", "oak,ann,staff\nOak,Ann,staff\nOak,ann,Sibling\n")
     == [
