@@ -32,7 +32,8 @@
 - So a child has to rank at least one school to take part, even with a sibling guarantee.
 - The files are checked in the order schools, choices, priorities, and a run stops at the first that
   has mistakes.
-- A school can't list a group of its own called "sibling" or "siblings", in any case.
+- A school can't list a group of its own called "sibling" or "siblings", in any case, or with
+  invisible characters added.
 - Any other group is ignored at a school that the child didn't rank.
 - A child with siblings at several schools counts toward a shortfall only at the first on their list.
 - Twins who apply together are two separate children, and may get different schools.

@@ -114,8 +114,7 @@ fn parse_groups(cell: Str) -> List<Text> {
     name = unicode.trim(part)
     if name.is_empty() { fail refusal("a group's name is blank") }
 
-    // A group of the office's own called "Siblings" would look like a guarantee, and not be one.
-    if name.lower_ascii().trim_suffix("s") == sibling_name {
+    if looks_like_siblings(name) {
       fail refusal("leave out \"{name}\": the group \"{sibling_name}\" is first at every school")
     }
 
@@ -124,6 +123,16 @@ fn parse_groups(cell: Str) -> List<Text> {
   }
 
   groups
+}
+
+// A group of the office's own called "Siblings" would look like a guarantee, and not be one.
+fn looks_like_siblings(name: Str) -> Bool {
+  var visible = ""
+  for char in name.chars {
+    if not unicode.is_default_ignorable(char) { visible.push_char(char) }
+  }
+
+  unicode.trim(visible).lower_ascii().trim_suffix("s") == sibling_name
 }
 
 fn index_schools(schools: [School]) -> Map<Text, Size> {
