@@ -66,6 +66,19 @@ pub fn School.ungrouped(self) -> Group { @groups.size }
 
 // Reads the texts of the three files, and fails with the problems of the first that has any.
 pub fn read(schools_text: Str, choices_text: Str, priorities_text: Str) -> Reading {
+  // A Reading's claims are about its own rows, so those have to be the rows of these texts.
+  claim if succeeds {
+    (any read_schools(text) returned found {
+      text == schools_text and found.1 == result.school_rows
+    })
+      and (any read_choices(text, _) returned found {
+        text == choices_text and found.1 == result.choice_rows
+      })
+      and any read_priorities(text, _, _) returned rows {
+        text == priorities_text and rows == result.priority_rows
+      }
+  }
+
   (schools, school_rows) = read_schools(schools_text)
   (applicants, choice_rows) = read_choices(choices_text, schools)
   var children = applicants
@@ -76,7 +89,7 @@ pub fn read(schools_text: Str, choices_text: Str, priorities_text: Str) -> Readi
 fn refusal(message: Str) -> BadRow { BadRow { message } }
 
 fn read_schools(text: Str) -> (List<School>, Rows) {
-  claim if succeeds { are_all_that_were_read(result.1) }
+  claim if succeeds { are_all_that_were_read(text, result.1) }
   claim if succeeds { lists_schools(result.1, result.0) }
 
   var schools = List<School>(), lines = Map<Text, Size>(), seen = no_rows()
@@ -150,7 +163,7 @@ fn find_school(index: Map<Text, Size>, id: Str) -> Size {
 data ChoiceRow { rank: Size, school: Size, line: Size }
 
 fn read_choices(text: Str, schools: [School]) -> (List<Child>, Rows) {
-  claim if succeeds { are_all_that_were_read(result.1) }
+  claim if succeeds { are_all_that_were_read(text, result.1) }
   claim if succeeds { lists_children(result.1, schools, result.0) }
   claim if succeeds {
     every child in result.0 { has_no_groups(schools, child) }
@@ -173,7 +186,7 @@ fn read_choices(text: Str, schools: [School]) -> (List<Child>, Rows) {
 
   // No row was refused, so every one has been gathered.
   prove kept == seen.size
-  prove are_all_that_were_read(seen)
+  prove are_all_that_were_read(text, seen)
   prove gathers(seen, schools, rows_by_child)
 
   var children = List<Child>(), problems = List<Problem>()
@@ -241,7 +254,7 @@ fn read_priorities(text: Str, schools: [School], edit children: List<Child>) -> 
   proved require every school in schools { school.groups.size > 0 }
   proved require every child in children { has_no_groups(schools, child) and has_valid_list(child) }
 
-  claim if succeeds { are_all_that_were_read(result) }
+  claim if succeeds { are_all_that_were_read(text, result) }
   claim if succeeds { keeps_rankings(old children, children) }
   claim if succeeds { names_are_known(result, schools, old children) }
   claim if succeeds {

@@ -8,9 +8,10 @@ pub type Row = (Text, Text, Text)
 // The rows that were read from one file. Only proofs see them, so they take no memory.
 pub type Rows = ProofOnly<List<Row>>
 
-// Without this, a function could meet its other claims by reading nothing, or by leaving rows out.
-spec fn are_all_that_were_read(rows: [Row]) -> Bool {
-  sheet.for_each_row returned _ and rows.size == sheet.pick_cells.calls.size
+// Without this, a function could meet its other claims by reading nothing, or only a part of
+// the text, or by leaving rows out.
+spec fn are_all_that_were_read(whole: Str, rows: [Row]) -> Bool {
+  sheet.for_each_row(text: whole) returned _ and rows.size == sheet.pick_cells.calls.size
 }
 
 // The claims share this with the code, so how a `groups` cell is cut into names is only tested.
