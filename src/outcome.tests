@@ -1,4 +1,5 @@
 // Tests the whole way from the rows of the files to what is printed, on generated districts.
+import csv
 import ./letter
 import ./model { Printed, Town }
 import ./report
@@ -56,4 +57,32 @@ test "crowded towns reach every kind of result, and agree with the model" {
     "\"staff\", which comes earlier",
   ]
   expect kinds.filter(kind => not all.contains(kind)) == []
+}
+
+fn as_csv(rows: [List<Text>]) -> Text {
+  var out = csv.Writer.for_programs(',')
+  for row in rows { out.write_row(row) }
+  out.take_text()
+}
+
+// The model's names are all plain words. Here the better group has the name that sorts later.
+test "any sign in a name gets from the files to the match, and only a semicolon cuts a group" {
+  for code in u8(33)..=254 {
+    sign = Char(code)
+    if sign.is_unsafe_to_print() or sign.is_space() { continue }
+    name = "{sign}x{sign}y{sign}"
+    (ann, ben, group) = (name, "'{name}", name.replace(";", ""))
+    data = district.read(
+      as_csv([["school", "seats", "groups"], [name, "1", "{group}2;{group}1"]]),
+      as_csv([["child", "rank", "school"], [ann, "1", name], [ben, "1", name]]),
+      as_csv([["school", "child", "group"], [name, ann, "{group}2"], [name, ben, "{group}1"]]),
+    ).district
+    expect data.schools[0].groups == ["sibling", "{group}2", "{group}1"]
+
+    rows = csv.rows(report.places(decide(data, "spring")), ',')
+    expect rows.all(row => row.all(cell => not cell.starts_with("=") and not cell.starts_with("@")))
+    shown = rows[1..].map(row => row[..4].map(cell => csv.unescape_formula(cell)))
+    expect shown.size == 2
+    expect shown.has([ann, name, "1", "{group}2"]) and shown.has([ben, "", "", ""])
+  }
 }
