@@ -6,8 +6,21 @@
    with more guarantees than seats can therefore pass, and whether it does can depend on the seed.
    The stricter reading, to count every guarantee, would refuse matches that break no rule.
 2. **Does the guarantee hold at a school that the family didn't rank?** The spec makes no exception,
-   so yes: that school is added after their last choice. Several are added in order of their ids.
+   so yes: that school is added after their last choice. Several are added in order of their ids,
+   which the family didn't choose. If the first has no room, the match is refused even if the second
+   has, so renaming a school can change that. The alternative is to make such a family rank them.
 3. **One lottery, or one for each school?** One. A child has the same number at every school.
+4. **Are ids that look alike one child?** No. `ann`, `Ann`, `ann` with an invisible character, and an
+   accent that's typed in two ways each get their own ticket, and can each get a seat. The
+   alternative is to refuse such ids, and seeds with invisible characters too.
+5. **May a note in an ignored column have several lines?** Yes, as CSV allows. So two stray quotes
+   there, such as ditto marks typed in a text editor, hide the rows between them without a warning.
+   The alternative is to refuse a line break in any cell.
+6. **May a letter give the last admitted child's group and lottery number?** It does, with the seed.
+   Someone who knows all of the ids can work out which one that is. The alternative is to leave the
+   cutoff out, which makes a letter harder to check.
+7. **Will the match be opened in a spreadsheet?** Ids are printed as they are, for programs to read.
+   A spreadsheet shows `007` as 7, and rounds long numbers. The alternative is a `'` before them.
 
 ## Rules that must always hold
 1. My child never misses a school that we preferred while it has an empty seat, or has admitted a
@@ -30,6 +43,7 @@
   a column that's named twice, a row with more or fewer cells than the header, and a school, a group
   or a child that the other files don't have.
 - So a child has to rank at least one school to take part, even with a sibling guarantee.
+- The folder may be a link, but a file in it can't be a link that leads out of it.
 - The files are checked in the order schools, choices, priorities, and a run stops at the first that
   has mistakes.
 - A school can't list a group of its own called "sibling" or "siblings", in any case, or with

@@ -68,7 +68,8 @@ has been cut into cells, and stop before the result is put into words.
 
 - The district has just the schools, seats and children that the rows give.
 - Each child's list has the schools that they ranked, in order, and then any others where they have a
-  sibling. At each, they are in the best group that a row gives them.
+  sibling, in order of id. At each, they are in the best group that a row gives them. Below, to
+  *prefer* a school is to have it earlier on this list, even if the family ranked neither.
 - No priority row names a school, a group or a child that the district lacks.
 - The same rows in any order give the same district. The result depends only on that and the seed.
 
@@ -89,13 +90,13 @@ src/promises.stet):
 - Drawing the lottery and matching always end, and never panic, given enough memory.
 
 **Proved of the command:** it decides at most once, for the district that it read and with the seed
-just as it was parsed. It prints no match and no letter after a refusal. Looking up an id finds that
-child's result and no other.
+just as it was parsed. Apart from its help, it writes to standard output only once it has a match.
+Looking up an id finds that child's result and no other.
 
 **Only tested:**
 
 - Parsing the command line, opening the right files, cutting them into rows and cells, dropping spaces
-  and empty rows, and cutting a `groups` cell into names.
+  and empty rows, and cutting a `groups` cell into names, and so which of a school's own groups is best.
 - That good files are accepted, and that the order of the rows doesn't decide whether they are. The
   messages for mistakes give line numbers, so those do depend on the order.
 - All that is printed: the columns of the CSV, the summary, the refusal, the letters, and so that a
@@ -103,7 +104,7 @@ child's result and no other.
 - That reading and printing don't panic. Indexes and sums there are checked at run time.
 
 The tests compare all that is printed, word for word, with a plain model (src/model.tests) on generated
-districts in shuffled rows. A script runs 200,000 children through the built program, and checks each
-row of the match against the files.
+districts in shuffled rows. The reader is tested on generated layouts of a file. A script runs 200,000
+children through the built program, and checks each row of the match against the files.
 
 A million children with ten choices each took about 7 seconds and 900 MB.

@@ -41,7 +41,8 @@ claim before outcome.decide(data, seed) {
     and any district.read(_, _, _) returned reading { data == reading.district }
 }
 
-// No match and no letter is printed after a refusal, or made from anything but what was decided.
+// Nothing is printed without a match, and the table and the letters are made from what was decided.
+// That it's their text which is printed is only tested.
 claim before io.write_stdout(_) { outcome.decide returned _ }
 
 claim before report.places(shown) {
