@@ -101,6 +101,49 @@ test "a file that isn't UTF-8 is refused" with scenarios {
   })
 }
 
+fn expect_both_to_refuse(message: Str) {
+  for command in ["match", "explain"] {
+    expect run_command("{command} d --seed spring")
+      == CommandResult { exit_code: 2, stderr: "{message}\n" }
+  }
+}
+
+test "two ditto marks can't hide a child" with scenarios {
+  with_district("Oak,3,\n", "", "", () => {
+    write_file(
+      "d/choices.csv",
+      "child,rank,school,note\nann,1,Oak,by phone\nben,1,Oak,\"\ncy,1,Oak,\"\n",
+    )
+    expect_both_to_refuse("choices.csv:3: a cell has a line break, so a quote may be stray")
+  })
+}
+
+test "two ditto marks can't hide a guarantee" with scenarios {
+  with_district("Oak,3,\n", "ann,1,Oak\nben,1,Oak\ncy,1,Oak\ndee,1,Oak\n", "", () => {
+    write_file(
+      "d/priorities.csv",
+      "school,child,group,note\r\nOak,ben,sibling,checked\r\n"
+        + "Oak,cy,sibling,\"\r\nOak,ann,sibling,\"\r\n",
+    )
+    expect_both_to_refuse("priorities.csv:3: a cell has a line break, so a quote may be stray")
+  })
+}
+
+test "a byte order mark, and any note on one line, are accepted" with scenarios {
+  with_district("", "", "", () => {
+    write_file("d/schools.csv", "\u{feff}school,seats,groups\nOak,2,\n")
+    write_file(
+      "d/choices.csv",
+      "\u{feff}child,rank,school,note\r\nann,1,Oak,\"by phone, said \"\"urgent\"\"\"\r\n"
+        + "ben,1,Oak,pasted\u{200b}\r\ncy,1,Oak,\"\"\"\"\r\n",
+    )
+    expect run_command("match d --seed spring") == CommandResult {
+      stdout: "child,school,choice,group,lottery\nann,,,,3\nben,Oak,1,,1\ncy,Oak,1,,2\n",
+      stderr: "Placed 2 of 3 children.\n",
+    }
+  })
+}
+
 test "the office has to supply exactly one seed" with scenarios {
   with_district("", "", "", () => {
     expect run_command("match d --seed a").exit_code == 0
