@@ -1,5 +1,7 @@
 import random
 
+const stray_quote: Str = "a cell has a line break, so a quote may be stray"
+
 // Returns the rows that were read, or else the problems.
 fn read(text: Str) -> List<Text> {
   var rows = List<Text>()
@@ -115,4 +117,33 @@ test "a mistake is given with its own line, however the file is laid out" (layou
   saved = save(edit rng, rows)
   [problem] = read(saved.text) else panic("one mistake is one problem")
   expect problem.starts_with("{saved.lines[at]}: ")
+}
+
+fn is_accepted(answer: [Text]) -> Bool { answer.all(each => each.has('|')) }
+
+// Every text of up to six pieces is tried.
+test "each line is read just as it would be alone, or else the file is refused" {
+  pieces: List<Text> = ["", "1,2,", ",", "\"", "\n", "\r\n"]
+  for number in 0..6.pow(6) {
+    body = List.filled_by(6, at => pieces[number / 6.pow(at) % 6]).join("")
+    var alone = List<Text>()
+    for at, line in body.lines() { alone.append(read("a,b,note" + "\n".repeat(at + 1) + line)) }
+
+    together = read("a,b,note\n{body}")
+    if is_accepted(alone) { expect together == alone } else { expect not is_accepted(together) }
+  }
+}
+
+test "a line break in any cell is refused, at the line where its row begins" {
+  var rows: List<List<Text>> = [[""], ["a", "b", "note", ""], ["", ""], ["1", "2", "x", ""]]
+  row = each(0..rows.size)
+  edit cell = rows[row][each(0..rows[row].size)]
+  at = each(0..cell.size + 1)
+  cell = "\"{cell[..at]}{each("\n", "\r", "\r\n")}{cell[at..]}\""
+  expect read(rows.map(cells => cells.join(",")).join("\n")) == ["{row + 1}: {stray_quote}"]
+}
+
+test "a stray quote is reported at its own row, whatever it does to the rows below" {
+  later = each("3,4,\"x,y\"", "\"3\",4,", "3,\",", "3,4,\",\"", "3,4,\",x\"")
+  expect read("a,b,note\n\n1,2,\"\n1,2,\n{later}\n") == ["3: {stray_quote}"]
 }
