@@ -13,13 +13,10 @@
 4. **Are ids that look alike one child?** No. `ann`, `Ann`, `ann` with an invisible character, and an
    accent that's typed in two ways each get their own ticket, and can each get a seat. The
    alternative is to refuse such ids, and seeds with invisible characters too.
-5. **May a note in an ignored column have several lines?** Yes, as CSV allows. So two stray quotes
-   there, such as ditto marks typed in a text editor, hide the rows between them without a warning.
-   The alternative is to refuse a line break in any cell.
-6. **May a letter give the last admitted child's group and lottery number?** It does, with the seed.
+5. **May a letter give the last admitted child's group and lottery number?** It does, with the seed.
    Someone who knows all of the ids can work out which one that is. The alternative is to leave the
    cutoff out, which makes a letter harder to check.
-7. **Will the match be opened in a spreadsheet?** Ids are printed as they are, for programs to read.
+6. **Will the match be opened in a spreadsheet?** Ids are printed as they are, for programs to read.
    A spreadsheet shows `007` as 7, and rounds long numbers. The alternative is a `'` before them.
 
 ## Rules that must always hold
@@ -33,11 +30,12 @@
 6. If the quotas can't cover the guarantees, no match is issued, and every school that is short is
    named with the number of seats that it lacks. A match is never refused if one keeps rules 1 to 3.
 7. What a family is told is true, and names no other child.
+8. Every line below a header that isn't an empty row is read as one row of its own, or the run stops.
 
 ## Other rules that a user would notice
 - Ids and group names have to match exactly, including their case. Column names may be in any case.
   Spaces around a cell are dropped, but none may stand outside its quotes. A row that has only spaces
-  and commas is skipped, even above the header.
+  and commas is skipped, even above the header, but not if it has a line break between quotes.
 - Nothing is guessed. These all stop the run: a school or a group that's listed twice, a gap or a tie
   in a child's ranks, a school that a child ranks twice, a control character in a cell that is read,
   a column that's named twice, a row with more or fewer cells than the header, and a school, a group

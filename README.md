@@ -38,7 +38,8 @@ line, and 3 if the output couldn't be written. A mistake in a file is given with
 ## The files
 
 They are UTF-8 CSV with a header row. Rows and columns may be in any order, and other columns are
-ignored.
+ignored. A line break inside any cell is refused, even in the header or a note, because two stray
+quotes would otherwise hide the rows between them.
 
 | File | Columns | Each row is |
 |-|-|-|

@@ -9,15 +9,21 @@ pub data BadInput { problems: List<Problem> }
 // What a row's handler fails with, to have the row reported.
 pub data BadRow { message: Text }
 
+const stray_quote_message: Str = "a cell has a line break, so a quote may be stray"
+
 // Calls `handle` with each row's line number and its cells in the order of `columns`. Other columns
 // and empty rows are ignored. If anything is wrong, this fails after the last row that it can read.
 pub fn for_each_row(file: Str, text: Str, columns: [Str], handle: fn(Size, [Str]) fails BadRow) {
-  var problems = List<Problem>()
+  var reader = csv.reader(text, ','), problems = List<Problem>()
   {
-    var reader = csv.reader(text, ',')
-    header = read_header(edit reader)
+    header = read_header(file, edit reader)
     positions = find_columns(file, reader.line, header, columns)
     while next_row(edit reader) {
+      if has_line_break(reader.row) {
+        problems.push(Problem { file, line: reader.line, message: stray_quote_message })
+        continue
+      }
+
       if reader.row.size != header.size {
         fail csv.ParseError { line: reader.line, kind: :wrong_cell_count }
       }
@@ -27,24 +33,37 @@ pub fn for_each_row(file: Str, text: Str, columns: [Str], handle: fn(Size, [Str]
       }
     }
   } catch csv.ParseError(e) {
-    problems.push(Problem { file, line: e.line, message: "{e.kind.message()}" })
+    // If a row goes wrong below its first line, it was an open quote that took it there.
+    message: Text = if e.line > reader.line { stray_quote_message } else { "{e.kind.message()}" }
+    problems.push(Problem { file, line: reader.line, message })
   }
 
   if not problems.is_empty() { fail BadInput { problems } }
 }
 
+// CSV allows a line break between quotes, but then two stray ones would hide the rows between them.
+fn has_line_break(row: [Text]) -> Bool {
+  row.any(cell => cell.bytes.any(byte => byte is '\n' | '\r'))
+}
+
 // Moves on to the next row that isn't empty, and returns false if there is none.
 fn next_row(edit reader: csv.Reader) -> Bool {
   while reader.next() {
-    if reader.row.any(cell => not unicode.trim(cell).is_empty()) { return true }
+    if reader.row.any(cell => not unicode.trim(cell).is_empty()) or has_line_break(reader.row) {
+      return true
+    }
   }
 
   false
 }
 
 // csv.named_reader would take an empty row for the header, and refuse one of another length.
-fn read_header(edit reader: csv.Reader) -> List<Text> {
+fn read_header(file: Str, edit reader: csv.Reader) -> List<Text> {
   if not next_row(edit reader) { return [] }
+  if has_line_break(reader.row) {
+    fail BadInput { problems: [Problem { file, line: reader.line, message: stray_quote_message }] }
+  }
+
   names = reader.row.map(name => unicode.trim(name).lower_ascii())
   given = names.filter(name => not name.is_empty())
   if Set.of(given).size < given.size {

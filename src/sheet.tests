@@ -16,8 +16,8 @@ fn read(text: Str) -> List<Text> {
 }
 
 test "columns are found by name, as a spreadsheet saves them" {
-  expect read("\u{feff}note, B ,A\r\n\"x\ny\",2, 1\u{a0}\r\n,,\r\n\r\n,\"4,5\",3\r\n")
-    == ["2 1|2", "6 3|4,5"]
+  expect read("\u{feff}note, B ,A\r\n\"x y\",2, 1\u{a0}\r\n,,\r\n\r\n,\"4,5\",3\r\n")
+    == ["2 1|2", "5 3|4,5"]
 }
 
 test "an empty row is skipped, whatever its length and wherever it stands" {
@@ -34,7 +34,7 @@ test "every missing column is reported" {
 
 test "every bad row is reported, up to one that isn't CSV" {
   expect read("a,b\nbad,1\n1,2\n\"x\ny\",3\n1,\"2\n")
-    == ["2: refused", "4: a cell has a control character", "6: a quote isn't closed"]
+    == ["2: refused", "4: {stray_quote}", "6: a quote isn't closed"]
 }
 
 test "several columns may have no name" { expect read("a,,b, \n1,x,2,y\n") == ["2 1|2"] }
@@ -46,8 +46,10 @@ test "it isn't guessed which column or cell was meant" {
 }
 
 test "nothing that could forge a line or move the cursor is let in" {
-  char = each("\r", "\t", "\u{1b}", "\u{85}", "\u{2028}", "\u{202e}")
+  char = each("\t", "\u{1b}", "\u{85}", "\u{2028}", "\u{202e}")
   expect read("a,b\n1,\"x{char}y\"\n") == ["2: a cell has a control character"]
+  expect read("a,b\n1,\"x\ry\"\n") == ["2: {stray_quote}"]
+  expect read("a,b,note\n1,2,x\ry\n") == ["2: a CR isn't followed by an LF"]
 }
 
 // The text of a file, and the line on which each of its rows starts.
@@ -73,7 +75,7 @@ fn save(edit rng: random.Rng, rows: [List<Text>]) -> Saved {
     }
 
     lines.push(1 + text.count("\n"))
-    cells = row + [if at == 0 { "note" } else { pick(edit rng, ["", "x", "x,y\n\n\"z\""]) }]
+    cells = row + [if at == 0 { "note" } else { pick(edit rng, ["", "x", "x,y \"z\""]) }]
     text.add(order.map(column => saved_cell(edit rng, cells[column])).join(",") + ending)
   }
 
@@ -100,7 +102,7 @@ test "every row is read as it was written, however the file is laid out" (layout
     == List.filled_by(rows.size - 1, at => "{saved.lines[at + 1]} {rows[at + 1].join("|")}")
 }
 
-type Mistake = missing_column | repeated_column | refused_row | control_character
+type Mistake = missing_column | repeated_column | refused_row | control_character | line_break
 
 test "a mistake is given with its own line, however the file is laid out" (layout: u32) {
   var rng = random.new(layout)
@@ -111,7 +113,8 @@ test "a mistake is given with its own line, however the file is laid out" (layou
     :missing_column => "c"
     :repeated_column => "b"
     :refused_row => "bad"
-    :control_character => "x\ny"
+    :control_character => "x\ty"
+    :line_break => "x\ny"
   }
 
   saved = save(edit rng, rows)
