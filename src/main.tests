@@ -144,6 +144,28 @@ test "a byte order mark, and any note on one line, are accepted" with scenarios 
   })
 }
 
+test "a family has to rank two siblings' schools, whatever their names and seats" with scenarios {
+  (other, seats) = (each("Elm", "Yew"), each(0, 1))
+  priorities = "Oak,ann,sibling\n{other},ann,sibling\n"
+  with_district("Ash,{seats},\n{other},{seats},\nOak,1,\n", "ann,1,Ash\n", priorities, () => {
+    names = if other == "Elm" { `"Elm", "Oak"` } else { `"Oak", "Yew"` }
+    expect_both_to_refuse(
+      "priorities.csv:3: \"ann\" has siblings at the unranked schools {names}: "
+        + "the family has to rank them"
+    )
+  })
+}
+
+test "one unranked sibling's school is added, even if its row is repeated" with scenarios {
+  priorities = "Elm,ann,sibling\nOak,ann,sibling\nElm,ben,sibling\nElm,ben,sibling\n"
+  with_district("Ash,0,\nElm,1,\nOak,1,\n", "ann,1,Ash\nann,2,Oak\nben,1,Oak\n", priorities, () => {
+    matched = run_command("match d --seed spring")
+    expect matched.exit_code == 0
+    expect matched.stdout
+      == "child,school,choice,group,lottery\nann,Oak,2,sibling,2\nben,Elm,unranked,sibling,1\n"
+  })
+}
+
 test "the office has to supply exactly one seed" with scenarios {
   with_district("", "", "", () => {
     expect run_command("match d --seed a").exit_code == 0
