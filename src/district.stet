@@ -31,6 +31,7 @@ pub type Reading {
   claim every child in @district.children {
     has_priorities(@priority_rows, @district.schools, child) and adds_in_order(child)
   }
+  claim every child in @district.children { is_ordered_by_family(child) }
 
 // Files that have the same rows, in any order, give the same district. Nothing else that is read
 // from them goes into a match or a letter.

@@ -1,5 +1,6 @@
 // Tests the whole way from the rows of the files to what is printed, on generated districts.
 import csv
+import random
 import ./letter
 import ./model { Printed, Town }
 import ./report
@@ -57,6 +58,29 @@ test "crowded towns reach every kind of result, and agree with the model" {
     "\"staff\", which comes earlier",
   ]
   expect kinds.filter(kind => not all.contains(kind)) == []
+}
+
+// Returns each child's school, or none if there's no match. The schools are read with these digits
+// before their names, which decide how they sort.
+fn seats_if_renamed(town: Town, digits: [Int]) -> List<Text?>? {
+  files = model.shuffled_files(town, 1)
+  var texts: List<Text> = [files.schools, files.choices, files.priorities]
+  for at, school in model.SchoolName.all {
+    for edit text in texts {
+      text = text.replace(school.name, "{digits[at]}{school.name}")
+    }
+  }
+
+  data = district.read(texts[0], texts[1], texts[2]).district catch _ { return none }
+  decided = decide(data, "spring") catch _ { return none }
+  decided.placements.map(each => each.seat().map(seat => copy data.schools[seat.school].id[1..]))
+}
+
+test "renaming the schools changes no seat, nor whether there is a match" (number: u32) {
+  town = model.crowded_town(number)
+  var rng = random.new(number)
+  digits = each([4, 3, 2, 1], rng.sample([1, 2, 3, 4], 4))
+  expect seats_if_renamed(town, digits) == seats_if_renamed(town, [1, 2, 3, 4])
 }
 
 fn as_csv(rows: [List<Text>]) -> Text {
