@@ -5,18 +5,14 @@
    school that they prefer, so only the children who still need their seat are counted. A school
    with more guarantees than seats can therefore pass, and whether it does can depend on the seed.
    The stricter reading, to count every guarantee, would refuse matches that break no rule.
-2. **Does the guarantee hold at a school that the family didn't rank?** The spec makes no exception,
-   so yes: that school is added after their last choice. Several are added in order of their ids,
-   which the family didn't choose. If the first has no room, the match is refused even if the second
-   has, so renaming a school can change that. The alternative is to make such a family rank them.
-3. **One lottery, or one for each school?** One. A child has the same number at every school.
-4. **Are ids that look alike one child?** No. `ann`, `Ann`, `ann` with an invisible character, and an
+2. **One lottery, or one for each school?** One. A child has the same number at every school.
+3. **Are ids that look alike one child?** No. `ann`, `Ann`, `ann` with an invisible character, and an
    accent that's typed in two ways each get their own ticket, and can each get a seat. The
    alternative is to refuse such ids, and seeds with invisible characters too.
-5. **May a letter give the last admitted child's group and lottery number?** It does, with the seed.
+4. **May a letter give the last admitted child's group and lottery number?** It does, with the seed.
    Someone who knows all of the ids can work out which one that is. The alternative is to leave the
    cutoff out, which makes a letter harder to check.
-6. **Will the match be opened in a spreadsheet?** Ids are printed as they are, for programs to read.
+5. **Will the match be opened in a spreadsheet?** Ids are printed as they are, for programs to read.
    A spreadsheet shows `007` as 7, and rounds long numbers. The alternative is a `'` before them.
 
 ## Rules that must always hold
@@ -31,6 +27,7 @@
    named with the number of seats that it lacks. A match is never refused if one keeps rules 1 to 3.
 7. What a family is told is true, and names no other child.
 8. Every line below a header that isn't an empty row is read as one row of its own, or the run stops.
+9. Renaming a school never changes who gets which seat, or whether a match is issued.
 
 ## Other rules that a user would notice
 - Ids and group names have to match exactly, including their case. Column names may be in any case.

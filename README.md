@@ -50,6 +50,9 @@ quotes would otherwise hide the rows between them.
 Each school puts siblings first, then its groups in order, and then everybody else. A child who is in
 several groups counts in the best.
 
+A sibling's school that the family didn't rank is added after their last choice. If a child has two
+or more such schools, the files are refused, and the family has to rank them.
+
 ## The lottery
 
 A child's ticket is the SHA-256 digest of the seed, a colon and their id. The lowest ticket is lottery
@@ -68,9 +71,10 @@ has been cut into cells, and stop before the result is put into words.
 **Proved of the rows,** whenever the files are accepted (src/rows.stet has the exact terms):
 
 - The district has just the schools, seats and children that the rows give.
-- Each child's list has the schools that they ranked, in order, and then any others where they have a
-  sibling, in order of id. At each, they are in the best group that a row gives them. Below, to
-  *prefer* a school is to have it earlier on this list, even if the family ranked neither.
+- Each child's list has the schools that they ranked, in order, and then any other where they have a
+  sibling. There is at most one of those, so no school's name decides its place on a list. At each,
+  they are in the best group that a row gives them. Below, to *prefer* a school is to have it earlier
+  on this list.
 - No priority row names a school, a group or a child that the district lacks.
 - The same rows in any order give the same district. The result depends only on that and the seed.
 

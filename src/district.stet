@@ -29,9 +29,8 @@ pub type Reading {
   claim lists_children(@choice_rows, @district.schools, @district.children)
   claim names_are_known(@priority_rows, @district.schools, @district.children)
   claim every child in @district.children {
-    has_priorities(@priority_rows, @district.schools, child) and adds_in_order(child)
+    has_priorities(@priority_rows, @district.schools, child) and is_ordered_by_family(child)
   }
-  claim every child in @district.children { is_ordered_by_family(child) }
 
 // Files that have the same rows, in any order, give the same district. Nothing else that is read
 // from them goes into a match or a letter.
@@ -260,7 +259,7 @@ fn read_priorities(text: Str, schools: [School], edit children: List<Child>) -> 
   claim if succeeds { names_are_known(result, schools, old children) }
   claim if succeeds {
     every child in children {
-      has_priorities(result, schools, child) and adds_in_order(child)
+      has_priorities(result, schools, child) and is_ordered_by_family(child)
     }
   }
 
@@ -268,15 +267,21 @@ fn read_priorities(text: Str, schools: [School], edit children: List<Child>) -> 
   var child_index = Map<Text, Size>()
   for at, child in children { child_index[child.id] = at }
 
+  // The children with several unranked siblings' schools, and the line that gave the second.
+  var undecided = Map<Size, Size>()
   var seen = no_rows()
   spec var kept = 0
-  sheet.for_each_row(priorities_file, text, ["school", "child", "group"], (_, cells) => {
+  sheet.for_each_row(priorities_file, text, ["school", "child", "group"], (line, cells) => {
     invariant kept <= seen.size
     invariant keeps_rankings(old children, children)
     invariant every id, at in child_index { at < children.size and children[at].id == id }
     invariant if kept == seen.size { names_are_known(seen, schools, old children) }
     invariant if kept == seen.size {
       every child in children { has_priorities(seen, schools, child) }
+    }
+
+    invariant if undecided.is_empty() {
+      every child in children { is_ordered_by_family(child) }
     }
 
     spec (earlier, before) = (seen, children)
@@ -303,31 +308,29 @@ fn read_priorities(text: Str, schools: [School], edit children: List<Child>) -> 
       )
     }
 
+    unranked = children[child].choices.size - children[child].ranked
+    if unranked > 1 and not undecided.has(child) { undecided[child] = line }
     spec kept += 1
   })
 
   prove kept == seen.size
 
-  for at, edit child in children {
-    invariant keeps_rankings(old children, children)
-    invariant every each in children { has_priorities(seen, schools, each) }
-    invariant every done in 0..at { adds_in_order(children[done]) }
-
-    child.sort_added_schools()
+  if not undecided.is_empty() {
+    fail BadInput {
+      problems: undecided.map((child, line) => unranked_problem(children[child], line, schools)),
+    }
   }
 
   seen
 }
 
-// The added schools came in the order of the rows, which mustn't decide anything.
-fn Child.sort_added_schools(edit self) {
-  proved require has_valid_list(self)
-  claim keeps_ranking(old self, self) and adds_in_order(self)
-  claim every choice in @choices { (old @choices).has(choice) }
-  claim every choice in old @choices { @choices.has(choice) }
-  claim every at in @ranked..@choices.size { (old @choices)[@ranked..].has(@choices[at]) }
-
-  @choices[@ranked..].sort_by(choice => choice.school)
+// Only the family can say which of two siblings' schools they prefer.
+fn unranked_problem(child: Child, line: Size, schools: [School]) -> Problem {
+  unranked = child.choices[child.ranked..].sorted_by(choice => choice.school)
+  names = unranked.map(choice => "\"{schools[choice.school].id}\"").join(", ")
+  message =
+    "\"{child.id}\" has siblings at the unranked schools {names}: the family has to rank them"
+  Problem { file: priorities_file, line, message }
 }
 
 // A child's best group counts. Only a guarantee matters at a school that the family didn't rank.

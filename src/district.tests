@@ -44,10 +44,21 @@ test "a child's best group counts" {
   expect first_list("ann,1,Oak\n", "Oak,ann,sibling\nOak,ann,staff\n") == ["Oak 0"]
 }
 
-test "a school that wasn't ranked is added only for a sibling, and in order of id" {
+test "a school that wasn't ranked is added only for a sibling, and after the last choice" {
   expect first_list("ann,1,Elm\n", "Oak,ann,staff\n") == ["Elm 1"]
-  expect first_list("ann,1,Elm\n", "Oak,ann,sibling\nAsh,ann,sibling\nOak,ann,sibling\n")
-    == ["Elm 1", "Ash 0", "Oak 0"]
+  expect first_list("ann,1,Elm\n", "Ash,ann,sibling\nOak,ann,staff\nAsh,ann,sibling\n")
+    == ["Elm 1", "Ash 0"]
+}
+
+test "each child with several unranked siblings' schools is reported once, with all of them" {
+  priorities = "Oak,ann,sibling\nOak,ann,sibling\nYew,ben,sibling\nOak,ben,sibling\n"
+    + "Elm,ben,sibling\nYew,ann,sibling\nAsh,ann,sibling\nElm,ann,sibling\nYew,ann,sibling\n"
+  expect problems(two_schools + "Ash,1,\nYew,1,\n", "ann,1,Elm\nben,1,Oak\n", priorities) == [
+    `priorities.csv:6: "ben" has siblings at the unranked schools "Elm", "Yew": `
+      + "the family has to rank them",
+    `priorities.csv:7: "ann" has siblings at the unranked schools "Ash", "Oak", "Yew": `
+      + "the family has to rank them",
+  ]
 }
 
 test "mistakes in the schools" {
@@ -168,6 +179,9 @@ test "one more row is accepted or refused wherever it stands" (order: u32) {
     (2, "Ash,cy,sibling", false),
     (2, "Ash,ann,near", true),
     (2, "Ash,ann,sibling", true),
+    (2, "Ash,ben,sibling", false),
+    (2, "Ash,ben,near", true),
+    (2, "Elm,ben,sibling", true),
   ]
   (file, row, is_accepted) = extras[each(0..extras.size)]
   files[file].push(row)

@@ -198,6 +198,17 @@ fn expect_as_modeled(town: model.Town, seed: Str) {
   write_file("d/schools.csv", files.schools)
   write_file("d/choices.csv", files.choices)
   write_file("d/priorities.csv", files.priorities)
+  if not expected.mistakes.is_empty() {
+    for command in ["match", "explain"] {
+      refused = run_command(shlex.join([command, "d", "--seed={seed}"]))
+      expect refused.exit_code == 2 and refused.stdout == ""
+      messages = refused.stderr.lines().map(line => copy line[line.find_or_end('"')..])
+      expect messages.sorted() == expected.mistakes
+    }
+
+    return
+  }
+
   expect run_command(shlex.join(["match", "d", "--seed={seed}"]))
     == CommandResult { exit_code, stdout: expected.table, stderr: expected.notes + "\n" }
   expect run_command(shlex.join(["explain", "d", "--seed={seed}"])) == CommandResult {

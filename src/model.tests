@@ -17,8 +17,15 @@ pub data Town { seats: [Seats; 4], families: List<Family> } where families.size 
 // The texts of the three files.
 pub data Files { schools: Text, choices: Text, priorities: Text }
 
-// What `match` and `explain` should print. A refusal has only `notes`.
-pub data Printed { table: Text = "", notes: Text, letters: List<Text> = [] }
+// What `match` and `explain` should print. A shortfall has only `notes`. Files that are refused
+// have only `mistakes`, which are sorted and lack their lines, since those follow the order of the
+// rows.
+pub data Printed {
+  table: Text = "",
+  notes: Text = "",
+  letters: List<Text> = [],
+  mistakes: List<Text> = [],
+}
 
 // The schools differ in their groups, so that a name from the wrong school's list shows.
 fn own_groups(school: SchoolName) -> List<GroupName> {
@@ -212,7 +219,27 @@ fn letter(town: Town, seed: Str, pupils: [Pupil], pupil: Pupil) -> Text {
   text + "Yours is the SHA-256 of \"{seed}:{pupil.id}\":\n  {ticket(seed, pupil.id)}\n"
 }
 
+fn mistakes_in(town: Town) -> List<Text> {
+  var found = List<Text>()
+  for child, family in town.families {
+    unranked = SchoolName.all.filter(school => {
+      family.groups.has((school, :sibling)) and not family.wishes.has(school)
+    })
+
+    if unranked.size < 2 { continue }
+    names = unranked.map(school => "\"{school.name}\"").join(", ")
+    found.push(
+      "\"c{child}\" has siblings at the unranked schools {names}: the family has to rank them"
+    )
+  }
+
+  found.sorted()
+}
+
 pub fn printed(town: Town, seed: Str) -> Printed {
+  mistakes = mistakes_in(town)
+  if not mistakes.is_empty() { return Printed { mistakes } }
+
   var pupils = enroll(town, seed)
   settle(town, edit pupils)
   short = shortfalls(town, pupils)

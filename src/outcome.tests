@@ -7,7 +7,10 @@ import ./report
 
 fn printed(town: Town, seed: Str, order: u32) -> Printed {
   files = model.shuffled_files(town, order)
-  data = district.read(files.schools, files.choices, files.priorities).district
+  data = district.read(files.schools, files.choices, files.priorities).district catch e {
+    return Printed { mistakes: e.problems.map(problem => problem.message).sorted() }
+  }
+
   decided = decide(data, seed) catch e {
     return Printed { notes: report.refusal(data.schools, e.shortfalls) }
   }
@@ -36,7 +39,9 @@ test "crowded towns reach every kind of result, and agree with the model" {
     town = model.crowded_town(number)
     expected = model.printed(town, "June {number}")
     expect printed(town, "June {number}", number) == expected
-    all.add(expected.table + expected.notes + expected.letters.join(""))
+    all.add(
+      expected.table + expected.notes + expected.letters.join("") + expected.mistakes.join("")
+    )
   }
 
   // A change to the towns mustn't quietly leave one of these untried.
@@ -47,6 +52,7 @@ test "crowded towns reach every kind of result, and agree with the model" {
     ",oak,2,staff,",
     ",,,,12\n",
     "Note: ",
+    "has to rank them",
     "3 seats short",
     "it has 2 and needs 3.",
     "needs 1.\n  ",  // A second school is short too.

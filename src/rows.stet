@@ -105,9 +105,3 @@ spec fn names_are_known(rows: [Row], schools: [School], children: [Child]) -> Bo
 
 // The family ranked every school that comes before another, so nothing else decides their order.
 spec fn is_ordered_by_family(child: Child) -> Bool { child.choices.size <= child.ranked + 1 }
-
-spec fn adds_in_order(child: Child) -> Bool {
-  every later in child.ranked..child.choices.size {
-    every at in child.ranked..later { child.choices[at].school < child.choices[later].school }
-  }
-}

@@ -129,11 +129,6 @@ proof fn is_in_both(a: Reading, b: Reading, child: Child) {
     same_ranking(b.choice_rows, a.choice_rows, schools, other, child)
     same_added(a.priority_rows, b.priority_rows, schools, child, other)
     same_added(b.priority_rows, a.priority_rows, schools, other, child)
-    same_members_sorted(
-      child.choices[child.ranked..],
-      other.choices[other.ranked..],
-      (x, y) => x.school < y.school,
-    )
-    prove every at in 0..child.ranked { child.choices[at] == other.choices[at] }
+    prove every at in 0..child.choices.size { child.choices[at] == other.choices[at] }
   }
 }
