@@ -166,6 +166,30 @@ test "one unranked sibling's school is added, even if its row is repeated" with 
   })
 }
 
+test "a zero-width space can't give a child a second ticket" with scenarios {
+  with_district("Oak,2,\n", "ann,1,Oak\nann\u{200b},1,Oak\n", "", () => {
+    expect_both_to_refuse("choices.csv:3: the id has an invisible character, U+200B")
+  })
+}
+
+fn expect_invisible_seed_refused(seed: Str) {
+  for command in ["match", "explain"] {
+    expect run_command(shlex.join([command, "d", "--seed", seed])) == CommandResult {
+      exit_code: 2,
+      stderr: "place-matcher: --seed: can't have an invisible character (see --help)\n",
+    }
+  }
+}
+
+test "a zero-width space in the seed can't draw another lottery" with scenarios {
+  with_district(
+    "Oak,1,\n",
+    "ann,1,Oak\n",
+    "",
+    () => expect_invisible_seed_refused("spring\u{200b}"),
+  )
+}
+
 test "the office has to supply exactly one seed" with scenarios {
   with_district("", "", "", () => {
     expect run_command("match d --seed a").exit_code == 0
