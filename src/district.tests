@@ -1,4 +1,5 @@
 import random
+import ./model
 
 const two_schools: Str = "Oak,2,staff; walk zone\nElm,0,\n"
 
@@ -123,6 +124,29 @@ test "no invisible character lets a group pass for the siblings, wherever it sta
 
   // Other names may need such a character, as Persian ones need this one.
   expect problems("Oak,1,a\u{200c}b;half-sibling\n") == []
+}
+
+test "every invisible character is refused in a child's id, wherever it stands, and is named" {
+  for (first, last) in model.invisible_ranges {
+    for code in first..=last {
+      char = Char.of(code) else panic("no range has a surrogate")
+      message = "the id has an invisible character, U+{Int(code).hex(4).upper_ascii()}"
+      choices = "{char}ann,1,Oak\na{char}nn,1,Oak\n\"ann {char} \",1,Oak\n{char},1,Oak\n"
+      expect problems(two_schools, choices)
+        == [2, 3, 4, 5].map(line => "choices.csv:{line}: {message}")
+    }
+  }
+}
+
+test "ids that differ in case, in how an accent is typed or in alphabet are different children" {
+  ids: List<Text> = ["zoe", "Zoe", "zo\u{eb}", "zoe\u{308}", "z\u{43e}e"]
+  district = read_rows(two_schools, ids.map(id => "{id},1,Oak\n").join(""), "")
+  expect district.children.map(child => child.id) == ids.sorted()
+}
+
+test "the name of a school or a group may have an invisible character" {
+  name = "a{each("\u{ad}", "\u{200b}", "\u{200c}", "\u{fe0f}")}b"
+  expect problems("{name},1,{name}\n", "ann,1,{name}\n", "{name},ann,{name}\n") == []
 }
 
 test "ids and groups match only in the same case" {

@@ -190,6 +190,25 @@ test "a zero-width space in the seed can't draw another lottery" with scenarios 
   )
 }
 
+test "a seed may have any character that is visible and safe to print, and no other" {
+  for code in u32(0)..0xe2000 {
+    char = Char.of(code) else continue
+    is_refused = model.is_invisible(code) or char.is_unsafe_to_print()
+    expect (Seed.of("a{char}b") is none) == is_refused
+  }
+}
+
+test "an invisible character is called that, even if it's a control or the seed is blank"
+    with scenarios {
+  with_district("Oak,1,\n", "ann,1,Oak\n", "", () => {
+    for (code, _) in model.invisible_ranges {
+      char = Char.of(code) else panic("no range has a surrogate")
+      expect_invisible_seed_refused("{char}")
+      expect_invisible_seed_refused("{char}spring")
+    }
+  })
+}
+
 test "the office has to supply exactly one seed" with scenarios {
   with_district("", "", "", () => {
     expect run_command("match d --seed a").exit_code == 0

@@ -27,6 +27,31 @@ pub data Printed {
   mistakes: List<Text> = [],
 }
 
+// The first and last codes of each range that Unicode calls default ignorable.
+pub const invisible_ranges: List<(u32, u32)> = [
+  (0xad, 0xad),
+  (0x34f, 0x34f),
+  (0x61c, 0x61c),
+  (0x115f, 0x1160),
+  (0x17b4, 0x17b5),
+  (0x180b, 0x180f),
+  (0x200b, 0x200f),
+  (0x202a, 0x202e),
+  (0x2060, 0x206f),
+  (0x3164, 0x3164),
+  (0xfe00, 0xfe0f),
+  (0xfeff, 0xfeff),
+  (0xffa0, 0xffa0),
+  (0xfff0, 0xfff8),
+  (0x1bca0, 0x1bca3),
+  (0x1d173, 0x1d17a),
+  (0xe0000, 0xe0fff),
+]
+
+pub fn is_invisible(code: u32) -> Bool {
+  invisible_ranges.any(((first, last)) => first <= code <= last)
+}
+
 // The schools differ in their groups, so that a name from the wrong school's list shows.
 fn own_groups(school: SchoolName) -> List<GroupName> {
   match school {
