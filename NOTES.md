@@ -6,13 +6,10 @@
    with more guarantees than seats can therefore pass, and whether it does can depend on the seed.
    The stricter reading, to count every guarantee, would refuse matches that break no rule.
 2. **One lottery, or one for each school?** One. A child has the same number at every school.
-3. **Are ids that look alike one child?** No. `ann`, `Ann`, `ann` with an invisible character, and an
-   accent that's typed in two ways each get their own ticket, and can each get a seat. The
-   alternative is to refuse such ids, and seeds with invisible characters too.
-4. **May a letter give the last admitted child's group and lottery number?** It does, with the seed.
+3. **May a letter give the last admitted child's group and lottery number?** It does, with the seed.
    Someone who knows all of the ids can work out which one that is. The alternative is to leave the
    cutoff out, which makes a letter harder to check.
-5. **Will the match be opened in a spreadsheet?** Ids are printed as they are, for programs to read.
+4. **Will the match be opened in a spreadsheet?** Ids are printed as they are, for programs to read.
    A spreadsheet shows `007` as 7, and rounds long numbers. The alternative is a `'` before them.
 
 ## Rules that must always hold
@@ -28,6 +25,7 @@
 7. What a family is told is true, and names no other child.
 8. Every line below a header that isn't an empty row is read as one row of its own, or the run stops.
 9. Renaming a school never changes who gets which seat, or whether a match is issued.
+10. No seed or child's id has an invisible character, meaning one that Unicode calls default ignorable.
 
 ## Other rules that a user would notice
 - Ids and group names have to match exactly, including their case. Column names may be in any case.

@@ -60,6 +60,9 @@ number 1, and within a group, lower numbers go first. To check a ticket:
 
     printf '%s' 'spring:ann' | sha256sum
 
+A seed or a child's id is refused if it has an invisible character, meaning one that Unicode calls
+default ignorable, such as a zero-width space. A file may still begin with a byte order mark.
+
 Choose the seed after applications close and the ids are fixed. To check an appeal, run `explain` with
 the same files and seed.
 

@@ -172,7 +172,8 @@ fn read_choices(text: Str, schools: [School]) -> (List<Child>, Rows) {
   school_index = index_schools(schools)
   var rows_by_child = Map<Text, List<ChoiceRow>>(), seen = no_rows()
   spec var kept = 0  // This falls behind `seen` for good if a row is refused.
-  sheet.for_each_row(choices_file, text, ["child", "rank", "school"], (line, cells) => {
+  columns: [Str] = ["child", "rank", "school"]
+  sheet.for_each_row(choices_file, text, columns, id_column: "child", (line, cells) => {
     invariant kept <= seen.size
     invariant if kept == seen.size { gathers(seen, schools, rows_by_child) }
 

@@ -12,10 +12,11 @@ const exit_bad_input: u8 = 2
 const exit_output_lost: u8 = 3
 
 // A blank seed is most likely a shell variable that wasn't set. One with a stray carriage return,
-// or a byte that isn't UTF-8, would draw a lottery that nobody could repeat from the published
-// seed.
+// an invisible character or a byte that isn't UTF-8 would draw a lottery that nobody could repeat
+// from the published seed.
 type Seed = Text
-  where not it.is_blank() and sheet.is_printable(it), "has to be one line of UTF-8 text"
+  where sheet.first_invisible(it) is none, "can't have an invisible character",
+    not it.is_blank() and sheet.is_printable(it), "has to be one line of UTF-8 text"
 
 // Matches children to schools by deferred acceptance.
 // FOLDER holds schools.csv, choices.csv and priorities.csv.

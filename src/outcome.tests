@@ -101,7 +101,8 @@ test "any sign in a name gets from the files to the match, and only a semicolon 
     sign = Char(code)
     if sign.is_unsafe_to_print() or sign.is_space() { continue }
     name = "{sign}x{sign}y{sign}"
-    (ann, ben, group) = (name, "'{name}", name.replace(";", ""))
+    id = name.replace("\u{ad}", "")  // A soft hyphen is invisible, so an id can't have one.
+    (ann, ben, group) = (id, "'{id}", name.replace(";", ""))
     data = district.read(
       as_csv([["school", "seats", "groups"], [name, "1", "{group}2;{group}1"]]),
       as_csv([["child", "rank", "school"], [ann, "1", name], [ben, "1", name]]),

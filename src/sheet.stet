@@ -13,11 +13,19 @@ const stray_quote_message: Str = "a cell has a line break, so a quote may be str
 
 // Calls `handle` with each row's line number and its cells in the order of `columns`. Other columns
 // and empty rows are ignored. If anything is wrong, this fails after the last row that it can read.
-pub fn for_each_row(file: Str, text: Str, columns: [Str], handle: fn(Size, [Str]) fails BadRow) {
+// A cell in `id_column` can't have an invisible character.
+pub fn for_each_row(
+  file: Str,
+  text: Str,
+  columns: [Str],
+  handle: fn(Size, [Str]) fails BadRow,
+  id_column: Str? = none,
+) {
   var reader = csv.reader(text, ','), problems = List<Problem>()
   {
     header = read_header(file, edit reader)
     positions = find_columns(file, reader.line, header, columns)
+    id_position = header.find_where(name => name == id_column)
     while next_row(edit reader) {
       if has_line_break(reader.row) {
         problems.push(Problem { file, line: reader.line, message: stray_quote_message })
@@ -28,7 +36,7 @@ pub fn for_each_row(file: Str, text: Str, columns: [Str], handle: fn(Size, [Str]
         fail csv.ParseError { line: reader.line, kind: :wrong_cell_count }
       }
 
-      handle(reader.line, pick_cells(reader.row, positions)) catch e {
+      handle(reader.line, pick_cells(reader.row, positions, id_position)) catch e {
         problems.push(Problem { file, line: reader.line, message: e.message })
       }
     }
@@ -100,12 +108,27 @@ pub fn is_printable(text: Str) -> Bool {
   true
 }
 
-fn pick_cells(row: [Text], positions: [Size]) -> List<Str> {
+pub fn first_invisible(text: Str) -> Char? {
+  for char in text.chars {
+    if unicode.is_default_ignorable(char) { return char }
+  }
+
+  none
+}
+
+fn pick_cells(row: [Text], positions: [Size], id_position: Size?) -> List<Str> {
   claim if succeeds { result.size == positions.size }
 
   var cells = List<Str>()
   for position in positions {
     cell = unicode.trim(row[position])
+
+    // This comes first, because a direction mark is a control character too.
+    if position == id_position and first_invisible(cell) is some(char) {
+      code = Int(char).hex(4).upper_ascii()
+      fail BadRow { message: "the id has an invisible character, U+{code}" }
+    }
+
     if not is_printable(cell) { fail BadRow { message: "a cell has a control character" } }
     cells.push(cell)
   }
