@@ -26,8 +26,9 @@ pub fn for_each_row(
     header = read_header(file, edit reader)
     positions = find_columns(file, reader.line, header, columns)
     id_position = header.find_where(name => name == id_column)
+    has_quotes = text.has('"')  // Without any, no cell needs to be searched for a line break.
     while next_row(edit reader) {
-      if has_line_break(reader.row) {
+      if has_quotes and has_line_break(reader.row) {
         problems.push(Problem { file, line: reader.line, message: stray_quote_message })
         continue
       }
@@ -109,6 +110,7 @@ pub fn is_printable(text: Str) -> Bool {
 }
 
 pub fn first_invisible(text: Str) -> Char? {
+  if text.is_ascii() { return none }  // Most ids are, and this is much quicker.
   for char in text.chars {
     if unicode.is_default_ignorable(char) { return char }
   }
