@@ -1,16 +1,7 @@
 # Notes
 
 ## Open questions about the spec
-1. **When can't the quotas cover the sibling guarantees?** A guarantee lapses when the child gets a
-   school that they prefer, so only the children who still need their seat are counted. A school
-   with more guarantees than seats can therefore pass, and whether it does can depend on the seed.
-   The stricter reading, to count every guarantee, would refuse matches that break no rule.
-2. **One lottery, or one for each school?** One. A child has the same number at every school.
-3. **May a letter give the last admitted child's group and lottery number?** It does, with the seed.
-   Someone who knows all of the ids can work out which one that is. The alternative is to leave the
-   cutoff out, which makes a letter harder to check.
-4. **Will the match be opened in a spreadsheet?** Ids are printed as they are, for programs to read.
-   A spreadsheet shows `007` as 7, and rounds long numbers. The alternative is a `'` before them.
+None.
 
 ## Rules that must always hold
 1. My child never misses a school that we preferred while it has an empty seat, or has admitted a
@@ -21,13 +12,24 @@
 4. No other match that keeps rules 1 to 3 would give my child a school that we like better.
 5. The same data and seed give the same result, however the rows are ordered.
 6. If the quotas can't cover the guarantees, no match is issued, and every school that is short is
-   named with the number of seats that it lacks. A match is never refused if one keeps rules 1 to 3.
+   named with the number of seats that it lacks. Once the files and the seed are accepted, a match is
+   never refused if one keeps rules 1 to 3.
 7. What a family is told is true, and names no other child.
 8. Every line below a header that isn't an empty row is read as one row of its own, or the run stops.
 9. Renaming a school never changes who gets which seat, or whether a match is issued.
-10. No seed or child's id has an invisible character, meaning one that Unicode calls default ignorable.
+10. No seed or child's id has an invisible character, meaning one that Unicode calls default
+    ignorable.
 
 ## Other rules that a user would notice
+- A guarantee lapses when the child gets a school that they prefer, so a shortfall counts only those
+  that are still needed. A school with more guarantees than seats may pass with one seed and not
+  with another.
+- One lottery serves all schools: a child has the same number at each.
+- `ann`, `Ann`, an accent that's typed in two ways and letters that look alike give different
+  children. Each gets their own ticket, and can get a seat.
+- A letter gives the last admitted child's group and lottery number, though someone who knows all of
+  the ids can then work out who that is.
+- Ids get no mark to keep a spreadsheet from showing `007` as 7, or from rounding a long number.
 - Ids and group names have to match exactly, including their case. Column names may be in any case.
   Spaces around a cell are dropped, but none may stand outside its quotes. A row that has only spaces
   and commas is skipped, even above the header, but not if it has a line break between quotes.
@@ -38,7 +40,12 @@
 - So a child has to rank at least one school to take part, even with a sibling guarantee.
 - The folder may be a link, but a file in it can't be a link that leads out of it.
 - The files are checked in the order schools, choices, priorities, and a run stops at the first that
-  has mistakes.
+  has mistakes. A child's ranks, and their unranked siblings' schools, are checked once every row of
+  that file is right by itself.
+- A child with several unranked siblings' schools is reported at the row that gives the second.
+- A quote that's never closed, and a carriage return outside quotes with no line feed after it, each
+  have their own message, and not the one about a stray quote.
+- An id with several invisible characters is reported with the code of the first.
 - A school can't list a group of its own called "sibling" or "siblings", in any case, or with
   invisible characters added.
 - Any other group is ignored at a school that the child didn't rank.
@@ -47,5 +54,6 @@
 - `match` notes each school that has more guarantees than seats, when they fit all the same.
 - The seed is required, and is used exactly as given. It has to be UTF-8, and can't be blank or have a
   control character. Here and in a cell, those include line separators and marks of text direction.
+  The name of a school or a group may have any other invisible character.
 - Children are printed in the byte order of their ids, unless `explain` names them.
 - A cell of the match that a spreadsheet would run as a formula, such as `=1+1`, gets a `'` before it.

@@ -33,7 +33,8 @@ If the quotas can't cover the guarantees, there is no match. With no seats at Oa
       Oak is 1 seat short: it has 0 and needs 1.
 
 The exit code is 0 for a match, 1 for such a shortfall, 2 for a mistake in the files or the command
-line, and 3 if the output couldn't be written. A mistake in a file is given with its line.
+line, and 3 if the match or the letters couldn't be written, which isn't promised for the help. A
+mistake in a file is given with its line.
 
 ## The files
 
@@ -65,6 +66,16 @@ default ignorable, such as a zero-width space. A file may still begin with a byt
 
 Choose the seed after applications close and the ids are fixed. To check an appeal, run `explain` with
 the same files and seed.
+
+## Limits
+
+- A shortfall counts only the guarantees that are still needed, and so may depend on the seed.
+- One lottery serves all schools.
+- Ids that differ in case, in how an accent is typed, or by letters that look alike are different
+  children.
+- A letter gives the last admitted child's group and lottery number, so someone who knows all of the
+  ids can tell who that is.
+- A spreadsheet has to import the ids as text, or it will change one such as `007`.
 
 ## What's proved, and what's tested
 
@@ -107,6 +118,9 @@ Looking up an id finds that child's result and no other.
   and empty rows, and cutting a `groups` cell into names, and so which of a school's own groups is best.
 - That good files are accepted, and that the order of the rows doesn't decide whether they are. The
   messages for mistakes give line numbers, so those do depend on the order.
+- That each line is read as a row of its own, and that a line break in a cell, or an invisible
+  character in an id or a seed, is refused.
+- That renaming a school changes nobody's seat, nor whether a match is issued.
 - All that is printed: the columns of the CSV, the summary, the refusal, the letters, and so that a
   letter names no other child. The exit codes are only tested too.
 - That reading and printing don't panic. Indexes and sums there are checked at run time.
