@@ -125,6 +125,7 @@ proof fn is_in_both(a: Reading, b: Reading, child: Child) {
   schools = a.district.schools
 
   if b.district.children.first_where(each => each.id == child.id) is some(other) {
+    // Each ranking begins with the other, so they are the same.
     same_ranking(a.choice_rows, b.choice_rows, schools, child, other)
     same_ranking(b.choice_rows, a.choice_rows, schools, other, child)
     same_added(a.priority_rows, b.priority_rows, schools, child, other)
