@@ -5,20 +5,25 @@ None.
 
 ## Rules that must always hold
 1. My child never misses a school that we preferred while it has an empty seat, or has admitted a
-   child with lower priority.
-2. A child with a sibling at a school gets a seat there, or at one that the family prefers.
+   child with lower priority who didn't hold a seat there from the last round.
+2. A child who has a sibling at a school, or holds a seat there, gets a seat there or at one that the
+   family prefers. A withdrawn child has no seat or guarantee, and waits nowhere.
 3. No school gets more children than it has seats, and a child gets at most one seat, at a school on
    their list.
 4. No other match that keeps rules 1 to 3 would give my child a school that we like better.
 5. The same data and seed give the same result, however the rows are ordered.
-6. If the quotas can't cover the guarantees, no match is issued, and every school that is short is
-   named with the number of seats that it lacks. Once the files and the seed are accepted, a match is
-   never refused if one keeps rules 1 to 3.
+6. If the quotas can't cover the held seats and guarantees, no match is issued, and every school that
+   is short is named with the number of seats that it lacks. Once the files and the seed are accepted,
+   a match is never refused if one keeps rules 1 to 3.
 7. What a family is told is true, and names no other child.
 8. Every line below a header that isn't an empty row is read as one row of its own, or the run stops.
 9. Renaming a school never changes who gets which seat, or whether a match is issued.
 10. No seed or child's id has an invisible character, meaning one that Unicode calls default
     ignorable.
+11. Nobody's lottery number changes, over any number of rounds.
+12. A round in which nothing has changed moves nobody.
+13. A school's waiting list has just the children who prefer it to their result, by group and then
+    lottery number.
 
 ## Other rules that a user would notice
 - A guarantee lapses when the child gets a school that they prefer, so a shortfall counts only those
@@ -39,9 +44,9 @@ None.
   or a child that the other files don't have.
 - So a child has to rank at least one school to take part, even with a sibling guarantee.
 - The folder may be a link, but a file in it can't be a link that leads out of it.
-- The files are checked in the order schools, choices, priorities, and a run stops at the first that
-  has mistakes. A child's ranks, and their unranked siblings' schools, are checked once every row of
-  that file is right by itself.
+- The files are checked in the order schools, choices, priorities, withdrawn, the last round's table,
+  and a run stops at the first that has mistakes. A child's ranks, their unranked siblings' schools,
+  and whether a lottery number is too high, are checked once every row of that file is right by itself.
 - A child with several unranked siblings' schools is reported at the row that gives the second.
 - A quote that's never closed, and a carriage return outside quotes with no line feed after it, each
   have their own message, and not the one about a stray quote.
@@ -51,9 +56,19 @@ None.
 - Any other group is ignored at a school that the child didn't rank.
 - A child with siblings at several schools counts toward a shortfall only at the first on their list.
 - Twins who apply together are two separate children, and may get different schools.
-- `match` notes each school that has more guarantees than seats, when they fit all the same.
+- `match` notes each school that has more guarantees than seats, when they fit all the same. Held
+  seats don't count toward that note. `waitlist` prints no count or note.
 - The seed is required, and is used exactly as given. It has to be UTF-8, and can't be blank or have a
   control character. Here and in a cell, those include line separators and marks of text direction.
   The name of a school or a group may have any other invisible character.
 - Children are printed in the byte order of their ids, unless `explain` names them.
 - A cell of the match that a spreadsheet would run as a formula, such as `=1+1`, gets a `'` before it.
+- A withdrawn child holds no seat, so their school in the last round's table needn't be on their list,
+  or in schools.csv. `was` gives it all the same.
+- A late child who has already withdrawn still takes a lottery number.
+- In the last round's table, only a `choice` of exactly `withdrawn` means anything. Any other is
+  ignored, since the family may have changed their ranks.
+- A held seat at an unranked school is refused once the sibling's row is gone, until the family ranks
+  that school.
+- A child or a lottery number that's twice in the last round's table is reported at the later row.
+- A later round's seed only orders its late children, and needn't be the last round's.
