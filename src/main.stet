@@ -24,6 +24,7 @@ type Command =
   | match(folder: cli.File, Lottery)  // print each child's school, as CSV
   // explain results to some or all families
   | explain(folder: cli.File, child: List<Text>, Lottery)
+  | waitlist(folder: cli.File, Lottery)  // print each school's waiting list, as CSV
 
 data Lottery {
   seed: Seed,  // the text that the lottery is drawn from
@@ -42,11 +43,15 @@ claim before outcome.decide(data, seed) {
     and any district.read(_, _, _) returned reading { data == reading.district }
 }
 
-// Nothing is printed without a match, and the table and the letters are made from what was decided.
-// That it's their text which is printed is only tested.
+// Nothing is printed without a match, and the tables and the letters are made from what was
+// decided. That it's their text which is printed is only tested.
 claim before io.write_stdout(_) { outcome.decide returned _ }
 
 claim before report.places(shown) {
+  any outcome.decide(_, _) returned decided { shown == decided }
+}
+
+claim before report.waiting_lists(shown) {
   any outcome.decide(_, _) returned decided { shown == decided }
 }
 
@@ -60,7 +65,7 @@ claim never uses Stdout except [io.write_stdout, cli.read, cli.report]
 
 spec fn seed_of(command: Command) -> Text {
   match command {
-    :match(_, lottery) | :explain(_, _, lottery) => lottery.seed
+    :match(_, lottery) | :explain(_, _, lottery) | :waitlist(_, lottery) => lottery.seed
   }
 }
 
@@ -118,6 +123,7 @@ fn run(command: Command) {
       io.print_error(report.summary(decided))
     }
     :explain(folder, ids, lottery) => explain(decide(folder.path(), lottery.seed), ids)
+    :waitlist(folder, lottery) => print(report.waiting_lists(decide(folder.path(), lottery.seed)))
   }
 }
 

@@ -101,8 +101,8 @@ test "a file that isn't UTF-8 is refused" with scenarios {
   })
 }
 
-fn expect_both_to_refuse(message: Str) {
-  for command in ["match", "explain"] {
+fn expect_all_to_refuse(message: Str) {
+  for command in ["match", "explain", "waitlist"] {
     expect run_command("{command} d --seed spring")
       == CommandResult { exit_code: 2, stderr: "{message}\n" }
   }
@@ -114,7 +114,7 @@ test "two ditto marks can't hide a child" with scenarios {
       "d/choices.csv",
       "child,rank,school,note\nann,1,Oak,by phone\nben,1,Oak,\"\ncy,1,Oak,\"\n",
     )
-    expect_both_to_refuse("choices.csv:3: a cell has a line break, so a quote may be stray")
+    expect_all_to_refuse("choices.csv:3: a cell has a line break, so a quote may be stray")
   })
 }
 
@@ -125,7 +125,7 @@ test "two ditto marks can't hide a guarantee" with scenarios {
       "school,child,group,note\r\nOak,ben,sibling,checked\r\n"
         + "Oak,cy,sibling,\"\r\nOak,ann,sibling,\"\r\n",
     )
-    expect_both_to_refuse("priorities.csv:3: a cell has a line break, so a quote may be stray")
+    expect_all_to_refuse("priorities.csv:3: a cell has a line break, so a quote may be stray")
   })
 }
 
@@ -149,7 +149,7 @@ test "a family has to rank two siblings' schools, whatever their names and seats
   priorities = "Oak,ann,sibling\n{other},ann,sibling\n"
   with_district("Ash,{seats},\n{other},{seats},\nOak,1,\n", "ann,1,Ash\n", priorities, () => {
     names = if other == "Elm" { `"Elm", "Oak"` } else { `"Oak", "Yew"` }
-    expect_both_to_refuse(
+    expect_all_to_refuse(
       "priorities.csv:3: \"ann\" has siblings at the unranked schools {names}: "
         + "the family has to rank them"
     )
@@ -168,12 +168,12 @@ test "one unranked sibling's school is added, even if its row is repeated" with 
 
 test "a zero-width space can't give a child a second ticket" with scenarios {
   with_district("Oak,2,\n", "ann,1,Oak\nann\u{200b},1,Oak\n", "", () => {
-    expect_both_to_refuse("choices.csv:3: the id has an invisible character, U+200B")
+    expect_all_to_refuse("choices.csv:3: the id has an invisible character, U+200B")
   })
 }
 
 fn expect_invisible_seed_refused(seed: Str) {
-  for command in ["match", "explain"] {
+  for command in ["match", "explain", "waitlist"] {
     expect run_command(shlex.join([command, "d", "--seed", seed])) == CommandResult {
       exit_code: 2,
       stderr: "place-matcher: --seed: can't have an invisible character (see --help)\n",
@@ -228,12 +228,13 @@ test "the office has to supply exactly one seed" with scenarios {
 test "a seed that could break or reorder a line of a letter is refused" with scenarios {
   char = each("\n", "\u{1b}", "\u{85}", "\u{2028}", "\u{2029}", "\u{200e}", "\u{202e}")
   with_district("Oak,1,\n", "ann,1,Oak\n", "", () => {
-    refused = run_command(shlex.join([each("match", "explain"), "d", "--seed=a{char}b"]))
+    refused =
+      run_command(shlex.join([each("match", "explain", "waitlist"), "d", "--seed=a{char}b"]))
     expect refused.exit_code == 2 and refused.stdout == "" and refused.stderr.contains("--seed")
   })
 }
 
-// Runs both commands, and expects just what the model prints for this seed.
+// Runs every command, and expects just what the model prints for this seed.
 fn expect_as_modeled(town: model.Town, seed: Str) {
   files = model.shuffled_files(town, 1)
   expected = model.printed(town, seed)
@@ -242,7 +243,7 @@ fn expect_as_modeled(town: model.Town, seed: Str) {
   write_file("d/choices.csv", files.choices)
   write_file("d/priorities.csv", files.priorities)
   if not expected.mistakes.is_empty() {
-    for command in ["match", "explain"] {
+    for command in ["match", "explain", "waitlist"] {
       refused = run_command(shlex.join([command, "d", "--seed={seed}"]))
       expect refused.exit_code == 2 and refused.stdout == ""
       messages = refused.stderr.lines().map(line => copy line[line.find_or_end('"')..])
@@ -257,6 +258,12 @@ fn expect_as_modeled(town: model.Town, seed: Str) {
   expect run_command(shlex.join(["explain", "d", "--seed={seed}"])) == CommandResult {
     exit_code,
     stdout: expected.letters.join("\n---\n\n"),
+    stderr: if exit_code == 0 { "" } else { expected.notes + "\n" },
+  }
+
+  expect run_command(shlex.join(["waitlist", "d", "--seed={seed}"])) == CommandResult {
+    exit_code,
+    stdout: expected.waiting,
     stderr: if exit_code == 0 { "" } else { expected.notes + "\n" },
   }
 }
@@ -279,13 +286,13 @@ test "the seed is used exactly as given" with scenarios {
   with_district("", "", "", () => for seed in seeds { expect_as_modeled(town, seed) })
 }
 
-test "both commands print what the model does" (town: u32, seed: Seed) with scenarios {
+test "every command prints what the model does" (town: u32, seed: Seed) with scenarios {
   with_district("", "", "", () => expect_as_modeled(model.crowded_town(town), seed))
 }
 
 test "output that is lost exits with 3" with scenarios {
   with_district("Oak,1,\n", "ann,1,Oak\n", "", () => {
-    process = start_command("{each("match", "explain")} d --seed spring")
+    process = start_command("{each("match", "explain", "waitlist")} d --seed spring")
     process.close_output()
     expect process.wait_for_exit(1m) == 3
   })
@@ -311,4 +318,42 @@ test "nothing is explained if there is no match" with scenarios {
     refused = run_command("explain d ann --seed spring")
     expect refused.exit_code == 1 and refused == run_command("match d --seed spring")
   })
+}
+
+// The district in example/.
+const example_schools: Str = "Elm,2,walk zone\nMaple,2,\nOak,2,staff; walk zone\n"
+
+const example_choices: Text = "ann,1,Oak\nann,2,Elm\nann,3,Maple\nben,1,Oak\nben,2,Elm\ncy,1,Elm\n"
+  + "cy,2,Oak\ndee,1,Oak\neve,1,Oak\neve,2,Maple\nfinn,1,Oak\nfinn,2,Elm\ngus,1,Oak\n"
+
+const example_priorities: Str =
+  "Oak,dee,sibling\nOak,eve,staff\nOak,ann,walk zone\nElm,cy,walk zone\nMaple,gus,sibling\n"
+
+test "a waiting list goes by group, and then by lottery number" with scenarios {
+  with_district(example_schools, example_choices, example_priorities, () => {
+    expect run_command("waitlist d --seed spring") == CommandResult {
+      stdout: """
+        school,position,child,group,lottery
+        Elm,1,ben,,2
+        Elm,2,ann,,6
+        Oak,1,ann,walk zone,6
+        Oak,2,finn,,1
+        Oak,3,ben,,2
+        Oak,4,gus,,7
+
+        """,
+    }
+  })
+}
+
+test "a school with no seats has a waiting list, whose cells can't run as formulas" with scenarios {
+  with_district(
+    "\"Oak, North\",0,@home\n",
+    "=1+1,1,\"Oak, North\"\n",
+    "\"Oak, North\",=1+1,@home\n",
+    () => {
+      expect run_command("waitlist d --seed spring").stdout.lines()[1..]
+        == [`"Oak, North","1","'=1+1","'@home","1"`]
+    },
+  )
 }

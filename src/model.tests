@@ -17,13 +17,14 @@ pub data Town { seats: [Seats; 4], families: List<Family> } where families.size 
 // The texts of the three files.
 pub data Files { schools: Text, choices: Text, priorities: Text }
 
-// What `match` and `explain` should print. A shortfall has only `notes`. Files that are refused
+// What the commands should print. A shortfall has only `notes`. Files that are refused
 // have only `mistakes`, which are sorted and lack their lines, since those follow the order of the
 // rows.
 pub data Printed {
   table: Text = "",
   notes: Text = "",
   letters: List<Text> = [],
+  waiting: Text = "",
   mistakes: List<Text> = [],
 }
 
@@ -185,6 +186,24 @@ fn row(pupil: Pupil) -> Text {
   "{pupil.id},{school.name},{choice},{pupil.group(school)?.name else ""},{pupil.number}\n"
 }
 
+// Returns the children who prefer the school to their result, with the highest priority first.
+fn queue(pupils: [Pupil], school: SchoolName) -> List<Pupil> {
+  waiting = pupils.filter(pupil => pupil.list[..pupil.trying].has(school))
+  waiting.sorted_by(pupil => pupil.priority(school))
+}
+
+fn waiting_table(pupils: [Pupil]) -> Text {
+  var text = "school,position,child,group,lottery\n"
+  for school in SchoolName.all {
+    for at, pupil in queue(pupils, school) {
+      group = pupil.group(school)?.name else ""
+      text.add("{school.name},{at + 1},{pupil.id},{group},{pupil.number}\n")
+    }
+  }
+
+  text
+}
+
 fn summary(town: Town, pupils: [Pupil]) -> Text {
   placed = SchoolName.all.sum(school => roll(pupils, school).size)
   var text =
@@ -278,5 +297,6 @@ pub fn printed(town: Town, seed: Str) -> Printed {
     table: "child,school,choice,group,lottery\n" + pupils.map(row).join(""),
     notes: summary(town, pupils),
     letters: pupils.map(pupil => letter(town, seed, pupils, pupil)),
+    waiting: waiting_table(pupils),
   }
 }

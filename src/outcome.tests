@@ -22,6 +22,7 @@ fn printed(town: Town, seed: Str, order: u32) -> Printed {
       found = decided.find(placement.child.id) else panic("every child has a result")
       letter.write(decided, found)
     }),
+    waiting: report.waiting_lists(decided),
   }
 }
 

@@ -1,9 +1,10 @@
 // What the enrollment office is shown.
 import csv
 import ./district { School }
-import ./matching { Shortfall, sibling_group }
+import ./matching { Group, Shortfall, sibling_group }
 import ./outcome { Outcome, lottery_number }
 import ./sheet { Problem }
+import ./waitlist
 
 // Returns the match as CSV, with a row for each child.
 pub fn places(decided: Outcome) -> Text {
@@ -15,14 +16,33 @@ pub fn places(decided: Outcome) -> Text {
     if placement.seat() is some(seat) {
       school = decided.schools[seat.school]
       choice = if placement.rank < child.ranked { "{placement.rank + 1}" } else { "unranked" }
-      group = if seat.group == school.ungrouped() { "" } else { school.groups[seat.group] }
-      out.write_row([child.id, school.id, choice, group, number])
+      out.write_row([child.id, school.id, choice, group_cell(school, seat.group), number])
     } else {
       out.write_row([child.id, "", "", "", number])
     }
   }
 
   out.take_text()
+}
+
+// Returns every school's waiting list as CSV.
+pub fn waiting_lists(decided: Outcome) -> Text {
+  var out = csv.Writer.for_people(',', line_ending: :lf)
+  out.write_row(["school", "position", "child", "group", "lottery"])
+  for at, list in waitlist.lists(decided) {
+    school = decided.schools[at]
+    for ahead, waiting in list {
+      id = decided.placements[waiting.placement].child.id
+      number = "{lottery_number(waiting.drawn)}"
+      out.write_row([school.id, "{ahead + 1}", id, group_cell(school, waiting.group), number])
+    }
+  }
+
+  out.take_text()
+}
+
+fn group_cell(school: School, group: Group) -> Text {
+  if group == school.ungrouped() { "" } else { school.groups[group] }
 }
 
 pub fn summary(decided: Outcome) -> Text {
