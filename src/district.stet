@@ -18,6 +18,11 @@ pub type District { pub readonly schools: List<School>, pub readonly children: L
     every choice in child.choices { choice.school < @schools.size }
   }
 
+pub fn District.into_lists(take self) -> (List<School>, List<Child>) {
+  District { schools, children } = take self
+  (schools, children)
+}
+
 // A district, and the rows that it was read from. These terms are defined in rows.stet.
 pub type Reading {
   pub readonly district: District,

@@ -1,0 +1,115 @@
+// One round of the match: the district, and what each child brings to it from the last round.
+import csv
+import ./district { Child, District, School }
+import ./sheet { BadInput, BadRow, Problem }
+
+pub const withdrawn_file: Str = "withdrawn.csv"
+
+// What a withdrawn child has in the column `choice` of a match's table.
+pub const withdrawn_choice: Str = "withdrawn"
+
+// The schools and children are the district's, except that a withdrawn child's list is empty.
+// `histories` has an item for each child.
+pub type Round {
+  pub readonly is_later: Bool,
+  pub readonly schools: List<School>,
+  pub readonly children: List<Child>,
+  pub readonly histories: List<History>,
+}
+
+pub data History {
+  drawn: Size? = none,  // how many came before the child in the last round's lottery
+  was: Text = "",  // the school in the last round's table, which a withdrawn child no longer holds
+  held: Size? = none,  // the index of the school where the child holds a seat
+  is_withdrawn: Bool = false,
+}
+
+pub fn first(take data: District) -> Round {
+  (schools, children) = data.into_lists()
+  histories = List.filled(children.size, History {})
+  Round { is_later: false, schools, children, histories }
+}
+
+// Reads withdrawn.csv and the last round's table, and fails with the problems of the first that has
+// any.
+pub fn later(take data: District, withdrawn_text: Str, table_file: Str, table_text: Str) -> Round {
+  histories = read_histories(data, withdrawn_text, table_file, table_text)
+  (schools, applicants) = data.into_lists()
+  var children = applicants
+  for at, history in histories {
+    if history.is_withdrawn {
+      children[at] = Child { id: children[at].id, choices: [], ranked: 0 }
+    }
+  }
+
+  Round { is_later: true, schools, children, histories }
+}
+
+fn read_histories(data: District, withdrawn_text: Str, file: Str, text: Str) -> List<History> {
+  var index = Map<Text, Size>()
+  for at, child in data.children { index[child.id] = at }
+
+  var histories = List.filled(data.children.size, History {})
+  sheet.for_each_row(withdrawn_file, withdrawn_text, ["child"], id_column: "child", (_, cells) => {
+    histories[find_child(index, cells[0])].is_withdrawn = true
+  })
+
+  var lines = Map<Size, Size>()  // The line that gave each position in the lottery.
+  columns: [Str] = ["child", "school", "choice", "lottery"]
+  sheet.for_each_row(file, text, columns, id_column: "child", (line, cells) => {
+    (id, was) = (csv.unescape_formula(cells[0]), csv.unescape_formula(cells[1]))
+    at = find_child(index, id)
+    if histories[at].drawn is some(earlier) {
+      fail BadRow { message: "\"{id}\" is already on line {lines[earlier]}" }
+    }
+
+    drawn = parse_drawn(cells[3])
+      else fail BadRow { message: "\"{cells[3]}\" isn't a lottery number, such as 1 or 2" }
+    if lines.get(drawn) is some(other) {
+      fail BadRow { message: "the lottery number {drawn + 1} is already on line {other}" }
+    }
+
+    is_withdrawn = histories[at].is_withdrawn or cells[2] == withdrawn_choice
+    held: Size? = if is_withdrawn or was.is_empty() {
+      none
+    } else {
+      find_held(data.schools, data.children[at], was)
+    }
+
+    lines[drawn] = line
+    histories[at] = History { drawn, was, held, is_withdrawn }
+  })
+
+  check_numbers(file, lines)
+  histories
+}
+
+fn find_child(index: Map<Text, Size>, id: Str) -> Size {
+  index.get(id) else fail BadRow { message: "the child \"{id}\" isn't in {district.choices_file}" }
+}
+
+fn parse_drawn(cell: Str) -> Size? {
+  number = try Size.of(try cell.parse_digits(10))
+  Size.of(number - 1)
+}
+
+fn find_held(schools: [School], child: Child, school: Str) -> Size {
+  choice = child.choices.first_where(each => schools[each.school].id == school) else fail BadRow {
+    message: "\"{child.id}\" holds a seat at \"{school}\", which isn't on their list",
+  }
+
+  choice.school
+}
+
+// No two rows have the same number, so if none is above the count of rows, none is missing.
+fn check_numbers(file: Str, lines: Map<Size, Size>) {
+  var problems = List<Problem>()
+  for drawn, line in lines {
+    if drawn < lines.size { continue }
+    message =
+      "the lottery number {drawn + 1} is too high for a table of {lines.size.with_noun("row")}"
+    problems.push(Problem { file, line, message })
+  }
+
+  if not problems.is_empty() { fail BadInput { problems } }
+}

@@ -1,0 +1,72 @@
+// Oak is on ben's list only for a sibling.
+fn read_rows(rows: Str, withdrawn: Str = "") -> Round {
+  data = district.read(
+    "school,seats,groups\nElm,1,\nOak,1,\n",
+    "child,rank,school\nann,1,Oak\nben,1,Elm\ncy,1,Elm\n",
+    "school,child,group\nOak,ben,sibling\n",
+  ).district
+  later(data, "child\n{withdrawn}", "last.csv", "child,school,choice,lottery\n{rows}")
+}
+
+fn problems(rows: Str, withdrawn: Str = "") -> List<Text> {
+  _ = read_rows(rows, withdrawn) catch e {
+    return e.problems.map(problem => "{problem.file}:{problem.line}: {problem.message}")
+  }
+
+  []
+}
+
+test "a child in the table keeps their number and holds their seat, and any other is late" {
+  expect read_rows("ben,Oak,unranked,1\nann,,,2\n").histories
+    == [History { drawn: 1 }, History { drawn: 0, was: "Oak", held: 1 }, History {}]
+  expect read_rows("").histories == [History {}, History {}, History {}]
+}
+
+test "either file can withdraw a child, who then holds nothing and has no list" {
+  found = read_rows("ann,,withdrawn,1\nben,Elm,1,2\n", "ben\ncy\nben\n")
+  expect found.children.all(child => child.choices.is_empty())
+  expect found.histories == [
+    History { drawn: 0, is_withdrawn: true },
+    History { drawn: 1, was: "Elm", is_withdrawn: true },
+    History { is_withdrawn: true },
+  ]
+}
+
+test "both files have to name children who applied" {
+  expect problems("Ann,,,1\n") == [`last.csv:2: the child "Ann" isn't in choices.csv`]
+  expect problems("zed,,withdrawn,1\n") == [`last.csv:2: the child "zed" isn't in choices.csv`]
+  expect problems("", "ann\nBen\n") == [`withdrawn.csv:3: the child "Ben" isn't in choices.csv`]
+
+  invisible = "the id has an invisible character, U+200B"
+  expect problems("ann\u{200b},,,1\n") == ["last.csv:2: {invisible}"]
+  expect problems("", "ann\u{200b}\n") == ["withdrawn.csv:2: {invisible}"]
+}
+
+test "a child can't be in the table twice" {
+  expect problems("ann,,,1\nben,,,2\nann,,,{each(1, 3)}\n")
+    == [`last.csv:4: "ann" is already on line 2`]
+}
+
+test "the lottery numbers have to count the rows" {
+  expect problems("ann,,,1\nben,,,1\n") == ["last.csv:3: the lottery number 1 is already on line 2"]
+  expect problems("ann,,,3\n,,,\nben,,,1\n")
+    == ["last.csv:2: the lottery number 3 is too high for a table of 2 rows"]
+
+  cell = each("", "0", "-1", "+1", "1.0", "x", "99999999999999999999")
+  expect problems("ann,,,{cell}\n")
+    == ["last.csv:2: \"{cell}\" isn't a lottery number, such as 1 or 2"]
+}
+
+test "three rows are accepted just if their numbers are 1, 2 and 3" {
+  (a, b, c) = (each(0..5), each(0..5), each(0..5))
+  expect problems("ann,,,{a}\nben,,withdrawn,{b}\ncy,Elm,1,{c}\n").is_empty()
+    == ([a, b, c].sorted() == [1, 2, 3])
+}
+
+test "a school in the table has to be on the child's list, unless they have withdrawn" {
+  school = each("Elm", "oak", "Closed")
+  expect problems("ann,{school},1,1\n")
+    == ["last.csv:2: \"ann\" holds a seat at \"{school}\", which isn't on their list"]
+  expect read_rows("ann,{school},1,1\n", "ann\n").histories[0].was == school
+  expect read_rows("ann,{school},withdrawn,1\n").histories[0].was == school
+}
