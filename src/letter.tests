@@ -1,5 +1,6 @@
 import ./district
 import ./report
+import ./round
 
 // With the seed "spring", the lottery's order is ben, cy, dee, ann.
 fn letter_for(id: Str) -> Text {
@@ -9,7 +10,7 @@ fn letter_for(id: Str) -> Text {
       + "ben,1,Oak\ncy,1,Oak\ncy,2,Elm\ndee,1,Elm\n",
     "school,child,group\nOak,ben,staff\nOak,ann,near\nYew,dee,sibling\n",
   ).district
-  decided = outcome.decide(data, "spring")
+  decided = outcome.decide(round.first(data), "spring")
   write(decided, decided.find(id) else panic("the test names a child who applied"))
 }
 
@@ -54,7 +55,7 @@ test "late choices and groups keep their own numbers and names" {
     "child,rank,school\nben,1,s11\n" + numbers.map(number => "ann,{number},s{number}\n").join(""),
     "school,child,group\ns11,ben,g10\ns11,ann,g11\ns12,ann,g12\n",
   ).district
-  decided = outcome.decide(data, "spring")
+  decided = outcome.decide(round.first(data), "spring")
   expect report.places(decided).lines()[1..] == ["ann,s12,12,g12,2", "ben,s11,1,g10,1"]
   expect write(decided, decided.placements[0]).contains("""
     Choice 11, s11: no seat.

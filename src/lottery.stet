@@ -32,12 +32,18 @@ pub fn draw(seed: Str, children: [Text]) -> List<Text> {
   entries.map(((_, child)) => child)
 }
 
-// Returns how many children come before each one in the draw.
-pub fn positions(seed: Str, children: [Text]) -> List<Size> {
-  proved require children.all_distinct(child => child)
-  claim is_draw(seed, children, result)
+// A child, and the position that they keep from the last round, if they were in it.
+pub data Entrant { id: Text, kept: Size? }
 
-  order = draw(seed, children)
+// Returns how many children come before each one. Those who keep no position are drawn to follow
+// those who do.
+pub fn positions(seed: Str, entrants: [Entrant]) -> List<Size> {
+  proved require entrants.all_distinct(each => each.id), keep_first_positions(entrants)
+  claim is_draw(seed, entrants, result)
+
+  late = entrants.filter(each => each.kept is none)
+  first = entrants.size - late.size
+  order = draw(seed, late.map(each => each.id))
   var by_id = Map<Text, Size>()
   for position, id in order {
     invariant every key, at in by_id { at < position and order[at] == key }
@@ -46,17 +52,40 @@ pub fn positions(seed: Str, children: [Text]) -> List<Size> {
     by_id[id] = position
   }
 
-  children.map(child => by_id.get(child) else panic("every child is drawn"))
+  entrants.map(each => {
+    each.kept else (first + (by_id.get(each.id) else panic("every late child is drawn")))
+  })
 }
 
-// The positions count up from 0, in the order of the tickets.
-pub spec fn is_draw(seed: [u8], children: [Text], drawn: [Size]) -> Bool {
-  drawn.size == children.size
+// The positions that are kept count up from 0, with no gap or repeat.
+pub spec fn keep_first_positions(entrants: [Entrant]) -> Bool {
+  every at, entrant in entrants {
+    if entrant.kept is some(kept) {
+      kept < entrants.count(each => each.kept is not none)
+        and every other_at, other in entrants { other.kept != kept or other_at == at }
+    }
+  }
+}
+
+// The last round's children keep their order, and the others follow in the order of their tickets.
+pub spec fn precedes(seed: [u8], child: [u8], kept: Size?, other: [u8], others: Size?) -> Bool {
+  match (kept, others) {
+    (some(a), some(b)) => a < b
+    (some(_), none) => true
+    (none, some(_)) => false
+    (none, none) => wins(seed, child, other)
+  }
+}
+
+// The positions count up from 0 in that order, and none that was kept has changed.
+pub spec fn is_draw(seed: [u8], entrants: [Entrant], drawn: [Size]) -> Bool {
+  drawn.size == entrants.size
     and drawn.all_distinct(position => position)
     and (every position in drawn { position < drawn.size })
-    and every at, child in children {
-      every other_at, other in children {
-        (drawn[at] < drawn[other_at]) == wins(seed, child, other)
+    and (every at, child in entrants { child.kept is none or child.kept == drawn[at] })
+    and every at, child in entrants {
+      every other_at, other in entrants {
+        (drawn[at] < drawn[other_at]) == precedes(seed, child.id, child.kept, other.id, other.kept)
       }
     }
 }

@@ -22,3 +22,13 @@ test "over many seeds, each child wins about as often as the others" {
   for seed in 0..3000 { wins.increment(draw("{seed}", ["a", "b", "c"])[0]) }
   expect wins.size == 3 and wins.all((_, count) => 900 < count < 1100)
 }
+
+test "late children follow those who keep their positions, in the order of their tickets" {
+  entrants = [
+    Entrant { id: "ann", kept: 0 },
+    Entrant { id: "dee", kept: none },
+    Entrant { id: "cy", kept: 1 },
+    Entrant { id: "ben", kept: none },
+  ]
+  expect positions("spring", entrants) == [0, 3, 1, 2]
+}

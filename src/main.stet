@@ -1,10 +1,11 @@
 // The command line, the files and the exit codes. No other module uses a port.
 import cli
 import io
-import ./district { District }
+import ./district
 import ./letter
 import ./outcome { Outcome, Placement }
 import ./report
+import ./round { Round }
 import ./sheet
 
 const exit_shortfall: u8 = 1
@@ -19,19 +20,20 @@ type Seed = Text
     not it.is_blank() and sheet.is_printable(it), "has to be one line of UTF-8 text"
 
 // Matches children to schools by deferred acceptance.
-// FOLDER holds schools.csv, choices.csv and priorities.csv.
+// FOLDER holds schools.csv, choices.csv and priorities.csv, and with --after, withdrawn.csv.
 type Command =
-  | match(folder: cli.File, Lottery)  // print each child's school, as CSV
+  | match(folder: cli.File, Options)  // print each child's school, as CSV
   // explain results to some or all families
-  | explain(folder: cli.File, child: List<Text>, Lottery)
-  | waitlist(folder: cli.File, Lottery)  // print each school's waiting list, as CSV
+  | explain(folder: cli.File, child: List<Text>, Options)
+  | waitlist(folder: cli.File, Options)  // print each school's waiting list, as CSV
 
-data Lottery {
-  seed: Seed,  // the text that the lottery is drawn from
+data Options {
+  seed: Seed,        // the text that the lottery is drawn from
+  after: cli.File?,  // for a later round, the table that the last round's match printed
 }
 
 Command is cli.Cli
-Lottery is cli.Cli { seed as "--seed SEED" }
+Options is cli.Cli { seed as "--seed SEED", after as "--after FILE" }
 
 data Refused { exit_code: u8, message: Text }
 
@@ -40,7 +42,16 @@ data Refused { exit_code: u8, message: Text }
 claim before outcome.decide(data, seed) {
   not outcome.decide called
     and (any cli.read<Command>(_, _, _, _, _) returned command { seed == seed_of(command) })
-    and any district.read(_, _, _) returned reading { data == reading.district }
+    and ((any round.first(_) returned made { data == made })
+      or any round.later(_, _, _, _) returned made { data == made })
+}
+
+claim before round.first(data) {
+  any district.read(_, _, _) returned reading { data == reading.district }
+}
+
+claim before round.later(data, _, _, _) {
+  any district.read(_, _, _) returned reading { data == reading.district }
 }
 
 // Nothing is printed without a match, and the tables and the letters are made from what was
@@ -65,16 +76,24 @@ claim never uses Stdout except [io.write_stdout, cli.read, cli.report]
 
 spec fn seed_of(command: Command) -> Text {
   match command {
-    :match(_, lottery) | :explain(_, _, lottery) | :waitlist(_, lottery) => lottery.seed
+    :match(_, options) | :explain(_, _, options) | :waitlist(_, options) => options.seed
   }
 }
 
-fn load(folder: Path) -> District {
-  reading = district.read(
+fn load(folder: Path, after: cli.File?) -> Round {
+  data = district.read(
     io.read_text("{folder}/{district.schools_file}"),
     io.read_text("{folder}/{district.choices_file}"),
     io.read_text("{folder}/{district.priorities_file}"),
-  ) catch e {
+  ).district
+
+  table = after else return round.first(data)
+  withdrawn_text = io.read_text("{folder}/{round.withdrawn_file}")
+  round.later(data, withdrawn_text, "{table}", io.read_text(table.path()))
+}
+
+fn decide(folder: Path, options: Options) -> Outcome {
+  data = load(folder, options.after) catch e {
     message = match e {
       io.Error(reason) => "place-matcher: {reason}"
       sheet.BadInput(bad) => report.problems(bad.problems)
@@ -83,13 +102,8 @@ fn load(folder: Path) -> District {
     fail Refused { exit_code: exit_bad_input, message }
   }
 
-  reading.district
-}
-
-fn decide(folder: Path, seed: Str) -> Outcome {
-  data = load(folder)
-  outcome.decide(data, seed) catch e {
-    fail Refused { exit_code: exit_shortfall, message: report.refusal(data.schools, e.shortfalls) }
+  outcome.decide(data, options.seed) catch e {
+    fail Refused { exit_code: exit_shortfall, message: report.refusal(data, e.shortfalls) }
   }
 }
 
@@ -117,13 +131,13 @@ fn print(text: Str) {
 
 fn run(command: Command) {
   match command {
-    :match(folder, lottery) => {
-      decided = decide(folder.path(), lottery.seed)
+    :match(folder, options) => {
+      decided = decide(folder.path(), options)
       print(report.places(decided))
       io.print_error(report.summary(decided))
     }
-    :explain(folder, ids, lottery) => explain(decide(folder.path(), lottery.seed), ids)
-    :waitlist(folder, lottery) => print(report.waiting_lists(decide(folder.path(), lottery.seed)))
+    :explain(folder, ids, options) => explain(decide(folder.path(), options), ids)
+    :waitlist(folder, options) => print(report.waiting_lists(decide(folder.path(), options)))
   }
 }
 

@@ -101,9 +101,9 @@ test "a file that isn't UTF-8 is refused" with scenarios {
   })
 }
 
-fn expect_all_to_refuse(message: Str) {
+fn expect_all_to_refuse(message: Str, options: Str = "") {
   for command in ["match", "explain", "waitlist"] {
-    expect run_command("{command} d --seed spring")
+    expect run_command("{command} d --seed spring {options}")
       == CommandResult { exit_code: 2, stderr: "{message}\n" }
   }
 }
@@ -356,4 +356,143 @@ test "a school with no seats has a waiting list, whose cells can't run as formul
         == [`"Oak, North","1","'=1+1","'@home","1"`]
     },
   )
+}
+
+const first_table: Str = """
+  child,school,choice,group,lottery
+  ann,Maple,3,,6
+  ben,,,,2
+  cy,Elm,1,walk zone,3
+  dee,Oak,1,sibling,5
+  eve,Oak,1,staff,4
+  finn,Elm,2,,1
+  gus,Maple,unranked,sibling,7
+
+  """
+
+const second_table: Str = """
+  child,school,choice,group,lottery,was
+  ann,Oak,1,walk zone,6,Maple
+  ben,,,,2,
+  cy,Elm,1,walk zone,3,Elm
+  dee,Oak,1,sibling,5,Oak
+  eve,,withdrawn,,4,Oak
+  finn,Elm,2,,1,Elm
+  gus,Maple,unranked,sibling,7,Maple
+  hal,Maple,1,,8,
+  ivy,,,,9,
+
+  """
+
+// Since the example's first round, eve has withdrawn, and hal and ivy have applied.
+const second_choices: Text = example_choices + "ivy,1,Ash\nivy,2,Elm\nivy,3,Maple\nhal,1,Maple\n"
+const second_priorities: Text = example_priorities + "Elm,ivy,walk zone\n"
+
+fn in_second_round(scene: fn()) {
+  with_district(example_schools + "Ash,0,\n", second_choices, second_priorities, () => {
+    write_file("d/withdrawn.csv", "child\neve\n")
+    write_file("last.csv", first_table)
+    scene()
+  })
+}
+
+// Now jo has applied too, with a sibling at Oak.
+fn in_third_round(oak_seats: Int, withdrawn: Str, scene: fn()) {
+  schools = "Elm,2,walk zone\nMaple,2,\nOak,{oak_seats},staff; walk zone\nAsh,0,\n"
+  choices = second_choices + "jo,1,Elm\njo,2,Oak\n"
+  with_district(schools, choices, second_priorities + "Oak,jo,sibling\n", () => {
+    write_file("d/withdrawn.csv", "child\n{withdrawn}")
+    write_file("last.csv", second_table)
+    scene()
+  })
+}
+
+test "a freed seat is filled, and a late child of higher priority takes no held one"
+    with scenarios {
+  in_second_round(() => {
+    expect run_command("match d --seed spring --after last.csv")
+      == CommandResult { stdout: second_table, stderr: "Placed 6 of 8 children.\n" }
+    expect run_command("waitlist d --seed spring --after last.csv") == CommandResult {
+      stdout: """
+        school,position,child,group,lottery
+        Ash,1,ivy,,9
+        Elm,1,ivy,walk zone,9
+        Elm,2,ben,,2
+        Maple,1,ivy,,9
+        Oak,1,finn,,1
+        Oak,2,ben,,2
+        Oak,3,gus,,7
+
+        """,
+    }
+  })
+}
+
+test "a third round reads the second's table, and its withdrawals last" with scenarios {
+  in_third_round(3, "dee\ndee\n", () => {
+    expect run_command("match d --seed spring --after last.csv") == CommandResult {
+      stdout: """
+        child,school,choice,group,lottery,was
+        ann,Oak,1,walk zone,6,Oak
+        ben,,,,2,
+        cy,Elm,1,walk zone,3,Elm
+        dee,,withdrawn,,5,Oak
+        eve,,withdrawn,,4,
+        finn,Oak,1,,1,Elm
+        gus,Maple,unranked,sibling,7,Maple
+        hal,Maple,1,,8,Maple
+        ivy,Elm,2,walk zone,9,
+        jo,Oak,2,sibling,10,
+
+        """,
+      stderr: "Placed 7 of 8 children.\n",
+    }
+  })
+}
+
+test "a late sibling can't take a held seat, and a sibling who holds one counts once"
+    with scenarios {
+  in_third_round(2, "", () => {
+    command = each("match", "explain", "waitlist")
+    expect run_command("{command} d --seed spring --after last.csv") == CommandResult {
+      exit_code: 1,
+      stderr: """
+        No match is issued, because the quotas can't cover the held seats and sibling guarantees.
+          Oak is 1 seat short: it has 2 and needs 3.
+
+        """,
+    }
+  })
+}
+
+test "a held school that has left the child's list is refused, in the file as it was named"
+    with scenarios {
+  choices = example_choices.replace("cy,1,Elm\ncy,2,Oak\n", "cy,1,Oak\n")
+  with_district(example_schools, choices, example_priorities, () => {
+    name = each("last.csv", "d/round 1.csv")
+    write_file("d/withdrawn.csv", "child\n")
+    write_file(name, first_table)
+    expect_all_to_refuse(
+      "{name}:4: \"cy\" holds a seat at \"Elm\", which isn't on their list",
+      "--after '{name}'",
+    )
+  })
+}
+
+test "withdrawn.csv is needed with --after, and isn't read without it" with scenarios {
+  with_district(example_schools, example_choices, example_priorities, () => {
+    write_file("last.csv", first_table)
+    expect_all_to_refuse(
+      `place-matcher: "d/withdrawn.csv": no such file or folder`,
+      "--after last.csv",
+    )
+
+    write_file("d/withdrawn.csv", "child\neve\nBen\n")
+    expect_all_to_refuse(
+      `withdrawn.csv:3: the child "Ben" isn't in choices.csv`,
+      "--after last.csv",
+    )
+    expect_all_to_refuse(`place-matcher: "lost.csv": no such file or folder`, "--after lost.csv")
+    expect run_command("match d --seed spring").stdout == first_table
+  })
 }

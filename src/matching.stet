@@ -5,7 +5,9 @@ part fairness, proofs/matching
 // A priority group at one school. A lower number is a higher priority.
 pub type Group = Size
 
-// The children who have a sibling at the school. They rank first, and are guaranteed a seat.
+// The children who have a sibling at the school. They rank first, and are guaranteed a seat. A
+// Market also puts here those who hold a seat there from the last round, and this module calls them
+// all siblings.
 pub const sibling_group: Group = 0
 
 // A school on a child's list, and the child's group at that school.

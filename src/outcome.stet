@@ -1,13 +1,15 @@
-// Draws the lottery for a district, runs the match, and puts the names back on its result.
+// Draws the lottery for a round, runs the match, and puts the names back on its result.
 part promises, proofs/outcome
 
-import ./district { Child, District, School }
-import ./lottery
+import ./district { Child, School }
+import ./lottery { Entrant }
 import ./matching { Choice, Intake, Market, QuotasTooSmall, Shortfall, Standing, sibling_group }
+import ./round { History, Round }
 
 // `placements` is sorted by the child's id, and `intakes` has an item for each of `schools`.
 pub type Outcome {
   pub readonly seed: Text,
+  pub readonly is_later: Bool,
   pub readonly schools: List<School>,
   pub readonly intakes: List<Intake>,
   pub readonly placements: List<Placement>,
@@ -16,7 +18,7 @@ pub type Outcome {
 
 // `drawn` is how many children came before this one in the lottery, and `rank` is the index of the
 // choice that the child got, or the size of their list if they got none.
-pub data Placement { child: Child, drawn: Size, rank: Size }
+pub data Placement { child: Child, history: History, drawn: Size, rank: Size }
 
 pub fn Placement.seat(self) -> Choice? { @child.choices.get(@rank) }
 
@@ -32,33 +34,50 @@ pub fn Outcome.find(self, id: Str) -> read Placement? {
 // Families see the lottery counted from 1.
 pub fn lottery_number(drawn: Size) -> Int { drawn + 1 }
 
+fn entrants_of(data: Round) -> List<Entrant> {
+  List.filled_by(data.children.size, at => Entrant {
+    id: data.children[at].id,
+    kept: data.histories[at].drawn,
+  })
+}
+
+// A held seat is guaranteed just as a sibling's is.
+fn with_held_seat(choices: [Choice], held: Size?) -> List<Choice> {
+  choices.map(choice => if choice.school == held {
+    Choice { ..choice, group: sibling_group }
+  } else {
+    choice
+  })
+}
+
 // Numbers the children by their positions in the lottery, which is how `assign` breaks ties.
-fn market_of(data: District, drawn: [Size]) -> Market {
+fn market_of(data: Round, drawn: [Size]) -> Market {
   proved require drawn.size == data.children.size and is_numbering(drawn)
   claim is_market_of(data, drawn, result)
 
   var choices = List.filled(drawn.size, List<Choice>())
-  for at, child in data.children { choices[drawn[at]] = child.choices }
+  for at, child in data.children {
+    choices[drawn[at]] = with_held_seat(child.choices, data.histories[at].held)
+  }
+
   Market { seats: data.schools.map(school => school.seats), choices }
 }
 
-pub fn decide(data: District, seed: Str) -> Outcome {
+pub fn decide(data: Round, seed: Str) -> Outcome {
   claim terminates
   claim never panics
 
-  // Each child gets their own result back, with the lottery number that their ticket gives them.
+  // Each child gets their own result back, with the lottery number that they kept or else drew.
   claim if succeeds {
     result.seed == seed
+      and result.is_later == data.is_later
       and result.schools == data.schools
       and result.placements.map(each => each.child) == data.children
+      and result.placements.map(each => each.history) == data.histories
   }
 
   claim if succeeds {
-    lottery.is_draw(
-      seed,
-      data.children.map(child => child.id),
-      result.placements.map(each => each.drawn),
-    )
+    lottery.is_draw(seed, entrants_of(data), result.placements.map(each => each.drawn))
   }
 
   // These terms are defined in promises.stet.
@@ -75,10 +94,12 @@ pub fn decide(data: District, seed: Str) -> Outcome {
     }
   }
 
-  // The cutoffs and the reasons that the letters are written from are true.
+  // The cutoffs and the reasons that the letters are written from are true. A later round's letters
+  // give no cutoff.
   claim if succeeds {
-    result.intakes.size == data.schools.size
-      and every school, intake in result.intakes { is_cutoff(data, result, school, intake.last) }
+    result.intakes.size == data.schools.size and every school, intake in result.intakes {
+      data.is_later or is_cutoff(data, result, school, intake.last)
+    }
   }
 
   claim if succeeds {
@@ -104,7 +125,7 @@ pub fn decide(data: District, seed: Str) -> Outcome {
     }
   }
 
-  drawn = lottery.positions(seed, data.children.map(child => child.id))
+  drawn = lottery.positions(seed, entrants_of(data))
   market = market_of(data, drawn)
   assignment = matching.assign(market) catch e {
     proof refusal_carries_over(data, seed, drawn, market, e.shortfalls)
@@ -113,14 +134,26 @@ pub fn decide(data: District, seed: Str) -> Outcome {
 
   var placements = List<Placement>()
   for at, child in data.children {
-    placements.push(Placement { child, drawn: drawn[at], rank: assignment.ranks[drawn[at]] })
+    placements.push(Placement {
+      child,
+      history: data.histories[at],
+      drawn: drawn[at],
+      rank: assignment.ranks[drawn[at]],
+    })
   }
 
   spec by_draw = assignment.ranks
-  decided = Outcome { seed, schools: data.schools, intakes: assignment.intakes, placements }
+  decided = Outcome {
+    seed,
+    is_later: data.is_later,
+    schools: data.schools,
+    intakes: assignment.intakes,
+    placements,
+  }
+
   proof carries_over(data, seed, drawn, market, by_draw, ranks_of(decided))
   prove every school, intake in decided.intakes {
-    is_cutoff(data, decided, school, intake.last)
+    if not data.is_later { is_cutoff(data, decided, school, intake.last) }
   } by {
     cutoff_carries_over(data, drawn, market, by_draw, decided, school, intake)
   }

@@ -11,8 +11,8 @@ fn printed(town: Town, seed: Str, order: u32) -> Printed {
     return Printed { mistakes: e.problems.map(problem => problem.message).sorted() }
   }
 
-  decided = decide(data, seed) catch e {
-    return Printed { notes: report.refusal(data.schools, e.shortfalls) }
+  decided = decide(round.first(data), seed) catch e {
+    return Printed { notes: report.refusal(round.first(data), e.shortfalls) }
   }
 
   Printed {
@@ -79,7 +79,7 @@ fn seats_if_renamed(town: Town, digits: [Int]) -> List<Text?>? {
   }
 
   data = district.read(texts[0], texts[1], texts[2]).district catch _ { return none }
-  decided = decide(data, "spring") catch _ { return none }
+  decided = decide(round.first(data), "spring") catch _ { return none }
   decided.placements.map(each => each.seat().map(seat => copy data.schools[seat.school].id[1..]))
 }
 
@@ -111,7 +111,7 @@ test "any sign in a name gets from the files to the match, and only a semicolon 
     ).district
     expect data.schools[0].groups == ["sibling", "{group}2", "{group}1"]
 
-    rows = csv.rows(report.places(decide(data, "spring")), ',')
+    rows = csv.rows(report.places(decide(round.first(data), "spring")), ',')
     expect rows.all(row => row.all(cell => not cell.starts_with("=") and not cell.starts_with("@")))
     shown = rows[1..].map(row => row[..4].map(cell => csv.unescape_formula(cell)))
     expect shown.size == 2

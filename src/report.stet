@@ -2,27 +2,36 @@
 import csv
 import ./district { School }
 import ./matching { Group, Shortfall, sibling_group }
-import ./outcome { Outcome, lottery_number }
+import ./outcome { Outcome, Placement, lottery_number }
+import ./round { Round }
 import ./sheet { Problem }
 import ./waitlist
 
 // Returns the match as CSV, with a row for each child.
 pub fn places(decided: Outcome) -> Text {
   var out = csv.Writer.for_people(',', line_ending: :lf)
-  out.write_row(["child", "school", "choice", "group", "lottery"])
+  header: [Text; 6] = ["child", "school", "choice", "group", "lottery", "was"]
+  width = if decided.is_later { header.size } else { header.size - 1 }
+  out.write_row(header[..width])
   for placement in decided.placements {
-    child = placement.child
-    number = "{lottery_number(placement.drawn)}"
-    if placement.seat() is some(seat) {
-      school = decided.schools[seat.school]
-      choice = if placement.rank < child.ranked { "{placement.rank + 1}" } else { "unranked" }
-      out.write_row([child.id, school.id, choice, group_cell(school, seat.group), number])
-    } else {
-      out.write_row([child.id, "", "", "", number])
-    }
+    out.write_row(place_cells(decided.schools, placement)[..width])
   }
 
   out.take_text()
+}
+
+fn place_cells(schools: [School], placement: Placement) -> [Text; 6] {
+  child = placement.child
+  history = placement.history
+  number = "{lottery_number(placement.drawn)}"
+  if history.is_withdrawn {
+    return [child.id, "", round.withdrawn_choice, "", number, history.was]
+  }
+
+  seat = placement.seat() else return [child.id, "", "", "", number, history.was]
+  school = schools[seat.school]
+  choice = if placement.rank < child.ranked { "{placement.rank + 1}" } else { "unranked" }
+  [child.id, school.id, choice, group_cell(school, seat.group), number, history.was]
 }
 
 // Returns every school's waiting list as CSV.
@@ -47,7 +56,8 @@ fn group_cell(school: School, group: Group) -> Text {
 
 pub fn summary(decided: Outcome) -> Text {
   placed = decided.placements.count(placement => placement.seat() is not none)
-  children = decided.placements.size.with_noun("child", "children")
+  applying = decided.placements.count(placement => not placement.history.is_withdrawn)
+  children = applying.with_noun("child", "children")
   var lines: List<Text> = ["Placed {placed.with_commas()} of {children}."]
 
   var guarantees = List.filled(decided.schools.size, 0)
@@ -69,10 +79,11 @@ pub fn summary(decided: Outcome) -> Text {
   lines.join("\n")
 }
 
-pub fn refusal(schools: [School], shortfalls: [Shortfall]) -> Text {
-  var text = "No match is issued, because the quotas can't cover the sibling guarantees."
+pub fn refusal(data: Round, shortfalls: [Shortfall]) -> Text {
+  promised = if data.is_later { "held seats and sibling guarantees" } else { "sibling guarantees" }
+  var text = "No match is issued, because the quotas can't cover the {promised}."
   for shortfall in shortfalls {
-    school = schools[shortfall.school]
+    school = data.schools[shortfall.school]
     needed = (school.seats + shortfall.seats).with_commas()
     text.add("\n  {school.id} is {shortfall.seats.with_noun("seat")} short: ")
     text.add("it has {school.seats.with_commas()} and needs {needed}.")

@@ -16,6 +16,11 @@ pub type Round {
   pub readonly children: List<Child>,
   pub readonly histories: List<History>,
 }
+  claim @children.strictly_sorted((a, b) => a.id < b.id)
+  claim every child in @children {
+    every choice in child.choices { choice.school < @schools.size }
+  }
+  claim @histories.size == @children.size
 
 pub data History {
   drawn: Size? = none,  // how many came before the child in the last round's lottery

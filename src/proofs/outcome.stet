@@ -22,19 +22,25 @@ proof fn has_holders(drawn: [Size]) {
   pigeonhole_in_range(drawn, position => position, 0, drawn.size)
 }
 
-spec fn is_market_of(data: District, drawn: [Size], market: Market) -> Bool {
+spec fn is_market_of(data: Round, drawn: [Size], market: Market) -> Bool {
   drawn.size == data.children.size
     and is_numbering(drawn)
     and market.seats.size == data.schools.size
     and market.choices.size == drawn.size
     and (every at, school in data.schools { market.seats[at] == school.seats })
-    and every at, child in data.children { market.choices[drawn[at]] == child.choices }
+    and every at, child in data.children {
+      market.choices[drawn[at]].size == child.choices.size and every rank, choice in child.choices {
+        market.choices[drawn[at]][rank].school == choice.school
+          and market.choices[drawn[at]][rank].group
+            == if holds(data, at, choice.school) { sibling_group } else { choice.group }
+      }
+    }
 }
 
-spec fn follows_tickets(data: District, seed: [u8], drawn: [Size]) -> Bool {
-  drawn.size == data.children.size and every at, child in data.children {
-    every other_at, other in data.children {
-      (drawn[at] < drawn[other_at]) == lottery.wins(seed, child.id, other.id)
+spec fn follows_tickets(data: Round, seed: [u8], drawn: [Size]) -> Bool {
+  drawn.size == data.children.size and every at in 0..drawn.size {
+    every other in 0..drawn.size {
+      (drawn[at] < drawn[other]) == wins_tie(data, seed, at, other)
     }
   }
 }
@@ -57,7 +63,7 @@ proof fn covers_range(positions: [Int]) {
 
 // Renumbering the children doesn't change how many are at a school.
 proof fn same_counts(
-  data: District,
+  data: Round,
   drawn: [Size],
   market: Market,
   by_draw: [Size],
@@ -83,7 +89,7 @@ proof fn same_counts(
 }
 
 proof fn fair_is_just(
-  data: District,
+  data: Round,
   seed: [u8],
   drawn: [Size],
   market: Market,
@@ -116,7 +122,7 @@ proof fn fair_is_just(
 }
 
 proof fn just_is_fair(
-  data: District,
+  data: Round,
   seed: [u8],
   drawn: [Size],
   market: Market,
@@ -137,7 +143,7 @@ proof fn just_is_fair(
   }
 
   prove every position in 0..drawn.size {
-    market.choices[position] == data.children[holder(drawn, position)].choices
+    market.choices[position].size == data.children[holder(drawn, position)].choices.size
       and by_draw[position] == by_id[holder(drawn, position)]
   }
 
@@ -160,13 +166,7 @@ spec fn in_id_order(drawn: [Size], by_draw: [Size]) -> [Size] {
 }
 
 // Each just match is one of those that `assign` has compared its own with.
-proof fn has_fair_twin(
-  data: District,
-  seed: [u8],
-  drawn: [Size],
-  market: Market,
-  by_id: List<Size>,
-) {
+proof fn has_fair_twin(data: Round, seed: [u8], drawn: [Size], market: Market, by_id: List<Size>) {
   require is_market_of(data, drawn, market),
     follows_tickets(data, seed, drawn),
     is_just(data, seed, by_id)
@@ -186,7 +186,7 @@ proof fn has_fair_twin(
 }
 
 proof fn carries_over(
-  data: District,
+  data: Round,
   seed: [u8],
   drawn: [Size],
   market: Market,
@@ -215,7 +215,7 @@ proof fn carries_over(
 }
 
 proof fn refusal_carries_over(
-  data: District,
+  data: Round,
   seed: [u8],
   drawn: [Size],
   market: Market,
@@ -261,7 +261,7 @@ proof fn refusal_carries_over(
 }
 
 proof fn cutoff_carries_over(
-  data: District,
+  data: Round,
   drawn: [Size],
   market: Market,
   by_draw: [Size],
@@ -294,7 +294,7 @@ proof fn cutoff_carries_over(
 }
 
 proof fn letter_is_borne_out(
-  data: District,
+  data: Round,
   drawn: [Size],
   market: Market,
   by_draw: [Size],
