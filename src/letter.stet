@@ -4,33 +4,61 @@ import ./district { School }
 import ./lottery
 import ./matching { Choice, Group, Intake, sibling_group }
 import ./outcome { Outcome, Placement, lottery_number }
+import ./waitlist { Waiting }
 
-pub fn write(decided: Outcome, placement: Placement) -> Text {
+const no_seats: Str = "The school has no seats to offer."
+
+// What letters give for a school that was missed: a first round's cutoff, or in a later round, the
+// child's place on its waiting list. This is worked out once for all of them.
+pub type Grounds = cutoffs | waiting_lists(List<List<Waiting>>)
+
+pub fn grounds_for(decided: Outcome) -> Grounds {
+  if decided.is_later { :waiting_lists(waitlist.lists(decided)) } else { :cutoffs }
+}
+
+pub fn write(decided: Outcome, grounds: Grounds, placement: Placement) -> Text {
   child = placement.child
+  if placement.history.is_withdrawn { return "Result for {child.id}: withdrawn.\n" }
+
   var lines: List<Text> = [headline(decided.schools, placement), ""]
   for rank, choice in child.choices {
     school = decided.schools[choice.school]
     label = if rank < child.ranked { "Choice {rank + 1}" } else { "Added for a sibling" }
     if rank < placement.rank {
       lines.push("{label}, {school.id}: no seat.")
-      for line in why_not(school, decided.intakes[choice.school], choice) { lines.push("  {line}") }
+      reasons = match grounds {
+        :cutoffs => why_not(school, decided.intakes[choice.school], choice)
+        :waiting_lists(lists) => why_waiting(school, lists[choice.school], choice, placement.drawn)
+      }
+
+      for line in reasons { lines.push("  {line}") }
     } else if rank == placement.rank {
       lines.push("{label}, {school.id}: seat offered.")
-      lines.push("  {why_offered(school, choice)}")
+      lines.push("  {why_offered(school, choice, placement.history.held)}")
     } else {
       lines.push("{label}, {school.id}: not needed.")
     }
   }
 
   number = "{lottery_number(placement.drawn)} of {decided.placements.size}"
-  ticket_text = "{decided.seed}:{child.id}"
   lines.append([
     "",
     "Your child's lottery number is {number}. Within a group, lower numbers go first.",
-    "The numbers follow the order of the tickets. Yours is the SHA-256 of \"{ticket_text}\":",
-    "  {lottery.ticket(decided.seed, child.id)}",
+    why_that_number(decided, placement),
   ])
   lines.join("\n") + "\n"
+}
+
+fn why_that_number(decided: Outcome, placement: Placement) -> Text {
+  if placement.history.drawn is not none { return "It is kept from the last round." }
+  order = if decided.is_later {
+    "Late applicants come last, in the order of their tickets."
+  } else {
+    "The numbers follow the order of the tickets."
+  }
+
+  id = placement.child.id
+  "{order} Yours is the SHA-256 of \"{decided.seed}:{id}\":\n  {lottery.ticket(decided.seed, id)}"
 }
 
 fn headline(schools: [School], placement: Placement) -> Text {
@@ -39,13 +67,14 @@ fn headline(schools: [School], placement: Placement) -> Text {
   "Result for {id}: a seat at {schools[seat.school].id}."
 }
 
-fn why_offered(school: School, choice: Choice) -> Text {
+fn why_offered(school: School, choice: Choice, held: Size?) -> Text {
+  if choice.school == held { return "Your child keeps this seat from the last round." }
   if choice.group == sibling_group { return "A sibling is enrolled there, so it is guaranteed." }
-  "Your child is in {group_name(school, choice.group)} there."
+  own_group(school, choice)
 }
 
 fn why_not(school: School, intake: Intake, choice: Choice) -> List<Text> {
-  last = intake.last else return ["The school has no seats to offer."]
+  last = intake.last else return [no_seats]
   cutoff = if last.group == choice.group {
     "So is the last child admitted, whose lottery number is {lottery_number(last.child)}."
   } else {
@@ -54,9 +83,23 @@ fn why_not(school: School, intake: Intake, choice: Choice) -> List<Text> {
 
   [
     "The school filled its {school.seats.with_noun("seat")} with children of higher priority.",
-    "Your child is in {group_name(school, choice.group)} there.",
+    own_group(school, choice),
     cutoff,
   ]
+}
+
+fn why_waiting(school: School, list: [Waiting], choice: Choice, drawn: Size) -> List<Text> {
+  place = "Your child is number {waitlist.position(list, choice.group, drawn)} on its waiting list."
+  if school.seats == 0 { return [no_seats, place] }
+  [
+    "Its seats went to children who held them or have higher priority.",
+    own_group(school, choice),
+    place,
+  ]
+}
+
+fn own_group(school: School, choice: Choice) -> Text {
+  "Your child is in {group_name(school, choice.group)} there."
 }
 
 fn group_name(school: School, group: Group) -> Text {

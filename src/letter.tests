@@ -11,7 +11,11 @@ fn letter_for(id: Str) -> Text {
     "school,child,group\nOak,ben,staff\nOak,ann,near\nYew,dee,sibling\n",
   ).district
   decided = outcome.decide(round.first(data), "spring")
-  write(decided, decided.find(id) else panic("the test names a child who applied"))
+  write(
+    decided,
+    grounds_for(decided),
+    decided.find(id) else panic("the test names a child who applied"),
+  )
 }
 
 test "each choice has its reason" {
@@ -57,7 +61,7 @@ test "late choices and groups keep their own numbers and names" {
   ).district
   decided = outcome.decide(round.first(data), "spring")
   expect report.places(decided).lines()[1..] == ["ann,s12,12,g12,2", "ben,s11,1,g10,1"]
-  expect write(decided, decided.placements[0]).contains("""
+  expect write(decided, grounds_for(decided), decided.placements[0]).contains("""
     Choice 11, s11: no seat.
       The school filled its 1 seat with children of higher priority.
       Your child is in the group "g11" there.

@@ -66,7 +66,7 @@ claim before report.waiting_lists(shown) {
   any outcome.decide(_, _) returned decided { shown == decided }
 }
 
-claim before letter.write(shown, placement) {
+claim before letter.write(shown, _, placement) {
   any outcome.decide(_, _) returned decided {
     shown == decided and decided.placements.has(placement)
   }
@@ -117,8 +117,9 @@ fn explain(decided: Outcome, ids: [Text]) {
   })
 
   placements = if ids.is_empty() { decided.placements[..] } else { named[..] }
+  grounds = letter.grounds_for(decided)
   for at, placement in placements {
-    print((if at > 0 { "\n---\n\n" } else { "" }) + letter.write(decided, placement))
+    print((if at > 0 { "\n---\n\n" } else { "" }) + letter.write(decided, grounds, placement))
   }
 }
 

@@ -496,3 +496,61 @@ test "withdrawn.csv is needed with --after, and isn't read without it" with scen
     expect run_command("match d --seed spring").stdout == first_table
   })
 }
+
+test "a later round's letters tell of withdrawals, held seats and waiting lists" with scenarios {
+  in_second_round(() => {
+    expect run_command("explain d eve gus ann ivy --seed spring --after last.csv")
+      == CommandResult {
+        stdout: """
+          Result for eve: withdrawn.
+
+          ---
+
+          Result for gus: a seat at Maple.
+
+          Choice 1, Oak: no seat.
+            Its seats went to children who held them or have higher priority.
+            Your child is in no priority group there.
+            Your child is number 3 on its waiting list.
+          Added for a sibling, Maple: seat offered.
+            Your child keeps this seat from the last round.
+
+          Your child's lottery number is 7 of 9. Within a group, lower numbers go first.
+          It is kept from the last round.
+
+          ---
+
+          Result for ann: a seat at Oak.
+
+          Choice 1, Oak: seat offered.
+            Your child is in the group "walk zone" there.
+          Choice 2, Elm: not needed.
+          Choice 3, Maple: not needed.
+
+          Your child's lottery number is 6 of 9. Within a group, lower numbers go first.
+          It is kept from the last round.
+
+          ---
+
+          Result for ivy: no seat at any school that you ranked.
+
+          Choice 1, Ash: no seat.
+            The school has no seats to offer.
+            Your child is number 1 on its waiting list.
+          Choice 2, Elm: no seat.
+            Its seats went to children who held them or have higher priority.
+            Your child is in the group "walk zone" there.
+            Your child is number 1 on its waiting list.
+          Choice 3, Maple: no seat.
+            Its seats went to children who held them or have higher priority.
+            Your child is in no priority group there.
+            Your child is number 1 on its waiting list.
+
+          Your child's lottery number is 9 of 9. Within a group, lower numbers go first.
+          Late applicants come last, in the order of their tickets. Yours is the SHA-256 of "spring:ivy":
+            a69ea1af43ab9f443de5d05277ebea90e90cd132a293407dc40dcceb0ea3c6ba
+
+          """,
+      }
+  })
+}

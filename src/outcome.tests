@@ -20,7 +20,7 @@ fn printed(town: Town, seed: Str, order: u32) -> Printed {
     notes: report.summary(decided),
     letters: decided.placements.map(placement => {
       found = decided.find(placement.child.id) else panic("every child has a result")
-      letter.write(decided, found)
+      letter.write(decided, letter.grounds_for(decided), found)
     }),
     waiting: report.waiting_lists(decided),
   }

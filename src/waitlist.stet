@@ -23,3 +23,8 @@ pub fn lists(decided: Outcome) -> List<List<Waiting>> {
   for edit list in by_school { list.sort_by(each => (each.group, each.drawn)) }
   by_school
 }
+
+// Returns the position, counted from 1, of the child on this list who has this group and draw.
+pub fn position(list: [Waiting], group: Group, drawn: Size) -> Int {
+  list.partition_point(each => (each.group, each.drawn) < (group, drawn)) + 1
+}
