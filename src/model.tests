@@ -14,6 +14,12 @@ pub data Family { wishes: List<SchoolName>, groups: List<(SchoolName, GroupName)
 pub type Seats = Int where 0 <= it <= 4
 pub data Town { seats: [Seats; 4], families: List<Family> } where families.size <= 12
 
+// A row of a match's table, as far as the next round needs it.
+pub data Record { id: Text, school: SchoolName?, is_withdrawn: Bool, number: Int }
+
+// What a later round is given besides the town: the last table, and the ids in withdrawn.csv.
+pub data Past { records: List<Record>, withdrawn: List<Text> }
+
 // The texts of the three files.
 pub data Files { schools: Text, choices: Text, priorities: Text }
 
@@ -110,12 +116,22 @@ pub fn shuffled_files(town: Town, order: u32) -> Files {
 }
 
 // `trying` is the index in `list` of the school that the child is applying to.
-data Pupil { id: Text, family: Family, list: List<SchoolName>, number: Int, trying: Int = 0 }
+data Pupil {
+  id: Text,
+  family: Family,
+  list: List<SchoolName>,
+  number: Int,
+  record: Record?,
+  is_withdrawn: Bool,
+  trying: Int = 0,
+}
 
 fn ticket(seed: Str, id: Str) -> Text { codec.hex(sha256.sha256(concat([seed, ":", id]))) }
 
-fn enroll(town: Town, seed: Str) -> List<Pupil> {
-  tickets = List.filled_by(town.families.size, child => ticket(seed, "c{child}"))
+fn enroll(town: Town, seed: Str, past: Past) -> List<Pupil> {
+  ids = List.filled_by(town.families.size, child => "c{child}")
+  late = ids.filter(id => past.records.all(record => record.id != id))
+  tickets = late.map(id => ticket(seed, id))
   var pupils = List<Pupil>()
   for child, family in town.families {
     var list = ranked(family)
@@ -123,8 +139,13 @@ fn enroll(town: Town, seed: Str) -> List<Pupil> {
       if family.groups.has((school, :sibling)) { list.push_unique(school) }
     }
 
-    number = 1 + tickets.count(other => other < tickets[child])
-    pupils.push(Pupil { id: "c{child}", family, list, number })
+    id = ids[child]
+    own_ticket = ticket(seed, id)
+    record = past.records.first_where(each => each.id == id)
+    number =
+      record?.number else (past.records.size + 1 + tickets.count(other => other < own_ticket))
+    is_withdrawn = past.withdrawn.has(id) or (record?.is_withdrawn else false)
+    pupils.push(Pupil { id, family, list, number, record, is_withdrawn })
   }
 
   pupils.sorted_by(pupil => pupil.id[..])
@@ -134,25 +155,32 @@ fn Pupil.group(self, school: SchoolName) -> GroupName? {
   groups_at(school).first_where(group => @family.groups.has((school, group)))
 }
 
+fn Pupil.holds(self, school: SchoolName) -> Bool { @record is some(last) and last.school == school }
+
 fn Pupil.priority(self, school: SchoolName) -> (Int, Int) {
   (groups_at(school).find_where(group => @group(school) == group) else 99, @number)
 }
 
 // Returns the children who are at the school, with the highest priority first.
 fn roll(pupils: [Pupil], school: SchoolName) -> List<Pupil> {
-  applicants = pupils.filter(pupil => pupil.list.get(pupil.trying) == school)
+  applicants =
+    pupils.filter(pupil => not pupil.is_withdrawn and pupil.list.get(pupil.trying) == school)
   applicants.sorted_by(pupil => pupil.priority(school))
 }
 
-// Plays rounds until nobody moves. A sibling stays even if there is no seat.
+// Plays rounds until nobody moves. A sibling or a holder stays even if there is no seat, and the
+// others share what is left.
 fn settle(town: Town, edit pupils: List<Pupil>) {
   loop {
     var turned_away = List<Text>()
     for school in SchoolName.all {
-      for position, pupil in roll(pupils, school) {
-        if position >= town.seats[Int(school)] and pupil.group(school) != GroupName.sibling {
-          turned_away.push(pupil.id)
-        }
+      applicants = roll(pupils, school)
+      others = applicants.filter(
+        each => each.group(school) != GroupName.sibling and not each.holds(school)
+      )
+      left = town.seats[Int(school)] - (applicants.size - others.size)
+      for position, pupil in others {
+        if position >= left { turned_away.push(pupil.id) }
       }
     }
 
@@ -180,10 +208,21 @@ fn shortfalls(town: Town, pupils: [Pupil]) -> Text {
   text
 }
 
+fn match_table(pupils: [Pupil], is_later: Bool) -> Text {
+  var text = "child,school,choice,group,lottery{if is_later { ",was" } else { "" }}\n"
+  for pupil in pupils {
+    was = if pupil.record is some(last) { last.school?.name else "" } else { "" }
+    text.add(if is_later { "{row(pupil)},{was}\n" } else { "{row(pupil)}\n" })
+  }
+
+  text
+}
+
 fn row(pupil: Pupil) -> Text {
-  school = pupil.list.get(pupil.trying) else return "{pupil.id},,,,{pupil.number}\n"
+  if pupil.is_withdrawn { return "{pupil.id},,withdrawn,,{pupil.number}" }
+  school = pupil.list.get(pupil.trying) else return "{pupil.id},,,,{pupil.number}"
   choice = ranked(pupil.family).find(school).map(at => "{at + 1}") else "unranked"
-  "{pupil.id},{school.name},{choice},{pupil.group(school)?.name else ""},{pupil.number}\n"
+  "{pupil.id},{school.name},{choice},{pupil.group(school)?.name else ""},{pupil.number}"
 }
 
 // Returns the children who prefer the school to their result, with the highest priority first.
@@ -206,11 +245,12 @@ fn waiting_table(pupils: [Pupil]) -> Text {
 
 fn summary(town: Town, pupils: [Pupil]) -> Text {
   placed = SchoolName.all.sum(school => roll(pupils, school).size)
+  staying = pupils.filter(pupil => not pupil.is_withdrawn)
   var text =
-    "Placed {placed} of {pupils.size} {if pupils.size == 1 { "child" } else { "children" }}."
+    "Placed {placed} of {staying.size} {if staying.size == 1 { "child" } else { "children" }}."
   for school in SchoolName.all {
     seats = town.seats[Int(school)]
-    siblings = town.families.count(family => family.groups.has((school, :sibling)))
+    siblings = staying.count(pupil => pupil.family.groups.has((school, :sibling)))
     if siblings > seats {
       text.add("\nNote: {school.name} has {siblings} sibling guarantee")
       text.add("{if siblings == 1 { "" } else { "s" }} for {seats_text(seats)}, ")
@@ -225,11 +265,15 @@ fn group_text(group: GroupName?) -> Text {
   group.map(each => "the group \"{each.name}\"") else "no priority group"
 }
 
-fn verdict(town: Town, pupils: [Pupil], pupil: Pupil, at: Int) -> Text {
+fn verdict(town: Town, pupils: [Pupil], pupil: Pupil, at: Int, is_later: Bool) -> Text {
   school = pupil.list[at]
   group = pupil.group(school)
   own_group = "\n  Your child is in {group_text(group)} there."
   if at > pupil.trying { return "not needed." }
+  if at == pupil.trying and pupil.holds(school) {
+    return "seat offered.\n  Your child keeps this seat from the last round."
+  }
+
   if at == pupil.trying and group == GroupName.sibling {
     return "seat offered.\n  A sibling is enrolled there, so it is guaranteed."
   }
@@ -237,6 +281,18 @@ fn verdict(town: Town, pupils: [Pupil], pupil: Pupil, at: Int) -> Text {
   if at == pupil.trying { return "seat offered.{own_group}" }
 
   seats = town.seats[Int(school)]
+  if is_later {
+    ahead =
+      queue(pupils, school).find(pupil) else panic("a child waits for each school they missed")
+    why = if seats == 0 {
+      "The school has no seats to offer."
+    } else {
+      "Its seats went to children who held them or have higher priority.{own_group}"
+    }
+
+    return "no seat.\n  {why}\n  Your child is number {ahead + 1} on its waiting list."
+  }
+
   if seats == 0 { return "no seat.\n  The school has no seats to offer." }
 
   last = roll(pupils, school)[seats - 1]
@@ -250,16 +306,25 @@ fn verdict(town: Town, pupils: [Pupil], pupil: Pupil, at: Int) -> Text {
     + "{own_group}\n  {cutoff}"
 }
 
-fn letter(town: Town, seed: Str, pupils: [Pupil], pupil: Pupil) -> Text {
+fn letter(town: Town, seed: Str, pupils: [Pupil], pupil: Pupil, is_later: Bool) -> Text {
+  if pupil.is_withdrawn { return "Result for {pupil.id}: withdrawn.\n" }
   seat = pupil.list.get(pupil.trying).map(school => "a seat at {school.name}")
   var text = "Result for {pupil.id}: {seat else "no seat at any school that you ranked"}.\n\n"
   for at, school in pupil.list {
     label = if pupil.family.wishes.has(school) { "Choice {at + 1}" } else { "Added for a sibling" }
-    text.add("{label}, {school.name}: {verdict(town, pupils, pupil, at)}\n")
+    text.add("{label}, {school.name}: {verdict(town, pupils, pupil, at, is_later)}\n")
   }
 
   text.add("\nYour child's lottery number is {pupil.number} of {pupils.size}. ")
-  text.add("Within a group, lower numbers go first.\nThe numbers follow the order of the tickets. ")
+  text.add("Within a group, lower numbers go first.\n")
+  if pupil.record is not none { return text + "It is kept from the last round.\n" }
+  text.add(
+    if is_later {
+      "Late applicants come last, in the order of their tickets. "
+    } else {
+      "The numbers follow the order of the tickets. "
+    }
+  )
   text + "Yours is the SHA-256 of \"{seed}:{pupil.id}\":\n  {ticket(seed, pupil.id)}\n"
 }
 
@@ -280,23 +345,25 @@ fn mistakes_in(town: Town) -> List<Text> {
   found.sorted()
 }
 
-pub fn printed(town: Town, seed: Str) -> Printed {
+pub fn printed(town: Town, seed: Str, past: Past? = none) -> Printed {
   mistakes = mistakes_in(town)
   if not mistakes.is_empty() { return Printed { mistakes } }
 
-  var pupils = enroll(town, seed)
+  is_later = past is not none
+  var pupils = enroll(town, seed, past else Past { records: [], withdrawn: [] })
   settle(town, edit pupils)
   short = shortfalls(town, pupils)
   if not short.is_empty() {
+    held = if is_later { "held seats and " } else { "" }
     return Printed {
-      notes: "No match is issued, because the quotas can't cover the sibling guarantees.{short}",
+      notes: "No match is issued, because the quotas can't cover the {held}sibling guarantees.{short}",
     }
   }
 
   Printed {
-    table: "child,school,choice,group,lottery\n" + pupils.map(row).join(""),
+    table: match_table(pupils, is_later),
     notes: summary(town, pupils),
-    letters: pupils.map(pupil => letter(town, seed, pupils, pupil)),
+    letters: pupils.map(pupil => letter(town, seed, pupils, pupil, is_later)),
     waiting: waiting_table(pupils),
   }
 }

@@ -2,17 +2,29 @@
 import csv
 import random
 import ./letter
-import ./model { Printed, Town }
+import ./model { Past, Printed, Record, SchoolName, Town }
 import ./report
 
-fn printed(town: Town, seed: Str, order: u32) -> Printed {
+// The table that the last round printed, and the ids in withdrawn.csv.
+data After { table: Text, withdrawn: List<Text> = [] }
+
+fn read_round(town: Town, order: u32, after: After?) -> Round {
   files = model.shuffled_files(town, order)
-  data = district.read(files.schools, files.choices, files.priorities).district catch e {
+  data = district.read(files.schools, files.choices, files.priorities).district
+  last = after else return round.first(data)
+  var lines = last.table.lines(), withdrawn = copy last.withdrawn, rng = random.new(order)
+  rng.shuffle(edit lines[1..])
+  rng.shuffle(edit withdrawn)
+  round.later(data, "child\n" + withdrawn.join("\n"), "last.csv", lines.join("\n"))
+}
+
+fn printed(town: Town, seed: Str, order: u32, after: After? = none) -> Printed {
+  data = read_round(town, order, after) catch e {
     return Printed { mistakes: e.problems.map(problem => problem.message).sorted() }
   }
 
-  decided = decide(round.first(data), seed) catch e {
-    return Printed { notes: report.refusal(round.first(data), e.shortfalls) }
+  decided = decide(data, seed) catch e {
+    return Printed { notes: report.refusal(data, e.shortfalls) }
   }
 
   Printed {
@@ -72,7 +84,7 @@ test "crowded towns reach every kind of result, and agree with the model" {
 fn seats_if_renamed(town: Town, digits: [Int]) -> List<Text?>? {
   files = model.shuffled_files(town, 1)
   var texts: List<Text> = [files.schools, files.choices, files.priorities]
-  for at, school in model.SchoolName.all {
+  for at, school in SchoolName.all {
     for edit text in texts {
       text = text.replace(school.name, "{digits[at]}{school.name}")
     }
@@ -116,5 +128,138 @@ test "any sign in a name gets from the files to the match, and only a semicolon 
     shown = rows[1..].map(row => row[..4].map(cell => csv.unescape_formula(cell)))
     expect shown.size == 2
     expect shown.has([ann, name, "1", "{group}2"]) and shown.has([ben, "", "", ""])
+  }
+}
+
+fn records_in(table: Str) -> List<Record> {
+  table.lines()[1..].map(line => {
+    cells = line.split(',').list()
+    Record {
+      id: cells[0],
+      school: SchoolName.from_name(cells[1]),
+      is_withdrawn: cells[2] == "withdrawn",
+      number: cells[4].to_int() else panic("every row has a lottery number"),
+    }
+  })
+}
+
+// Some quotas change, some families change their lists and groups, and up to two apply late. A held
+// school stays on the list, though at any rank.
+fn changed(town: Town, records: [Record], edit rng: random.Rng) -> Town {
+  other = model.crowded_town(u32(rng.below(1_000_000)))
+  var seats = town.seats, families = town.families
+  for edit count in seats {
+    if rng.below(4) == 0 { count = rng.below(5) }
+  }
+
+  for child in 0..families.size {
+    if rng.below(5) > 0 { continue }
+    family = other.families[child % other.families.size]
+    var wishes = family.wishes
+    if records.first_where(each => each.id == "c{child}") is some(record)
+        and record.school is some(held) {
+      wishes.insert(rng.below(wishes.size + 1), held)
+    }
+
+    families[child] = model.Family { wishes, groups: family.groups }
+  }
+
+  families.extend(other.families.last_items(min(rng.below(3), 12 - families.size)))
+  Town { seats, families }
+}
+
+// What no later round may do to a family, checked on the tables alone and without the model.
+fn expect_no_harm(town: Town, after: After, table: Str) {
+  for was in records_in(after.table) {
+    now = records_in(table).first_where(each => each.id == was.id) else panic("a child was lost")
+    expect now.number == was.number
+    expect now.is_withdrawn == (was.is_withdrawn or after.withdrawn.has(was.id))
+    if now.is_withdrawn or was.school is none or now.school == was.school { continue }
+
+    wishes = town.families[was.id[1..].to_int() else panic("an id is c and a number")].wishes
+    better = wishes.first_where(school => school == now.school or school == was.school)
+    expect better is some(school) and school == now.school
+  }
+}
+
+// Tries a first round and five more, each with its own seed, and returns all that the later ones
+// printed. After one that is refused, the next starts from the last match again.
+fn play_season(number: u32) -> Text {
+  var town = model.crowded_town(number), rng = random.new(number), all = ""
+  var table = printed(town, "June", number).table
+  if table.is_empty() { return "" }
+
+  for week in 0..5 {
+    records = records_in(table)
+    next = changed(town, records, edit rng)
+    withdrawn = List.filled_by(rng.below(3), _ => "c{rng.below(next.families.size)}")
+    after = After { table, withdrawn }
+    found = printed(next, "week {week}", number, after)
+    expect found == model.printed(next, "week {week}", Past { records, withdrawn })
+    all.add(found.table + found.notes + found.letters.join("") + found.waiting)
+    if found.table.is_empty() { continue }
+
+    expect_no_harm(next, after, found.table)
+
+    // If nothing changes, nobody moves, whatever the seed.
+    again = printed(next, "again", number, After { table: found.table })
+    expect records_in(again.table) == records_in(found.table) and again.waiting == found.waiting
+    town = next
+    table = found.table
+  }
+
+  all
+}
+
+test "later rounds agree with the model, take nothing away, and settle" (number: u32) {
+  _ = play_season(number)
+}
+
+test "seasons reach every kind of result" {
+  all = List.filled_by(100, number => play_season(u32(number))).join("")
+  kinds: List<Text> = [
+    ",,withdrawn,,3,oak\n",
+    ",,withdrawn,,12,\n",
+    ",yew,unranked,sibling,",
+    "held seats and sibling guarantees",
+    "2 seats short",
+    "Note: ",
+    "keeps this seat",
+    "so it is guaranteed",
+    "no seats to offer.\n  Your child is number 3 on",
+    "\"twin\" there.\n  Your child is number 2 on",
+    "Late applicants",
+  ]
+  expect kinds.filter(kind => not all.contains(kind)) == []
+}
+
+// A ' is also added inside a cell, after a comma or a semicolon, and a name may have its own.
+test "any name gets from one round's table into the next" {
+  signs: List<Text> = ["", "'", "=", "-", "+", "@", ",", ";", "\"", " ", "1", "x", "\u{ff1d}"]
+  var names = Set<Text>()
+  for a in signs {
+    for b in signs {
+      for c in signs {
+        names.extend([copy "{a}{b}{c}".trim(), copy "{a}{b}{c}=x".trim()])
+      }
+    }
+  }
+
+  ids = names.keys().filter(name => not name.is_empty()) + ["withdrawn"]
+  data = district.read(
+    as_csv([["school", "seats", "groups"]]) + as_csv(ids.map(id => [id, "1", ""])),
+    as_csv([["child", "rank", "school"]]) + as_csv(ids.map(id => [id, "1", id])),
+    "school,child,group\n",
+  ).district
+
+  var decided = decide(round.first(data), "spring")
+  for _ in 0..2 {
+    next = round.later(data, "child\n", "last.csv", report.places(decided))
+    for at, placement in decided.placements {
+      expect next.histories[at]
+        == History { drawn: placement.drawn, was: placement.child.id, held: at }
+    }
+
+    decided = decide(next, "summer")
   }
 }
