@@ -62,3 +62,51 @@ awk -F, 'function wrong(why) { print why ": " $0; has_failed = 1; exit 1 }
 
 "$PROGRAM" explain first --seed 2027 > letters
 test "$(grep -c '^Result for' letters)" -eq 200000
+
+# In a second round, one child in 20 withdraws, and 5,000 apply late with a high priority.
+awk 'BEGIN {
+  print "child" > "second/withdrawn.csv"
+  for (c = 0; c < 200000; c += 20) print "c" c > "second/withdrawn.csv"
+  for (c = 0; c < 5000; c++) {
+    print "late" c ",1,s" c % 500 >> "second/choices.csv"
+    print "s" c % 500 ",late" c ",staff" >> "second/priorities.csv"
+  }
+}'
+"$PROGRAM" match second --seed 2027 --after first.csv > later.csv 2> summary
+"$PROGRAM" waitlist second --seed 2027 --after first.csv > waiting.csv
+grep -q ' of 195,000 children' summary
+
+# The lists haven't changed, so `choice` says who moved up, and for how many schools they wait.
+awk -F, 'function wrong(why) { print why ": " $0; has_failed = 1; exit 1 }
+  BEGIN { level["sibling"] = 0; level["staff"] = 1; level["near"] = 2; level[""] = 3 }
+  FNR == 1 { file++; next }
+  file < 3 { choice = $3 ~ /^[0-9]+$/ ? $3 + 0 : $1 ~ /^late/ ? 2 : 11 }
+  { standing = level[$4] * 1000000 + $5 }
+  file == 1 { seat[$1] = $2; number[$1] = $5; had[$1] = choice }
+  file == 2 {
+    if ($1 in number ? $5 != number[$1] : $5 <= 200000 || $5 > 205000) wrong("lottery number")
+    if (drawn[$5]++) wrong("repeated number")
+    if ($6 != seat[$1]) wrong("was")
+    if ($3 == "withdrawn") next
+    if ($1 in had && choice > had[$1]) wrong("lost a seat")
+    if ($2 != "" && ++admitted[$2] > 380) wrong("over quota")
+    if ($2 != $6 && standing > cutoff[$2]) cutoff[$2] = standing
+    waits += choice - 1
+  }
+  file == 3 {
+    if ($2 != ++listed[$1] || standing <= ahead[$1]) wrong("out of order")
+    if (admitted[$1] < 380 || standing < cutoff[$1]) wrong("passed over")
+    ahead[$1] = standing
+    waits--
+  }
+  END { if (!has_failed && (file != 3 || waits != 0)) wrong("the waiting lists have the wrong size") }
+' first.csv later.csv waiting.csv
+
+# A third round with no change moves nobody.
+"$PROGRAM" match second --seed 2027 --after later.csv > again.csv
+cut -d, -f1-5 later.csv > expected
+cut -d, -f1-5 again.csv | cmp - expected
+
+"$PROGRAM" explain second --seed 2027 --after first.csv > letters
+test "$(grep -c '^Result for' letters)" -eq 205000
+test "$(grep -c 'on its waiting list' letters)" -eq "$(($(wc -l < waiting.csv) - 1))"
