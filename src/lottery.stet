@@ -43,7 +43,21 @@ pub fn positions(seed: Str, entrants: [Entrant]) -> List<Size> {
 
   late = entrants.filter(each => each.kept is none)
   first = entrants.size - late.size
-  order = draw(seed, late.map(each => each.id))
+  by_id = positions_by_ticket(seed, late.map(each => each.id))
+  entrants.map(each => {
+    each.kept else (first + (by_id.get(each.id) else panic("every late child is drawn")))
+  })
+}
+
+fn positions_by_ticket(seed: Str, children: [Text]) -> Map<Text, Size> {
+  proved require children.all_distinct(child => child)
+  claim every child in children { result.has(child) }
+  claim every child, position in result {
+    position < children.size
+      and every other, others in result { (position < others) == wins(seed, child, other) }
+  }
+
+  order = draw(seed, children)
   var by_id = Map<Text, Size>()
   for position, id in order {
     invariant every key, at in by_id { at < position and order[at] == key }
@@ -52,9 +66,7 @@ pub fn positions(seed: Str, entrants: [Entrant]) -> List<Size> {
     by_id[id] = position
   }
 
-  entrants.map(each => {
-    each.kept else (first + (by_id.get(each.id) else panic("every late child is drawn")))
-  })
+  by_id
 }
 
 // The positions that are kept count up from 0, with no gap or repeat.

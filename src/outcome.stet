@@ -94,6 +94,25 @@ pub fn decide(data: Round, seed: Str) -> Outcome {
     }
   }
 
+  // A later round takes no seat or number away, and gives a withdrawn child nothing.
+  claim if succeeds {
+    every placement in result.placements {
+      if placement.history.held is some(held) {
+        placement.rank < placement.child.choices.size
+          and every rank, choice in placement.child.choices {
+            choice.school != held or placement.rank <= rank
+          }
+      }
+    }
+  }
+
+  claim if succeeds {
+    every placement in result.placements {
+      (placement.history.drawn is none or placement.history.drawn == placement.drawn)
+        and (not placement.history.is_withdrawn or placement.child.choices.size == 0)
+    }
+  }
+
   // The cutoffs and the reasons that the letters are written from are true. A later round's letters
   // give no cutoff.
   claim if succeeds {

@@ -21,6 +21,9 @@ pub type Round {
     every choice in child.choices { choice.school < @schools.size }
   }
   claim @histories.size == @children.size
+    and every at, history in @histories { fits(@children[at], history) }
+  claim has_whole_lottery(@histories)
+  claim @is_later or every history in @histories { history == History {} }
 
 pub data History {
   drawn: Size? = none,  // how many came before the child in the last round's lottery
@@ -29,7 +32,35 @@ pub data History {
   is_withdrawn: Bool = false,
 }
 
+// A withdrawn child applies nowhere, and a held seat is at a school on the child's list.
+spec fn fits(child: Child, history: History) -> Bool {
+  (not history.is_withdrawn or child.choices.size == 0) and may_hold(child, history)
+}
+
+spec fn may_hold(child: Child, history: History) -> Bool {
+  if history.held is some(held) {
+    not history.is_withdrawn and any choice in child.choices { choice.school == held }
+  }
+}
+
+// The last round's positions count up from 0, with no gap or repeat.
+pub spec fn has_whole_lottery(histories: [History]) -> Bool {
+  has_no_repeat(histories) and every history in histories {
+    if history.drawn is some(drawn) { drawn < histories.count(each => each.drawn is not none) }
+  }
+}
+
+pub spec fn has_no_repeat(histories: [History]) -> Bool {
+  every at, history in histories {
+    every other_at, other in histories {
+      history.drawn is none or other.drawn != history.drawn or other_at == at
+    }
+  }
+}
+
 pub fn first(take data: District) -> Round {
+  claim not result.is_later and result.schools == data.schools and result.children == data.children
+
   (schools, children) = data.into_lists()
   histories = List.filled(children.size, History {})
   Round { is_later: false, schools, children, histories }
@@ -38,6 +69,16 @@ pub fn first(take data: District) -> Round {
 // Reads withdrawn.csv and the last round's table, and fails with the problems of the first that has
 // any.
 pub fn later(take data: District, withdrawn_text: Str, table_file: Str, table_text: Str) -> Round {
+  claim if succeeds {
+    result.is_later
+      and result.schools == data.schools
+      and result.children.size == data.children.size
+      and every at, child in result.children {
+        child.id == data.children[at].id
+          and (result.histories[at].is_withdrawn or child == data.children[at])
+      }
+  }
+
   histories = read_histories(data, withdrawn_text, table_file, table_text)
   (schools, applicants) = data.into_lists()
   var children = applicants
@@ -51,17 +92,35 @@ pub fn later(take data: District, withdrawn_text: Str, table_file: Str, table_te
 }
 
 fn read_histories(data: District, withdrawn_text: Str, file: Str, text: Str) -> List<History> {
+  claim if succeeds { has_whole_lottery(result) }
+  claim if succeeds {
+    result.size == data.children.size
+      and every at, history in result { may_hold(data.children[at], history) }
+  }
+
   var index = Map<Text, Size>()
   for at, child in data.children { index[child.id] = at }
 
   var histories = List.filled(data.children.size, History {})
   sheet.for_each_row(withdrawn_file, withdrawn_text, ["child"], id_column: "child", (_, cells) => {
+    invariant histories.size == data.children.size
+    invariant every history in histories { history.drawn is none and history.held is none }
+
     histories[find_child(index, cells[0])].is_withdrawn = true
   })
 
   var lines = Map<Size, Size>()  // The line that gave each position in the lottery.
   columns: [Str] = ["child", "school", "choice", "lottery"]
   sheet.for_each_row(file, text, columns, id_column: "child", (line, cells) => {
+    invariant histories.size == data.children.size
+    invariant every at, history in histories { may_hold(data.children[at], history) }
+    invariant has_no_repeat(histories)
+    invariant every history in histories {
+      if history.drawn is some(kept) { lines.has(kept) }
+    }
+
+    invariant lines.size == histories.count(each => each.drawn is not none)
+
     (id, was) = (csv.unescape_formula(cells[0]), csv.unescape_formula(cells[1]))
     at = find_child(index, id)
     if histories[at].drawn is some(earlier) {
@@ -108,6 +167,8 @@ fn find_held(schools: [School], child: Child, school: Str) -> Size {
 
 // No two rows have the same number, so if none is above the count of rows, none is missing.
 fn check_numbers(file: Str, lines: Map<Size, Size>) {
+  claim succeeds == every drawn, _ in lines { drawn < lines.size }
+
   var problems = List<Problem>()
   for drawn, line in lines {
     if drawn < lines.size { continue }

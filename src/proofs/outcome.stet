@@ -276,7 +276,7 @@ proof fn cutoff_carries_over(
     placement.drawn == drawn[at] and placement.child == data.children[at]
   }
 
-  require matching.describes(market, by_draw, school, intake)
+  require not data.is_later, matching.describes(market, by_draw, school, intake)
   claim is_cutoff(data, decided, school, intake.last)
 
   same_counts(data, drawn, market, by_draw, ranks_of(decided), school)
