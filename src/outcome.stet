@@ -187,3 +187,18 @@ pub fn decide(data: Round, seed: Str) -> Outcome {
 
   decided
 }
+
+// A round in which nothing has changed has a match, and moves nobody, whatever its seed.
+pub proof fn unchanged_round_moves_nobody(data: Round, seed: Text, next: Round, next_seed: Text) {
+  require lists_no_school_twice(data)
+  claim if match_of(data, seed) is some(decided) and repeats(decided, next) {
+    match_of(next, next_seed) is some(again) and ranks_of(again) == ranks_of(decided)
+  }
+
+  if match_of(data, seed) is some(decided) and repeats(decided, next) {
+    still_just(data, seed, ranks_of(decided), next, next_seed)
+    if match_of(next, next_seed) is some(again) {
+      was_just(data, seed, ranks_of(decided), next, next_seed, ranks_of(again))
+    }
+  }
+}

@@ -138,3 +138,13 @@ pub spec fn bears_out_letter(data: Round, decided: Outcome, drawn: Int, choice: 
   enrollment(data, ranks_of(decided), choice.school) == school.seats
     and (last.group < choice.group or (last.group == choice.group and last.child < drawn))
 }
+
+// Whether `next` is the round after this outcome, with nothing changed in between.
+pub spec fn repeats(decided: Outcome, next: Round) -> Bool {
+  next.schools == decided.schools
+    and next.children == decided.placements.map(each => each.child)
+    and every at, placement in decided.placements {
+      next.histories[at].drawn == placement.drawn
+        and next.histories[at].held == placement.child.choices.get(placement.rank)?.school
+    }
+}

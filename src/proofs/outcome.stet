@@ -318,3 +318,70 @@ proof fn letter_is_borne_out(
     rank >= decided.placements[at].rank or bears_out_letter(data, decided, drawn[at], choice)
   }
 }
+
+// The rest of this file is why a round in which nothing has changed moves nobody. Each round's
+// match is just in the other round too, and neither can be beaten in its own.
+fn match_of(data: Round, seed: Str) -> Outcome? {
+  decide(data, seed) catch _ { return none }
+}
+
+spec fn lists_no_school_twice(data: Round) -> Bool {
+  every child in data.children { child.choices.all_distinct(choice => choice.school) }
+}
+
+// The rounds differ only in that the seats in `ranks` are now the ones that are held.
+spec fn is_rerun(data: Round, seed: [u8], ranks: [Size], next: Round, next_seed: [u8]) -> Bool {
+  next.schools == data.schools
+    and next.children == data.children
+    and (every child in 0..data.children.size {
+      every school in 0..data.schools.size {
+        holds(next, child, school) == attends(data, ranks, child, school)
+      }
+    })
+    and every child in 0..data.children.size {
+      every rival in 0..data.children.size {
+        wins_tie(next, next_seed, child, rival) == wins_tie(data, seed, child, rival)
+      }
+    }
+}
+
+proof fn same_enrollment(data: Round, next: Round, ranks: [Size]) {
+  require next.children == data.children
+  claim every school in 0..data.schools.size {
+    enrollment(next, ranks, school) == enrollment(data, ranks, school)
+  } by {
+    count_same(
+      range_list(0, data.children.size),
+      child => attends(next, ranks, child, school),
+      child => attends(data, ranks, child, school),
+    )
+  }
+}
+
+proof fn still_just(data: Round, seed: [u8], ranks: [Size], next: Round, next_seed: [u8]) {
+  require is_rerun(data, seed, ranks, next, next_seed), lists_no_school_twice(data)
+  require is_just(data, seed, ranks), is_within_quotas(data, ranks)
+  claim is_just(next, next_seed, ranks) and is_within_quotas(next, ranks)
+
+  same_enrollment(data, next, ranks)
+}
+
+// Nobody does worse in `better`, so whoever misses a school there missed it before, and was behind
+// everybody who now holds a seat in it.
+proof fn was_just(
+  data: Round,
+  seed: [u8],
+  ranks: [Size],
+  next: Round,
+  next_seed: [u8],
+  better: [Size],
+) {
+  require is_rerun(data, seed, ranks, next, next_seed), lists_no_school_twice(data)
+  require is_just(data, seed, ranks),
+    is_just(next, next_seed, better),
+    is_within_quotas(next, better)
+  require every at, rank in better { rank <= ranks[at] }
+  claim is_just(data, seed, better)
+
+  same_enrollment(data, next, better)
+}
