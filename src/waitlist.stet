@@ -30,7 +30,6 @@ pub fn lists(decided: Outcome) -> List<List<Waiting>> {
 
   var by_school = List.filled(decided.schools.size, List<Waiting>())
   for at, placement in decided.placements {
-    invariant by_school.size == decided.schools.size
     invariant every school, list in by_school {
       every each: Waiting {
         list.has(each) == (each.placement < at and is_waiting(decided, school, each))
@@ -38,7 +37,6 @@ pub fn lists(decided: Outcome) -> List<List<Waiting>> {
     }
 
     for rank in 0..placement.rank {
-      invariant by_school.size == decided.schools.size
       invariant every school, list in by_school {
         every each: Waiting {
           list.has(each)

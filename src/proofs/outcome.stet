@@ -349,12 +349,6 @@ proof fn same_enrollment(data: Round, next: Round, ranks: [Size]) {
   require next.children == data.children
   claim every school in 0..data.schools.size {
     enrollment(next, ranks, school) == enrollment(data, ranks, school)
-  } by {
-    count_same(
-      range_list(0, data.children.size),
-      child => attends(next, ranks, child, school),
-      child => attends(data, ranks, child, school),
-    )
   }
 }
 
@@ -362,8 +356,6 @@ proof fn still_just(data: Round, seed: [u8], ranks: [Size], next: Round, next_se
   require is_rerun(data, seed, ranks, next, next_seed), lists_no_school_twice(data)
   require is_just(data, seed, ranks), is_within_quotas(data, ranks)
   claim is_just(next, next_seed, ranks) and is_within_quotas(next, ranks)
-
-  same_enrollment(data, next, ranks)
 }
 
 // Nobody does worse in `better`, so whoever misses a school there missed it before, and was behind
