@@ -2,7 +2,7 @@
 
 A command that matches children to schools by deferred acceptance. It honors each school's priority
 groups and sibling guarantees, breaks ties by a lottery that anyone can repeat, and explains each
-family's result.
+family's result. It also runs later rounds, and prints waiting lists.
 
 ## Running it
 
@@ -10,6 +10,7 @@ family's result.
     tmp/place-matcher match example --seed spring        # the match, as CSV
     tmp/place-matcher explain example ann --seed spring  # a letter to one family
     tmp/place-matcher explain example --seed spring      # a letter to every family
+    tmp/place-matcher waitlist example --seed spring     # each school's waiting list, as CSV
 
 `example` is a folder with the three files below. The match goes to standard output, and a count of
 the children placed to standard error:
@@ -33,8 +34,8 @@ If the quotas can't cover the guarantees, there is no match. With no seats at Oa
       Oak is 1 seat short: it has 0 and needs 1.
 
 The exit code is 0 for a match, 1 for such a shortfall, 2 for a mistake in the files or the command
-line, and 3 if the match or the letters couldn't be written, which isn't promised for the help. A
-mistake in a file is given with its line.
+line, and 3 if the output couldn't be written, which isn't promised for the help. A mistake in a file
+is given with its line.
 
 ## The files
 
@@ -67,6 +68,58 @@ default ignorable, such as a zero-width space. A file may still begin with a byt
 Choose the seed after applications close and the ids are fixed. To check an appeal, run `explain` with
 the same files and seed.
 
+## Later rounds
+
+After offer day, give any command `--after FILE`, where FILE is the table that the last round's `match`
+printed. The folder then also needs withdrawn.csv, with the column `child`. Seats, choices and
+priorities may have changed. Here eve withdraws, and hal applies late:
+
+    tmp/place-matcher match example --seed spring > tmp/first.csv
+    mkdir tmp/june && cp example/*.csv tmp/june
+    printf 'child\neve\n' > tmp/june/withdrawn.csv
+    echo hal,1,Maple >> tmp/june/choices.csv
+    tmp/place-matcher match tmp/june --seed spring --after tmp/first.csv
+
+ann moves up to eve's seat, and hal gets hers. The column `was` has each child's school in FILE:
+
+    child,school,choice,group,lottery,was
+    ann,Oak,1,walk zone,6,Maple
+    ben,,,,2,
+    cy,Elm,1,walk zone,3,Elm
+    dee,Oak,1,sibling,5,Oak
+    eve,,withdrawn,,4,Oak
+    finn,Elm,2,,1,Elm
+    gus,Maple,unranked,sibling,7,Maple
+    hal,Maple,1,,8,
+
+Save this under a new name, as FILE for the third round. An appeal needs that round's FILE too.
+
+- A child is withdrawn if withdrawn.csv lists them, or their `choice` in FILE is `withdrawn`. They stay
+  in choices.csv, but have no seat or guarantee, wait nowhere, and count only in the lottery's total.
+- Everyone in FILE keeps their lottery number. Late children take the following numbers, in the order
+  of their tickets, and their groups and guarantees count as usual.
+- Unless withdrawn, a child holds their seat in FILE until they get a school that they prefer, even
+  against a child of higher priority. If a school can't cover the held seats and sibling guarantees
+  that are still needed, that's a shortfall.
+- A letter gives the child's place on the waiting list of each school that they missed, and no cutoff.
+
+These are mistakes: a child in FILE or withdrawn.csv whom choices.csv lacks, a child who is in FILE
+twice, lottery numbers that aren't 1 to the number of FILE's rows, each once, and a held school that
+isn't on the child's list.
+
+## Waiting lists
+
+In any round, `waitlist` lists for each school, even one with no seats, every child who prefers it to
+their result, by group and then lottery number. Give it the same arguments as that round's `match`:
+
+    tmp/place-matcher waitlist tmp/june --seed spring --after tmp/first.csv
+
+    school,position,child,group,lottery
+    Elm,1,ben,,2
+    Oak,1,finn,,1
+    Oak,2,ben,,2
+    Oak,3,gus,,7
+
 ## Limits
 
 - A shortfall counts only the guarantees that are still needed, and so may depend on the seed.
@@ -80,7 +133,8 @@ the same files and seed.
 ## What's proved, and what's tested
 
 The proofs cover the way from the rows of the files to each child's result. They start after a file
-has been cut into cells, and stop before the result is put into words.
+has been cut into cells, and stop before the result is put into words. They leave out the reading of
+withdrawn.csv and the last round's table.
 
 **Proved of the rows,** whenever the files are accepted (src/rows.stet has the exact terms):
 
@@ -90,9 +144,10 @@ has been cut into cells, and stop before the result is put into words.
   they are in the best group that a row gives them. Below, to *prefer* a school is to have it earlier
   on this list.
 - No priority row names a school, a group or a child that the district lacks.
-- The same rows in any order give the same district. The result depends only on that and the seed.
+- The same rows in any order give the same district. A first round's result depends only on that and
+  the seed.
 
-**Proved of the result,** for any district and seed (`decide` in src/outcome.stet, with its terms in
+**Proved of a first round,** for any district and seed (`decide` in src/outcome.stet, with its terms in
 src/promises.stet):
 
 - Each child gets their own result. The lottery numbers follow the tickets that are described above,
@@ -108,6 +163,22 @@ src/promises.stet):
   missed has no seats, or filled them with a cutoff that is ahead of that child.
 - Drawing the lottery and matching always end, and never panic, given enough memory.
 
+**Proved of a later round,** for the withdrawals, held seats and lottery numbers that were read:
+
+- A child who holds a seat gets it, or a school that they prefer. A withdrawn child gets no seat and
+  has no list. Everybody else has the list that the district gives them.
+- No number that was read changes. Late children follow in the order of their tickets, with no gap or
+  repeat, and it's these numbers that break ties.
+- No child misses a school that they prefer while it has an empty seat, or has admitted someone with
+  lower priority who didn't hold a seat there.
+- All that is said above of siblings, quotas, the best match, refusals and ending still holds, with a
+  held seat counting as a sibling's.
+- If the schools and lists are the last round's, and each child has the number and holds the seat that
+  it gave them, there is a match and nobody moves, whatever the seed.
+
+**Proved of the waiting lists** (src/waitlist.stet): each has just the children who prefer that school
+to their result, by group and then lottery number.
+
 **Proved of the command:** it decides at most once, for the district that it read and with the seed
 just as it was parsed. Apart from its help, it writes to standard output only once it has a match.
 Looking up an id finds that child's result and no other.
@@ -118,15 +189,21 @@ Looking up an id finds that child's result and no other.
   and empty rows, and cutting a `groups` cell into names, and so which of a school's own groups is best.
 - That good files are accepted, and that the order of the rows doesn't decide whether they are. The
   messages for mistakes give line numbers, so those do depend on the order.
+- Reading withdrawn.csv and the last round's table: who has withdrawn, who holds which seat and has
+  which number, and which tables are refused. So it's only tested that one round's result reaches the
+  next.
 - That each line is read as a row of its own, and that a line break in a cell, or an invisible
   character in an id or a seed, is refused.
-- That renaming a school changes nobody's seat, nor whether a match is issued.
+- That renaming a school changes nobody's seat in a first round, nor whether a match is issued.
+- That nobody is on a waiting list twice, and that a letter gives the same position as the list.
 - All that is printed: the columns of the CSV, the summary, the refusal, the letters, and so that a
   letter names no other child. The exit codes are only tested too.
 - That reading and printing don't panic. Indexes and sums there are checked at run time.
 
 The tests compare all that is printed, word for word, with a plain model (src/model.tests) on generated
-districts in shuffled rows. The reader is tested on generated layouts of a file. A script runs 200,000
-children through the built program, and checks each row of the match against the files.
+districts in shuffled rows, over as many as six rounds. The reader is tested on generated layouts of a
+file. A script runs 200,000 children through the built program for three rounds. It checks each row of
+the first against the files, and each row of a later one against the round before.
 
-A million children with ten choices each took about 7 seconds and 900 MB.
+A million children with ten choices each took about 7 seconds and 900 MB to match, in a first or a
+later round. Their waiting lists took about 10 seconds, and their letters up to 13.
