@@ -72,3 +72,4 @@ None.
   that school.
 - A child or a lottery number that's twice in the last round's table is reported at the later row.
 - A later round's seed only orders its late children, and needn't be the last round's.
+- withdrawn.csv gives ids as choices.csv does, without any `'` that the match added.
