@@ -1,7 +1,12 @@
 # Notes
 
 ## Open questions about the spec
-None.
+- What should twins get when one of them already has a number from the last round? The ticket asks for
+  consecutive numbers, but rule 11 says that no number changes. Where both can't be had, rule 11 wins,
+  and the twins stay apart.
+- Should the letter to such a late twin say so? It has the ticket's line, "Twins are numbered
+  together, …", as every letter with a ticket does. That's true of the draw among the late applicants,
+  which it follows, but this family could take it for a promise (rule 7).
 
 ## Rules that must always hold
 1. My child never misses a school that we preferred while it has an empty seat, or has admitted a
@@ -24,6 +29,11 @@ None.
 12. A round in which nothing has changed moves nobody.
 13. A school's waiting list has just the children who prefer it to their result, by group and then
     lottery number.
+14. Twins have consecutive lottery numbers, unless that would break rule 11. The one who would have
+    come first keeps that place in the order, and the others follow in the order that they would have had.
+15. Children who aren't twins keep their order among themselves in the lottery, and without twins,
+    the tickets alone give the order of those who are drawn.
+16. Reordering the rows of twins.csv, or giving a family an unused name, changes no result.
 
 ## Other rules that a user would notice
 - A guarantee lapses when the child gets a school that they prefer, so a shortfall counts only those
@@ -35,7 +45,7 @@ None.
 - A letter gives the last admitted child's group and lottery number, though someone who knows all of
   the ids can then work out who that is.
 - Ids get no mark to keep a spreadsheet from showing `007` as 7, or from rounding a long number.
-- Ids and group names have to match exactly, including their case. Column names may be in any case.
+- Ids, groups and families have to match exactly, including their case. Column names may be in any case.
   Spaces around a cell are dropped, but none may stand outside its quotes. A row that has only spaces
   and commas is skipped, even above the header, but not if it has a line break between quotes.
 - Nothing is guessed. These all stop the run: a school or a group that's listed twice, a gap or a tie
@@ -44,9 +54,10 @@ None.
   or a child that the other files don't have.
 - So a child has to rank at least one school to take part, even with a sibling guarantee.
 - The folder may be a link, but a file in it can't be a link that leads out of it.
-- The files are checked in the order schools, choices, priorities, withdrawn, the last round's table,
-  and a run stops at the first that has mistakes. A child's ranks, their unranked siblings' schools,
-  and whether a lottery number is too high, are checked once every row of that file is right by itself.
+- The files are checked in the order schools, choices, priorities, twins, withdrawn, the last round's
+  table, and a run stops at the first that has mistakes. A child's ranks, their unranked siblings'
+  schools, whether a family has only one child, and whether a lottery number is too high, are checked
+  once every row of that file is right by itself.
 - A child with several unranked siblings' schools is reported at the row that gives the second.
 - A quote that's never closed, and a carriage return outside quotes with no line feed after it, each
   have their own message, and not the one about a stray quote.
@@ -55,12 +66,16 @@ None.
   invisible characters added.
 - Any other group is ignored at a school that the child didn't rank.
 - A child with siblings at several schools counts toward a shortfall only at the first on their list.
-- Twins who apply together are two separate children, and may get different schools.
+- In a later round, late twins are numbered together at the lowest of their own tickets. A twin in the
+  last round's table does nothing for them, unless that twin has the table's highest number: then
+  they come straight after, since that changes nobody's number.
+- A withdrawn twin still counts as one of the family, in twins.csv and in the lottery.
+- A twins.csv that has no header, or is a link to nothing, is refused, and doesn't mean "no twins".
 - `match` notes each school that has more guarantees than seats, when they fit all the same. Held
   seats don't count toward that note. `waitlist` prints no count or note.
 - The seed is required, and is used exactly as given. It has to be UTF-8, and can't be blank or have a
   control character. Here and in a cell, those include line separators and marks of text direction.
-  The name of a school or a group may have any other invisible character.
+  The name of a school, a group or a family may have any other invisible character.
 - Children are printed in the byte order of their ids, unless `explain` names them.
 - A cell of the match that a spreadsheet would run as a formula, such as `=1+1`, gets a `'` before it.
 - A withdrawn child holds no seat, so their school in the last round's table needn't be on their list,
@@ -72,4 +87,4 @@ None.
   that school.
 - A child or a lottery number that's twice in the last round's table is reported at the later row.
 - A later round's seed only orders its late children, and needn't be the last round's.
-- withdrawn.csv gives ids as choices.csv does, without any `'` that the match added.
+- withdrawn.csv and twins.csv give ids as choices.csv does, without any `'` that the match added.
