@@ -23,6 +23,12 @@ pub fn District.into_lists(take self) -> (List<School>, List<Child>) {
   (schools, children)
 }
 
+pub fn District.has_child(self, id: Str) -> Bool {
+  claim result == @children.any(child => child.id == id)
+
+  @children.get(@children.partition_point(child => child.id < id)) is some(found) and found.id == id
+}
+
 // A district, and the rows that it was read from. These terms are defined in rows.stet.
 pub type Reading {
   pub readonly district: District,
