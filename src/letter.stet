@@ -46,6 +46,10 @@ pub fn write(decided: Outcome, grounds: Grounds, placement: Placement) -> Text {
     "Your child's lottery number is {number}. Within a group, lower numbers go first.",
     why_that_number(decided, placement),
   ])
+  if decided.has_twins and placement.history.drawn is none {
+    lines.push("Twins are numbered together, at the place of their lowest ticket.")
+  }
+
   lines.join("\n") + "\n"
 }
 

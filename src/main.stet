@@ -1,12 +1,13 @@
 // The command line, the files and the exit codes. No other module uses a port.
 import cli
 import io
-import ./district
+import ./district { District }
 import ./letter
 import ./outcome { Outcome, Placement }
 import ./report
 import ./round { Round }
 import ./sheet
+import ./twins { Families }
 
 const exit_shortfall: u8 = 1
 const exit_bad_input: u8 = 2
@@ -21,6 +22,7 @@ type Seed = Text
 
 // Matches children to schools by deferred acceptance.
 // FOLDER holds schools.csv, choices.csv and priorities.csv, and with --after, withdrawn.csv.
+// It may also hold twins.csv, to give twins consecutive lottery numbers.
 type Command =
   | match(folder: cli.File, Options)  // print each child's school, as CSV
   // explain results to some or all families
@@ -42,15 +44,15 @@ data Refused { exit_code: u8, message: Text }
 claim before outcome.decide(data, seed) {
   not outcome.decide called
     and (any cli.read<Command>(_, _, _, _, _) returned command { seed == seed_of(command) })
-    and ((any round.first(_) returned made { data == made })
-      or any round.later(_, _, _, _) returned made { data == made })
+    and ((any round.first(_, _) returned made { data == made })
+      or any round.later(_, _, _, _, _) returned made { data == made })
 }
 
-claim before round.first(data) {
+claim before round.first(data, _) {
   any district.read(_, _, _) returned reading { data == reading.district }
 }
 
-claim before round.later(data, _, _, _) {
+claim before round.later(data, _, _, _, _) {
   any district.read(_, _, _) returned reading { data == reading.district }
 }
 
@@ -87,9 +89,16 @@ fn load(folder: Path, after: cli.File?) -> Round {
     io.read_text("{folder}/{district.priorities_file}"),
   ).district
 
-  table = after else return round.first(data)
+  families = load_twins(folder, data)
+  table = after else return round.first(data, families)
   withdrawn_text = io.read_text("{folder}/{round.withdrawn_file}")
-  round.later(data, withdrawn_text, "{table}", io.read_text(table.path()))
+  round.later(data, withdrawn_text, "{table}", io.read_text(table.path()), families)
+}
+
+// Reading a link to nothing fails with :missing too, so that failure can't stand for "no twins".
+fn load_twins(folder: Path, data: District) -> Families {
+  path: Path = "{folder}/{twins.file}"
+  if io.exists(path) { twins.read(data, io.read_text(path)) } else { Families() }
 }
 
 fn decide(folder: Path, options: Options) -> Outcome {

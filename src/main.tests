@@ -554,3 +554,193 @@ test "a later round's letters tell of withdrawals, held seats and waiting lists"
       }
   })
 }
+
+// With the seed "spring", the order of the tickets is finn, ben, cy, eve, dee, ann.
+const six_choices: Text = "ann,1,Oak\nann,2,Elm\nben,1,Oak\nben,2,Elm\ncy,1,Oak\ncy,2,Elm\n"
+  + "dee,1,Oak\ndee,2,Elm\neve,1,Oak\neve,2,Elm\nfinn,1,Oak\nfinn,2,Elm\n"
+
+fn with_twins(rows: Str, scene: fn()) {
+  with_district("Elm,2,\nOak,3,zone\n", six_choices, "", () => {
+    write_file("d/twins.csv", "family,child\n{rows}")
+    scene()
+  })
+}
+
+const twins_table: Str = """
+  child,school,choice,group,lottery
+  ann,Oak,1,,3
+  ben,Oak,1,,2
+  cy,Elm,2,,4
+  dee,,,,6
+  eve,Elm,2,,5
+  finn,Oak,1,,1
+
+  """
+
+test "a twin comes straight after the one with the lower ticket" with scenarios {
+  with_twins("Lee,ann\nLee,ben\n", () => {
+    expect run_command("match d --seed spring")
+      == CommandResult { stdout: twins_table, stderr: "Placed 5 of 6 children.\n" }
+  })
+}
+
+test "triplets are numbered together too, and each has their own groups" with scenarios {
+  with_district("Elm,2,\nOak,3,zone\n", six_choices, "Oak,ann,zone\n", () => {
+    write_file("d/twins.csv", "child,family\nann,Roy\neve,Kim\ndee,Roy\nfinn,Kim\nben,Roy\n")
+    expect run_command("match d --seed spring") == CommandResult {
+      stdout: """
+        child,school,choice,group,lottery
+        ann,Oak,1,zone,5
+        ben,Elm,2,,3
+        cy,,,,6
+        dee,Elm,2,,4
+        eve,Oak,1,,2
+        finn,Oak,1,,1
+
+        """,
+      stderr: "Placed 5 of 6 children.\n",
+    }
+
+    expect run_command("waitlist d --seed spring") == CommandResult {
+      stdout: """
+        school,position,child,group,lottery
+        Elm,1,cy,,6
+        Oak,1,ben,,3
+        Oak,2,dee,,4
+        Oak,3,cy,,6
+
+        """,
+    }
+  })
+}
+
+test "a letter says how twins are numbered, whether it's a twin's or not" with scenarios {
+  with_twins("Lee,ann\nLee,ben\n", () => {
+    expect run_command("explain d ann cy --seed spring") == CommandResult {
+      stdout: """
+        Result for ann: a seat at Oak.
+
+        Choice 1, Oak: seat offered.
+          Your child is in no priority group there.
+        Choice 2, Elm: not needed.
+
+        Your child's lottery number is 3 of 6. Within a group, lower numbers go first.
+        The numbers follow the order of the tickets. Yours is the SHA-256 of "spring:ann":
+          e631dfc8f5b122bc66596faca482bb1c1466fd1ff339a26e75e9564407f44768
+        Twins are numbered together, at the place of their lowest ticket.
+
+        ---
+
+        Result for cy: a seat at Elm.
+
+        Choice 1, Oak: no seat.
+          The school filled its 3 seats with children of higher priority.
+          Your child is in no priority group there.
+          So is the last child admitted, whose lottery number is 3.
+        Choice 2, Elm: seat offered.
+          Your child is in no priority group there.
+
+        Your child's lottery number is 4 of 6. Within a group, lower numbers go first.
+        The numbers follow the order of the tickets. Yours is the SHA-256 of "spring:cy":
+          7af1ae3a24e9f804a3007eb66b8125f877459f886116f17ad168c5604efe6e01
+        Twins are numbered together, at the place of their lowest ticket.
+
+        """,
+    }
+  })
+}
+
+test "mistakes in twins.csv are refused, after priorities.csv's and before a later round's"
+    with scenarios {
+  (row, message) = each(
+    ("Lee,zed", `twins.csv:4: the child "zed" isn't in choices.csv`),
+    ("Roy,cy\nRoy,dee\nRoy,ann", `twins.csv:6: "ann" is already on line 2`),
+    ("lee,cy", `twins.csv:4: the family "lee" has only one child`),
+  )
+  with_twins("Lee,ann\nLee,ben\n{row}\n", () => {
+    expect_all_to_refuse(message)
+    expect_all_to_refuse(message, "--after lost.csv")
+    write_file("d/priorities.csv", "school,child,group\nOak,al,zone\n")
+    expect_all_to_refuse(`priorities.csv:2: the child "al" isn't in choices.csv`)
+  })
+}
+
+test "a twins.csv that can't be read isn't taken for a missing one" with scenarios {
+  with_twins("", () => {
+    write_file("d/twins.csv", concat(["family,child\nZo", [0xeb], ",ann\n"]))
+    expect_all_to_refuse(`place-matcher: "d/twins.csv": it isn't UTF-8 text`)
+    write_file("d/twins.csv", "")
+    expect_all_to_refuse(
+      "twins.csv:1: the column \"family\" is missing\ntwins.csv:1: the column \"child\" is missing"
+    )
+  })
+}
+
+test "a twins.csv with only its header changes nothing" with scenarios {
+  command = "{each("match", "explain", "waitlist")} d --seed spring {each("", "--after last.csv")}"
+  in_second_round(() => {
+    without = run_command(command)
+    write_file("d/twins.csv", "family,child\n")
+    expect without.exit_code == 0 and run_command(command) == without
+  })
+}
+
+// Since `twins_table`, eve has withdrawn and three have applied, whose tickets go hal, ivy, gus.
+fn with_late_twins(rows: Str, scene: fn()) {
+  with_district(
+    "Elm,4,\nOak,3,zone\n",
+    six_choices + "gus,1,Elm\nhal,1,Elm\nivy,1,Elm\n",
+    "",
+    () => {
+      write_file("d/twins.csv", "family,child\n{rows}")
+      write_file("d/withdrawn.csv", "child\neve\n")
+      write_file("first.csv", twins_table)
+      scene()
+    },
+  )
+}
+
+test "late twins are numbered together, and only a letter with a ticket says so" with scenarios {
+  with_late_twins("Lee,ann\nLee,ben\nRoy,gus\nRoy,hal\n", () => {
+    expect run_command("match d --seed spring --after first.csv") == CommandResult {
+      stdout: """
+        child,school,choice,group,lottery,was
+        ann,Oak,1,,3,Oak
+        ben,Oak,1,,2,Oak
+        cy,Elm,2,,4,Elm
+        dee,Elm,2,,6,
+        eve,,withdrawn,,5,Elm
+        finn,Oak,1,,1,Oak
+        gus,Elm,1,,8,
+        hal,Elm,1,,7,
+        ivy,,,,9,
+
+        """,
+      stderr: "Placed 7 of 8 children.\n",
+    }
+
+    (id, ending) = each(
+      ("ann", "It is kept from the last round."),
+      ("eve", "Result for eve: withdrawn."),
+      ("gus", "Twins are numbered together, at the place of their lowest ticket."),
+      ("ivy", "Twins are numbered together, at the place of their lowest ticket."),
+    )
+    expect run_command("explain d {id} --seed spring --after first.csv").stdout.lines().last()
+      == ending
+  })
+}
+
+test "no number from the last round changes to bring twins together" with scenarios {
+  // The numbers are gus's, hal's and ivy's.
+  (rows, late) = each(
+    ("Lee,finn\nLee,dee\n", "9 7 8"),
+    ("Lee,finn\nLee,gus\n", "9 7 8"),
+    ("Lee,eve\nLee,gus\nLee,ivy\n", "9 7 8"),
+    ("Lee,finn\nLee,gus\nLee,hal\n", "8 7 9"),
+    ("Lee,dee\nLee,gus\n", "7 8 9"),  // There is room after dee, who has the highest number.
+  )
+  with_late_twins(rows, () => {
+    lines = run_command("match d --seed spring --after first.csv").stdout.lines()
+    expect lines[1..].map(line => copy line.split(',').list()[4]).join(" ") == "3 2 4 6 5 1 {late}"
+  })
+}

@@ -5,11 +5,13 @@ import ./district { Child, School }
 import ./lottery { Entrant }
 import ./matching { Choice, Intake, Market, QuotasTooSmall, Shortfall, Standing, sibling_group }
 import ./round { History, Round }
+import ./together
 
 // `placements` is sorted by the child's id, and `intakes` has an item for each of `schools`.
 pub type Outcome {
   pub readonly seed: Text,
   pub readonly is_later: Bool,
+  pub readonly has_twins: Bool,
   pub readonly schools: List<School>,
   pub readonly intakes: List<Intake>,
   pub readonly placements: List<Placement>,
@@ -39,6 +41,23 @@ fn entrants_of(data: Round) -> List<Entrant> {
     id: data.children[at].id,
     kept: data.histories[at].drawn,
   })
+}
+
+// No number from the last round may change, so only the highest of those has room for a twin after
+// it.
+fn joinable_families(data: Round) -> List<Text?> {
+  kept = data.histories.count(each => each.drawn is not none)
+  List.filled_by(data.children.size, at => {
+    if data.histories[at].drawn is some(drawn) and drawn + 1 < kept { return none }
+    data.families.get(data.children[at].id)
+  })
+}
+
+// Returns how many children come before each one in the lottery.
+fn draw(data: Round, seed: Str) -> List<Size> {
+  apart = lottery.positions(seed, entrants_of(data))
+  if data.families.is_empty() { return apart }
+  together.positions(apart, joinable_families(data))
 }
 
 // A held seat is guaranteed just as a sibling's is.
@@ -71,6 +90,7 @@ pub fn decide(data: Round, seed: Str) -> Outcome {
   claim if succeeds {
     result.seed == seed
       and result.is_later == data.is_later
+      and result.has_twins == (data.families.size > 0)
       and result.schools == data.schools
       and result.placements.map(each => each.child) == data.children
       and result.placements.map(each => each.history) == data.histories
@@ -144,7 +164,7 @@ pub fn decide(data: Round, seed: Str) -> Outcome {
     }
   }
 
-  drawn = lottery.positions(seed, entrants_of(data))
+  drawn = draw(data, seed)
   market = market_of(data, drawn)
   assignment = matching.assign(market) catch e {
     proof refusal_carries_over(data, seed, drawn, market, e.shortfalls)
@@ -165,6 +185,7 @@ pub fn decide(data: Round, seed: Str) -> Outcome {
   decided = Outcome {
     seed,
     is_later: data.is_later,
+    has_twins: not data.families.is_empty(),
     schools: data.schools,
     intakes: assignment.intakes,
     placements,

@@ -2,6 +2,7 @@
 import csv
 import ./district { Child, District, School }
 import ./sheet { BadInput, BadRow, Problem }
+import ./twins { Families }
 
 pub const withdrawn_file: Str = "withdrawn.csv"
 
@@ -15,6 +16,7 @@ pub type Round {
   pub readonly schools: List<School>,
   pub readonly children: List<Child>,
   pub readonly histories: List<History>,
+  pub readonly families: Families,
 }
   claim @children.strictly_sorted((a, b) => a.id < b.id)
   claim every child in @children {
@@ -58,19 +60,27 @@ pub spec fn has_no_repeat(histories: [History]) -> Bool {
   }
 }
 
-pub fn first(take data: District) -> Round {
+pub fn first(take data: District, families: Families = Families()) -> Round {
   claim not result.is_later and result.schools == data.schools and result.children == data.children
+  claim result.families == families
 
   (schools, children) = data.into_lists()
   histories = List.filled(children.size, History {})
-  Round { is_later: false, schools, children, histories }
+  Round { is_later: false, schools, children, histories, families }
 }
 
 // Reads withdrawn.csv and the last round's table, and fails with the problems of the first that has
 // any.
-pub fn later(take data: District, withdrawn_text: Str, table_file: Str, table_text: Str) -> Round {
+pub fn later(
+  take data: District,
+  withdrawn_text: Str,
+  table_file: Str,
+  table_text: Str,
+  families: Families = Families(),
+) -> Round {
   claim if succeeds {
     result.is_later
+      and result.families == families
       and result.schools == data.schools
       and result.children.size == data.children.size
       and every at, child in result.children {
@@ -88,7 +98,7 @@ pub fn later(take data: District, withdrawn_text: Str, table_file: Str, table_te
     }
   }
 
-  Round { is_later: true, schools, children, histories }
+  Round { is_later: true, schools, children, histories, families }
 }
 
 fn read_histories(data: District, withdrawn_text: Str, file: Str, text: Str) -> List<History> {

@@ -31,6 +31,17 @@ for byte in $(seq 1 255); do
   fi
 done
 
+# A twins.csv that is a link to nothing, or a folder, doesn't mean that there are no twins.
+for make in 'ln -s lost.csv' mkdir; do
+  $make district/twins.csv
+  code=0
+  "$PROGRAM" match district --seed "$seed" > out 2> err || code=$?
+  test "$code" = 2
+  test ! -s out
+  grep -qF twins.csv err
+  rm -r district/twins.csv
+done
+
 printf 'Oak,%s,sibling\n' ann ben cy >> district/priorities.csv
 code=0
 "$PROGRAM" match district --seed "$seed" > out 2> err || code=$?
