@@ -242,6 +242,7 @@ fn expect_as_modeled(town: model.Town, seed: Str) {
   write_file("d/schools.csv", files.schools)
   write_file("d/choices.csv", files.choices)
   write_file("d/priorities.csv", files.priorities)
+  write_file("d/twins.csv", files.twins)
   if not expected.mistakes.is_empty() {
     for command in ["match", "explain", "waitlist"] {
       refused = run_command(shlex.join([command, "d", "--seed={seed}"]))
@@ -287,7 +288,8 @@ test "the seed is used exactly as given" with scenarios {
 }
 
 test "every command prints what the model does" (town: u32, seed: Seed) with scenarios {
-  with_district("", "", "", () => expect_as_modeled(model.crowded_town(town), seed))
+  has_twins = each(false, true)
+  with_district("", "", "", () => expect_as_modeled(model.crowded_town(town, has_twins), seed))
 }
 
 test "output that is lost exits with 3" with scenarios {

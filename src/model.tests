@@ -6,10 +6,15 @@ import sha256
 
 pub type SchoolName = ash | elm | oak | yew
 pub type GroupName = sibling | staff | near | twin
+pub type Surname = kim | lee | roy
 
-// `groups` may repeat a school, or name one that isn't in `wishes`.
-pub data Family { wishes: List<SchoolName>, groups: List<(SchoolName, GroupName)> }
-  where wishes.size > 0, groups.size <= 3
+// `groups` may repeat a school, or name one that isn't in `wishes`. Children who share a surname
+// are twins.
+pub data Family {
+  wishes: List<SchoolName>,
+  groups: List<(SchoolName, GroupName)>,
+  surname: Surname? = none,
+} where wishes.size > 0, groups.size <= 3
 
 pub type Seats = Int where 0 <= it <= 4
 pub data Town { seats: [Seats; 4], families: List<Family> } where families.size <= 12
@@ -20,8 +25,8 @@ pub data Record { id: Text, school: SchoolName?, is_withdrawn: Bool, number: Int
 // What a later round is given besides the town: the last table, and the ids in withdrawn.csv.
 pub data Past { records: List<Record>, withdrawn: List<Text> }
 
-// The texts of the three files.
-pub data Files { schools: Text, choices: Text, priorities: Text }
+// The texts of the four files.
+pub data Files { schools: Text, choices: Text, priorities: Text, twins: Text }
 
 // What the commands should print. A shortfall has only `notes`. Files that are refused
 // have only `mistakes`, which are sorted and lack their lines, since those follow the order of the
@@ -78,18 +83,24 @@ fn ranked(family: Family) -> List<SchoolName> {
 }
 
 // Generated towns are mostly small and quiet. In this one, long lists compete for a few seats.
-pub fn crowded_town(number: u32) -> Town {
+pub fn crowded_town(number: u32, has_twins: Bool = false) -> Town {
   var rng = random.new(number), families = List<Family>()
   for _ in 0..rng.between(6, 12) {
     wishes = rng.sample(SchoolName.all, rng.between(1, 4))
     groups =
       List.filled_by(rng.below(4), _ => (SchoolName.all[rng.below(4)], GroupName.all[rng.below(4)]))
-    families.push(Family { wishes, groups })
+    surname: Surname? = if has_twins { Surname.all.get(rng.below(5)) } else { none }
+    families.push(Family { wishes, groups, surname })
   }
 
   Town { seats: [rng.below(4), rng.below(4), rng.below(4), rng.below(4)], families }
 }
 
+fn is_twin(town: Town, family: Family) -> Bool {
+  family.surname is not none and town.families.count(other => other.surname == family.surname) > 1
+}
+
+// `order` also decides what each family of twins is called.
 pub fn shuffled_files(town: Town, order: u32) -> Files {
   var schools = SchoolName.all.map(school => {
     groups = own_groups(school).map(group => "{group.name}").join(";")
@@ -108,10 +119,21 @@ pub fn shuffled_files(town: Town, order: u32) -> Files {
   rng.shuffle(edit schools)
   rng.shuffle(edit choices)
   rng.shuffle(edit priorities)
+
+  var twins = List<Text>()
+  names = rng.sample([1, 2, 3, 4, 5], 3)
+  for child, family in town.families {
+    if family.surname is some(surname) and is_twin(town, family) {
+      twins.push("c{names[Int(surname)]},c{child}")
+    }
+  }
+
+  rng.shuffle(edit twins)
   Files {
     schools: "school,seats,groups\n" + schools.join("\n"),
     choices: "child,rank,school\n" + choices.join("\n"),
     priorities: "school,child,group\n" + priorities.join("\n"),
+    twins: "family,child\n" + twins.join("\n"),
   }
 }
 
@@ -128,10 +150,31 @@ data Pupil {
 
 fn ticket(seed: Str, id: Str) -> Text { codec.hex(sha256.sha256(concat([seed, ":", id]))) }
 
+// Calls the children up in the order that they would have had. Each brings their twins along, once
+// all of the last round's numbers have been given out.
+fn lottery_order(town: Town, seed: Str, past: Past, ids: [Text]) -> List<Text> {
+  late = ids.filter(id => past.records.all(record => record.id != id))
+  apart = past.records.sorted_by(record => record.number).map(record => record.id)
+    + late.sorted_by(id => ticket(seed, id))
+  var surnames = Map<Text, Surname>(), called = List<Text>()
+  for child, family in town.families {
+    if family.surname is some(surname) { surnames[ids[child]] = surname }
+  }
+
+  for id in apart {
+    called.push_unique(id)
+    if called.size < past.records.size or not surnames.has(id) { continue }
+    for other in apart {
+      if surnames.get(other) == surnames.get(id) { called.push_unique(other) }
+    }
+  }
+
+  called
+}
+
 fn enroll(town: Town, seed: Str, past: Past) -> List<Pupil> {
   ids = List.filled_by(town.families.size, child => "c{child}")
-  late = ids.filter(id => past.records.all(record => record.id != id))
-  tickets = late.map(id => ticket(seed, id))
+  order = lottery_order(town, seed, past, ids)
   var pupils = List<Pupil>()
   for child, family in town.families {
     var list = ranked(family)
@@ -140,10 +183,8 @@ fn enroll(town: Town, seed: Str, past: Past) -> List<Pupil> {
     }
 
     id = ids[child]
-    own_ticket = ticket(seed, id)
     record = past.records.first_where(each => each.id == id)
-    number =
-      record?.number else (past.records.size + 1 + tickets.count(other => other < own_ticket))
+    number = 1 + (order.find(id) else panic("every child is called"))
     is_withdrawn = past.withdrawn.has(id) or (record?.is_withdrawn else false)
     pupils.push(Pupil { id, family, list, number, record, is_withdrawn })
   }
@@ -325,7 +366,12 @@ fn letter(town: Town, seed: Str, pupils: [Pupil], pupil: Pupil, is_later: Bool) 
       "The numbers follow the order of the tickets. "
     }
   )
-  text + "Yours is the SHA-256 of \"{seed}:{pupil.id}\":\n  {ticket(seed, pupil.id)}\n"
+  text.add("Yours is the SHA-256 of \"{seed}:{pupil.id}\":\n  {ticket(seed, pupil.id)}\n")
+  if town.families.any(family => is_twin(town, family)) {
+    text.add("Twins are numbered together, at the place of their lowest ticket.\n")
+  }
+
+  text
 }
 
 fn mistakes_in(town: Town) -> List<Text> {

@@ -4,6 +4,7 @@ import random
 import ./letter
 import ./model { Past, Printed, Record, SchoolName, Town }
 import ./report
+import ./twins
 
 // The table that the last round printed, and the ids in withdrawn.csv.
 data After { table: Text, withdrawn: List<Text> = [] }
@@ -11,11 +12,12 @@ data After { table: Text, withdrawn: List<Text> = [] }
 fn read_round(town: Town, order: u32, after: After?) -> Round {
   files = model.shuffled_files(town, order)
   data = district.read(files.schools, files.choices, files.priorities).district
-  last = after else return round.first(data)
+  families = twins.read(data, files.twins)
+  last = after else return round.first(data, families)
   var lines = last.table.lines(), withdrawn = copy last.withdrawn, rng = random.new(order)
   rng.shuffle(edit lines[1..])
   rng.shuffle(edit withdrawn)
-  round.later(data, "child\n" + withdrawn.join("\n"), "last.csv", lines.join("\n"))
+  round.later(data, "child\n" + withdrawn.join("\n"), "last.csv", lines.join("\n"), families)
 }
 
 fn printed(town: Town, seed: Str, order: u32, after: After? = none) -> Printed {
@@ -143,10 +145,10 @@ fn records_in(table: Str) -> List<Record> {
   })
 }
 
-// Some quotas change, some families change their lists and groups, and up to two apply late. A held
-// school stays on the list, though at any rank.
-fn changed(town: Town, records: [Record], edit rng: random.Rng) -> Town {
-  other = model.crowded_town(u32(rng.below(1_000_000)))
+// Some quotas change, some families change their lists, groups and twins, and up to two apply late.
+// A held school stays on the list, though at any rank.
+fn changed(town: Town, records: [Record], has_twins: Bool, edit rng: random.Rng) -> Town {
+  other = model.crowded_town(u32(rng.below(1_000_000)), has_twins)
   var seats = town.seats, families = town.families
   for edit count in seats {
     if rng.below(4) == 0 { count = rng.below(5) }
@@ -161,7 +163,7 @@ fn changed(town: Town, records: [Record], edit rng: random.Rng) -> Town {
       wishes.insert(rng.below(wishes.size + 1), held)
     }
 
-    families[child] = model.Family { wishes, groups: family.groups }
+    families[child] = model.Family { ..family, wishes }
   }
 
   families.extend(other.families.last_items(min(rng.below(3), 12 - families.size)))
@@ -184,14 +186,14 @@ fn expect_no_harm(town: Town, after: After, table: Str) {
 
 // Tries a first round and five more, each with its own seed, and returns all that the later ones
 // printed. After one that is refused, the next starts from the last match again.
-fn play_season(number: u32) -> Text {
-  var town = model.crowded_town(number), rng = random.new(number), all = ""
+fn play_season(number: u32, has_twins: Bool = false) -> Text {
+  var town = model.crowded_town(number, has_twins), rng = random.new(number), all = ""
   var table = printed(town, "June", number).table
   if table.is_empty() { return "" }
 
   for week in 0..5 {
     records = records_in(table)
-    next = changed(town, records, edit rng)
+    next = changed(town, records, has_twins, edit rng)
     withdrawn = List.filled_by(rng.below(3), _ => "c{rng.below(next.families.size)}")
     after = After { table, withdrawn }
     found = printed(next, "week {week}", number, after)
@@ -231,6 +233,32 @@ test "seasons reach every kind of result" {
     "Late applicants",
   ]
   expect kinds.filter(kind => not all.contains(kind)) == []
+}
+
+test "towns with twins agree with the model, whatever the order of the rows and the families' names" (
+  number: u32,
+  order: u32,
+) {
+  town = model.crowded_town(number, has_twins: true)
+  expect printed(town, "June", order) == model.printed(town, "June")
+}
+
+test "seasons with twins agree with the model, take nothing away, and settle" (number: u32) {
+  _ = play_season(number, has_twins: true)
+}
+
+test "any twins among two kept and three late children agree with the model" {
+  family = model.Family { wishes: [:ash], groups: [] }
+  table = printed(Town { seats: [3; 4], families: [family, family] }, "June", 1).table
+  for number in 0..3.pow(5) {
+    families = List.filled_by(5, child => {
+      model.Family { ..family, surname: model.Surname.all.get(1 + number / 3.pow(child) % 3) }
+    })
+
+    town = Town { seats: [3; 4], families }
+    expect printed(town, "July", 1, After { table })
+      == model.printed(town, "July", Past { records: records_in(table), withdrawn: [] })
+  }
 }
 
 // A ' is also added inside a cell, after a comma or a semicolon, and a name may have its own.

@@ -110,3 +110,18 @@ cut -d, -f1-5 again.csv | cmp - expected
 "$PROGRAM" explain second --seed 2027 --after first.csv > letters
 test "$(grep -c '^Result for' letters)" -eq 205000
 test "$(grep -c 'on its waiting list' letters)" -eq "$(($(wc -l < waiting.csv) - 1))"
+
+# With 25,000 pairs of twins and one family of 50,000, the first round's order only changes in that
+# each family gathers at its lowest number.
+awk 'BEGIN {
+  print "family,child"
+  for (c = 0; c < 100000; c++) print (c < 50000 ? "f" int(c / 2) : "big") ",c" c
+}' > first/twins.csv
+"$PROGRAM" match first --seed 2027 > together.csv
+awk -F, 'FNR == 1 { file++; next }
+  file == 1 { family[$2] = $1; next }
+  { key = $1 in family ? family[$1] : $1 }
+  file == 2 && (!(key in lowest) || $5 < lowest[key]) { lowest[key] = $5 + 0 }
+  file == 3 { print lowest[key], $5, $1 }
+' first/twins.csv first.csv first.csv | sort -k1,1n -k2,2n | awk '{ print $3 "," NR }' > expected
+tail -n +2 together.csv | cut -d, -f1,5 | sort -t, -k2,2n | cmp - expected
