@@ -1,5 +1,6 @@
 // The lottery. A child's ticket depends only on the seed and on their own id, so a family can check
-// it, and adding or removing a child never changes the order of the others.
+// it, and adding or removing a child never changes the order of the others' tickets. Twins are
+// brought together afterward, by together.stet.
 import codec
 import sha256
 

@@ -1,9 +1,10 @@
 // Draws the lottery for a round, runs the match, and puts the names back on its result.
-part promises, proofs/outcome
+part promises, proofs/outcome, proofs/draw
 
 import ./district { Child, School }
 import ./lottery { Entrant }
 import ./matching { Choice, Intake, Market, QuotasTooSmall, Shortfall, Standing, sibling_group }
+import ./numbering { has_holders, holder, is_numbering }
 import ./round { History, Round }
 import ./together
 
@@ -46,6 +47,9 @@ fn entrants_of(data: Round) -> List<Entrant> {
 // No number from the last round may change, so only the highest of those has room for a twin after
 // it.
 fn joinable_families(data: Round) -> List<Text?> {
+  claim result.size == data.children.size
+  claim every at, family in result { family == drawn_with(data, at) }
+
   kept = data.histories.count(each => each.drawn is not none)
   List.filled_by(data.children.size, at => {
     if data.histories[at].drawn is some(drawn) and drawn + 1 < kept { return none }
@@ -55,9 +59,21 @@ fn joinable_families(data: Round) -> List<Text?> {
 
 // Returns how many children come before each one in the lottery.
 fn draw(data: Round, seed: Str) -> List<Size> {
+  claim is_lottery(data, seed, result)
+  claim if data.families.size == 0 { lottery.is_draw(seed, entrants_of(data), result) }
+
   apart = lottery.positions(seed, entrants_of(data))
-  if data.families.is_empty() { return apart }
-  together.positions(apart, joinable_families(data))
+  prove is_drawn_apart(data, seed, apart)
+  if data.families.is_empty() {
+    proof alone_as_apart(data, seed)
+    return apart
+  }
+
+  families = joinable_families(data)
+  drawn = together.positions(apart, families)
+  proof joining_breaks_ties(data, seed, apart, families)
+  proof joining_keeps_numbers(data, seed, apart, drawn)
+  drawn
 }
 
 // A held seat is guaranteed just as a sibling's is.
@@ -97,6 +113,11 @@ pub fn decide(data: Round, seed: Str) -> Outcome {
   }
 
   claim if succeeds {
+    is_lottery(data, seed, result.placements.map(each => each.drawn))
+  }
+
+  // Without twins, nothing but the tickets orders those who are drawn.
+  claim if succeeds and data.families.size == 0 {
     lottery.is_draw(seed, entrants_of(data), result.placements.map(each => each.drawn))
   }
 
@@ -209,6 +230,38 @@ pub fn decide(data: Round, seed: Str) -> Outcome {
   decided
 }
 
+// Nobody comes between twins who are numbered together, except another of them.
+pub proof fn twins_are_consecutive(
+  data: Round,
+  seed: Text,
+  drawn: [Size],
+  twin: Size,
+  between: Size,
+  other: Size,
+) {
+  require is_lottery(data, seed, drawn), twin < drawn.size, between < drawn.size, other < drawn.size
+  require are_together(data, twin, other), drawn[twin] < drawn[between] < drawn[other]
+  claim are_together(data, twin, between)
+
+  prove wins_tie(data, seed, twin, between) and wins_tie(data, seed, between, other)
+}
+
+// Children who aren't twins keep their order among themselves.
+pub proof fn others_keep_their_order(
+  data: Round,
+  seed: Text,
+  drawn: [Size],
+  child: Size,
+  rival: Size,
+) {
+  require is_lottery(data, seed, drawn), child < drawn.size, rival < drawn.size
+  require not data.families.has(data.children[child].id),
+    not data.families.has(data.children[rival].id)
+  claim (drawn[child] < drawn[rival]) == wins_apart(data, seed, child, rival)
+
+  alone_as_apart(data, seed)
+}
+
 // A round in which nothing has changed has a match, and moves nobody, whatever its seed.
 pub proof fn unchanged_round_moves_nobody(data: Round, seed: Text, next: Round, next_seed: Text) {
   require lists_no_school_twice(data)
@@ -217,6 +270,8 @@ pub proof fn unchanged_round_moves_nobody(data: Round, seed: Text, next: Round, 
   }
 
   if match_of(data, seed) is some(decided) and repeats(decided, next) {
+    kept_numbers_decide(next, next_seed)
+    prove is_rerun(data, seed, ranks_of(decided), next, next_seed)
     still_just(data, seed, ranks_of(decided), next, next_seed)
     if match_of(next, next_seed) is some(again) {
       was_just(data, seed, ranks_of(decided), next, next_seed, ranks_of(again))

@@ -3,25 +3,6 @@
 // order of the district.
 part of outcome
 
-spec fn is_numbering(drawn: [Size]) -> Bool {
-  drawn.all_distinct(position => position) and (every position in drawn { position < drawn.size })
-}
-
-// The index of the child who has this position.
-spec fn holder(drawn: [Size], position: Int) -> Int {
-  opaque
-  drawn.find_where(each => each == position) else 0
-}
-
-proof fn has_holders(drawn: [Size]) {
-  require is_numbering(drawn)
-  claim every position in 0..drawn.size {
-    0 <= holder(drawn, position) < drawn.size and drawn[holder(drawn, position)] == position
-  }
-
-  pigeonhole_in_range(drawn, position => position, 0, drawn.size)
-}
-
 spec fn is_market_of(data: Round, drawn: [Size], market: Market) -> Bool {
   drawn.size == data.children.size
     and is_numbering(drawn)

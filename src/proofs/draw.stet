@@ -1,0 +1,86 @@
+// Why renumbering the positions gives the lottery that promises.stet describes by ids and tickets.
+// `apart` has the positions that the children would have had without twins.
+part of outcome
+
+spec fn is_drawn_apart(data: Round, seed: [u8], apart: [Size]) -> Bool {
+  apart.size == data.children.size
+    and is_numbering(apart)
+    and (every at, history in data.histories {
+      history.drawn is none or history.drawn == apart[at]
+    })
+    and every child in 0..apart.size {
+      every rival in 0..apart.size {
+        (apart[child] < apart[rival]) == wins_apart(data, seed, child, rival)
+      }
+    }
+}
+
+proof fn alone_as_apart(data: Round, seed: [u8]) {
+  claim every child in 0..data.children.size {
+    every rival in 0..data.children.size {
+      if drawn_with(data, child) is none and drawn_with(data, rival) is none {
+        wins_tie(data, seed, child, rival) == wins_apart(data, seed, child, rival)
+      }
+    }
+  }
+}
+
+// Twins neither help nor hurt a child who keeps their number.
+proof fn kept_numbers_decide(data: Round, seed: [u8]) {
+  claim every child in 0..data.children.size {
+    every rival in 0..data.children.size {
+      if data.histories[child].drawn is not none {
+        wins_tie(data, seed, child, rival) == wins_apart(data, seed, child, rival)
+      }
+    }
+  } by {
+    kept_number_decides(data, seed, child, rival)
+  }
+}
+
+proof fn kept_number_decides(data: Round, seed: [u8], child: Int, rival: Int) {
+  require 0 <= child < data.children.size, 0 <= rival < data.children.size
+  require data.histories[child].drawn is not none
+  claim wins_tie(data, seed, child, rival) == wins_apart(data, seed, child, rival)
+
+  if not are_together(data, child, rival) {
+    prove are_together(data, child, child) and are_together(data, rival, rival)
+    prove beats_twins(data, seed, child, rival) == wins_apart(data, seed, child, rival)
+  }
+}
+
+proof fn joining_breaks_ties(data: Round, seed: [u8], apart: [Size], families: [Text?]) {
+  require is_drawn_apart(data, seed, apart), families.size == apart.size
+  require every at, family in families { family == drawn_with(data, at) }
+  claim every child in 0..apart.size {
+    every rival in 0..apart.size {
+      together.goes_first(apart, families, child, rival) == wins_tie(data, seed, child, rival)
+    }
+  }
+
+  prove every child in 0..apart.size {
+    every rival in 0..apart.size {
+      together.are_kin(families, child, rival) == are_together(data, child, rival)
+    }
+  }
+
+  prove every child in 0..apart.size {
+    every rival in 0..apart.size {
+      together.beats_family(apart, families, child, rival) == beats_twins(data, seed, child, rival)
+    }
+  }
+}
+
+proof fn joining_keeps_numbers(data: Round, seed: [u8], apart: [Size], drawn: [Size]) {
+  require is_drawn_apart(data, seed, apart), is_numbering(drawn), follows_tickets(data, seed, drawn)
+  claim every at, history in data.histories {
+    if history.drawn is not none { drawn[at] == apart[at] }
+  } by {
+    kept_numbers_decide(data, seed)
+    prove every child in 0..apart.size {
+      if apart[child] <= apart[at] { data.histories[child].drawn is not none }
+    }
+
+    numbering.same_start(apart, drawn, apart[at] + 1)
+  }
+}
