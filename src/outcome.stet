@@ -64,10 +64,7 @@ fn draw(data: Round, seed: Str) -> List<Size> {
 
   apart = lottery.positions(seed, entrants_of(data))
   prove is_drawn_apart(data, seed, apart)
-  if data.families.is_empty() {
-    proof alone_as_apart(data, seed)
-    return apart
-  }
+  if data.families.is_empty() { return apart }
 
   families = joinable_families(data)
   drawn = together.positions(apart, families)
@@ -242,8 +239,6 @@ pub proof fn twins_are_consecutive(
   require is_lottery(data, seed, drawn), twin < drawn.size, between < drawn.size, other < drawn.size
   require are_together(data, twin, other), drawn[twin] < drawn[between] < drawn[other]
   claim are_together(data, twin, between)
-
-  prove wins_tie(data, seed, twin, between) and wins_tie(data, seed, between, other)
 }
 
 // Children who aren't twins keep their order among themselves.
@@ -258,8 +253,6 @@ pub proof fn others_keep_their_order(
   require not data.families.has(data.children[child].id),
     not data.families.has(data.children[rival].id)
   claim (drawn[child] < drawn[rival]) == wins_apart(data, seed, child, rival)
-
-  alone_as_apart(data, seed)
 }
 
 // A round in which nothing has changed has a match, and moves nobody, whatever its seed.

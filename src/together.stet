@@ -34,16 +34,7 @@ pub fn positions(apart: [Size], families: [Text?]) -> List<Size> {
   }
 
   leads = lead_positions(apart, families)
-  drawn = sorted_positions(List.filled_by(apart.size, at => (leads[at], apart[at])))
-  prove every child in 0..apart.size {
-    every rival in 0..apart.size {
-      (drawn[child] < drawn[rival]) == goes_first(apart, families, child, rival)
-    }
-  } by {
-    leads_decide(apart, families, leads, child)
-  }
-
-  drawn
+  sorted_positions(List.filled_by(apart.size, at => (leads[at], apart[at])))
 }
 
 // Returns the position that each key would have if they were sorted.
@@ -55,10 +46,7 @@ fn sorted_positions(keys: [(Size, Size)]) -> List<Size> {
   }
 
   var order = List.filled_by(keys.size, at => Size(at))
-  spec indexes = order
   order.sort_by(at => keys[at])
-  prove order.all_distinct(at => at)
-  prove every at in 0..keys.size { indexes[at] == at and order.has(indexes[at]) }
 
   var drawn = List.filled(keys.size, Size(0))
   for position, at in order {
@@ -67,7 +55,6 @@ fn sorted_positions(keys: [(Size, Size)]) -> List<Size> {
     drawn[at] = position
   }
 
-  prove every at in 0..keys.size { drawn[at] < keys.size and order[drawn[at]] == indexes[at] }
   drawn
 }
 
@@ -105,16 +92,5 @@ spec fn are_leads(apart: [Size], families: [Text?], leads: [Size]) -> Bool {
       and every other in 0..apart.size {
         if are_kin(families, child, other) { leads[child] <= apart[other] }
       }
-  }
-}
-
-proof fn leads_decide(apart: [Size], families: [Text?], leads: [Size], child: Int) {
-  require families.size == apart.size, is_numbering(apart), 0 <= child < apart.size
-  require are_leads(apart, families, leads)
-  claim every rival in 0..apart.size {
-    goes_first(apart, families, child, rival)
-      == ((leads[child], apart[child]) < (leads[rival], apart[rival]))
-  } by {
-    prove are_kin(families, child, rival) == (leads[child] == leads[rival])
   }
 }

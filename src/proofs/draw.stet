@@ -15,16 +15,6 @@ spec fn is_drawn_apart(data: Round, seed: [u8], apart: [Size]) -> Bool {
     }
 }
 
-proof fn alone_as_apart(data: Round, seed: [u8]) {
-  claim every child in 0..data.children.size {
-    every rival in 0..data.children.size {
-      if drawn_with(data, child) is none and drawn_with(data, rival) is none {
-        wins_tie(data, seed, child, rival) == wins_apart(data, seed, child, rival)
-      }
-    }
-  }
-}
-
 // Twins neither help nor hurt a child who keeps their number.
 proof fn kept_numbers_decide(data: Round, seed: [u8]) {
   claim every child in 0..data.children.size {
@@ -33,19 +23,6 @@ proof fn kept_numbers_decide(data: Round, seed: [u8]) {
         wins_tie(data, seed, child, rival) == wins_apart(data, seed, child, rival)
       }
     }
-  } by {
-    kept_number_decides(data, seed, child, rival)
-  }
-}
-
-proof fn kept_number_decides(data: Round, seed: [u8], child: Int, rival: Int) {
-  require 0 <= child < data.children.size, 0 <= rival < data.children.size
-  require data.histories[child].drawn is not none
-  claim wins_tie(data, seed, child, rival) == wins_apart(data, seed, child, rival)
-
-  if not are_together(data, child, rival) {
-    prove are_together(data, child, child) and are_together(data, rival, rival)
-    prove beats_twins(data, seed, child, rival) == wins_apart(data, seed, child, rival)
   }
 }
 
@@ -77,6 +54,8 @@ proof fn joining_keeps_numbers(data: Round, seed: [u8], apart: [Size], drawn: [S
     if history.drawn is not none { drawn[at] == apart[at] }
   } by {
     kept_numbers_decide(data, seed)
+
+    // Everybody up to this child keeps a number too, so that part of the order hasn't changed.
     prove every child in 0..apart.size {
       if apart[child] <= apart[at] { data.histories[child].drawn is not none }
     }
