@@ -12,7 +12,7 @@ family's result. It also runs later rounds, and prints waiting lists.
     tmp/place-matcher explain example --seed spring      # a letter to every family
     tmp/place-matcher waitlist example --seed spring     # each school's waiting list, as CSV
 
-`example` is a folder with the three files below. The match goes to standard output, and a count of
+`example` is a folder with the first three files below. The match goes to standard output, and a count of
 the children placed to standard error:
 
     child,school,choice,group,lottery
@@ -48,6 +48,7 @@ quotes would otherwise hide the rows between them.
 | schools.csv | `school,seats,groups` | A school, its quota, and its priority groups with the best first, as in `staff; walk zone`. `groups` may be empty. |
 | choices.csv | `child,rank,school` | One of a child's choices. `child` is a unique id, and its ranks count up from 1, the favorite. |
 | priorities.csv | `school,child,group` | A child who is in one of a school's groups, or in `sibling` if they have a sibling enrolled there. |
+| twins.csv (optional) | `family,child` | A twin. Children with exactly the same `family` are twins, even if there are three or more. |
 
 Each school puts siblings first, then its groups in order, and then everybody else. A child who is in
 several groups counts in the best.
@@ -67,6 +68,24 @@ default ignorable, such as a zero-width space. A file may still begin with a byt
 
 Choose the seed after applications close and the ids are fixed. To check an appeal, run `explain` with
 the same files and seed.
+
+## Twins
+
+Twins get the best of their tickets, and consecutive lottery numbers. The one who would have come first
+stays at that place in the order, and the others come straight after, in the order that they would have
+had. With this twins.csv in the example, ben is still number 2, and ann is 3 and not 6:
+
+    family,child
+    Lee,ann
+    Lee,ben
+
+Only the lottery changes. Each twin has their own choices, groups and guarantees, so twins may still be
+split, as at a school's last seat. If there are any twins, every letter that gives a ticket ends with a
+line on how they are numbered.
+
+A missing twins.csv, or one with only its header, means no twins. These are mistakes: an empty `family`,
+a child whom choices.csv lacks or who is listed twice, a family with only one child, and a twins.csv
+that can't be read.
 
 ## Later rounds
 
@@ -98,6 +117,8 @@ Save this under a new name, as FILE for the third round. An appeal needs that ro
   in choices.csv, but have no seat or guarantee, wait nowhere, and count only in the lottery's total.
 - Everyone in FILE keeps their lottery number. Late children take the following numbers, in the order
   of their tickets, and their groups and guarantees count as usual.
+- Late twins are numbered together. But no number in FILE changes for a twin, so a late child joins a
+  twin in FILE only if that twin has FILE's highest number.
 - Unless withdrawn, a child holds their seat in FILE until they get a school that they prefer, even
   against a child of higher priority. If a school can't cover the held seats and sibling guarantees
   that are still needed, that's a shortfall.
@@ -134,7 +155,7 @@ their result, by group and then lottery number. Give it the same arguments as th
 
 The proofs cover the way from the rows of the files to each child's result. They start after a file
 has been cut into cells, and stop before the result is put into words. They leave out the reading of
-withdrawn.csv and the last round's table.
+twins.csv, withdrawn.csv and the last round's table.
 
 **Proved of the rows,** whenever the files are accepted (src/rows.stet has the exact terms):
 
@@ -144,14 +165,16 @@ withdrawn.csv and the last round's table.
   they are in the best group that a row gives them. Below, to *prefer* a school is to have it earlier
   on this list.
 - No priority row names a school, a group or a child that the district lacks.
-- The same rows in any order give the same district. A first round's result depends only on that and
-  the seed.
+- The same rows in any order give the same district. A first round's result depends only on that,
+  the twins and the seed.
 
-**Proved of a first round,** for any district and seed (`decide` in src/outcome.stet, with its terms in
+**Proved of a first round,** for any district, twins and seed (`decide` in src/outcome.stet, with its terms in
 src/promises.stet):
 
-- Each child gets their own result. The lottery numbers follow the tickets that are described above,
-  with no gap or repeat, and it's those tickets that break ties.
+- Each child gets their own result. The lottery numbers follow the tickets and the rule for twins
+  that are described above, with no gap or repeat, and it's those numbers that break ties.
+- Twins' numbers are consecutive, and children who aren't twins are in the order of their tickets among
+  themselves. Without twins, the tickets alone give the numbers.
 - No child misses a school that they prefer while it has an empty seat, or has admitted someone with
   lower priority.
 - A child with a sibling at a school gets that school, or one that they prefer.
@@ -163,12 +186,13 @@ src/promises.stet):
   missed has no seats, or filled them with a cutoff that is ahead of that child.
 - Drawing the lottery and matching always end, and never panic, given enough memory.
 
-**Proved of a later round,** for the withdrawals, held seats and lottery numbers that were read:
+**Proved of a later round,** for the twins, withdrawals, held seats and lottery numbers that were read:
 
 - A child who holds a seat gets it, or a school that they prefer. A withdrawn child gets no seat and
   has no list. Everybody else has the list that the district gives them.
-- No number that was read changes. Late children follow in the order of their tickets, with no gap or
-  repeat, and it's these numbers that break ties.
+- No number that was read changes. Late children follow in the order of their tickets, with twins
+  together as far as "Later rounds" says. There is no gap or repeat, and it's these numbers that break
+  ties.
 - No child misses a school that they prefer while it has an empty seat, or has admitted someone with
   lower priority who didn't hold a seat there.
 - All that is said above of siblings, quotas, the best match, refusals and ending still holds, with a
@@ -189,6 +213,8 @@ Looking up an id finds that child's result and no other.
   and empty rows, and cutting a `groups` cell into names, and so which of a school's own groups is best.
 - That good files are accepted, and that the order of the rows doesn't decide whether they are. The
   messages for mistakes give line numbers, so those do depend on the order.
+- Reading twins.csv: who is whose twin, that this reaches the lottery, and which files are refused. So
+  it's only tested that the order of its rows and the families' names change no result.
 - Reading withdrawn.csv and the last round's table: who has withdrawn, who holds which seat and has
   which number, and which tables are refused. So it's only tested that one round's result reaches the
   next.
@@ -203,7 +229,9 @@ Looking up an id finds that child's result and no other.
 The tests compare all that is printed, word for word, with a plain model (src/model.tests) on generated
 districts in shuffled rows, over as many as six rounds. The reader is tested on generated layouts of a
 file. A script runs 200,000 children through the built program for three rounds. It checks each row of
-the first against the files, and each row of a later one against the round before.
+the first against the files, and each row of a later one against the round before. It then checks
+every lottery number with half of the children as twins.
 
 A million children with ten choices each took about 7 seconds and 900 MB to match, in a first or a
-later round. Their waiting lists took about 10 seconds, and their letters up to 13.
+later round. Their waiting lists took about 10 seconds, and their letters up to 13. If every child is a
+twin, add about 3 seconds.
