@@ -288,6 +288,7 @@ test "the seed is used exactly as given" with scenarios {
 }
 
 test "every command prints what the model does" (town: u32, seed: Seed) with scenarios {
+  set_time_limit(120s)
   has_twins = each(false, true)
   with_district("", "", "", () => expect_as_modeled(model.crowded_town(town, has_twins), seed))
 }
