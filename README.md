@@ -154,21 +154,22 @@ their result, by group and then lottery number. Give it the same arguments as th
 ## What's proved, and what's tested
 
 The proofs cover the way from the rows of the files to each child's result. They start after a file
-has been cut into cells, and stop before the result is put into words. They leave out the reading of
-twins.csv, withdrawn.csv and the last round's table.
+has been cut into cells, and stop before the result is put into words. Reading twins.csv, withdrawn.csv
+and the last round's table is only tested, so the rules below hold for the twins, withdrawals, held
+seats and lottery numbers as they were read.
 
 **Proved of the rows,** whenever the files are accepted (src/rows.stet has the exact terms):
 
 - The district has just the schools, seats and children that the rows give.
-- Each child's list has the schools that they ranked, in order, and then any other where they have a
-  sibling. There is at most one of those, so no school's name decides its place on a list. At each,
-  they are in the best group that a row gives them. Below, to *prefer* a school is to have it earlier
-  on this list.
+- Each child's list has the schools that they ranked, in order. If they have a sibling at a school that
+  they didn't rank, it comes last, and there is at most one such school. Below, to *prefer* a school is
+  to have it earlier on this list.
+- At each school on their list, a child is in the best group that a row gives them.
 - No priority row names a school, a group or a child that the district lacks.
 - The same rows in any order give the same district. A first round's result depends only on that,
   the twins and the seed.
 
-**Proved of a first round,** for any district, twins and seed (`decide` in src/outcome.stet, with its terms in
+**Proved of a first round,** for any district and seed (`decide` in src/outcome.stet, with its terms in
 src/promises.stet):
 
 - Each child gets their own result. The lottery numbers follow the tickets and the rule for twins
@@ -180,13 +181,13 @@ src/promises.stet):
 - A child with a sibling at a school gets that school, or one that they prefer.
 - No school is over its quota, and each child gets one school on their list, or none.
 - No other match that keeps those rules, with the same seed, is better for any child.
-- A match is refused only if none keeps those rules with that seed. The shortfalls are then exactly
-  the schools that would be over quota, and by how much, if siblings were admitted regardless.
-- The cutoff that a letter is written from is that of the last child admitted. A school that a child
-  missed has no seats, or filled them with a cutoff that is ahead of that child.
+- A match is refused only if none keeps those rules with that seed. A school's shortfall is then the
+  number of seats by which it would go over its quota, if no school turned a sibling away.
+- Each school's cutoff is the group and lottery number of the last child whom it admitted. If a child
+  missed a school that has seats, it's full, and that last child has higher priority.
 - Drawing the lottery and matching always end, and never panic, given enough memory.
 
-**Proved of a later round,** for the twins, withdrawals, held seats and lottery numbers that were read:
+**Proved of a later round:**
 
 - A child who holds a seat gets it, or a school that they prefer. A withdrawn child gets no seat and
   has no list. Everybody else has the list that the district gives them.
@@ -197,15 +198,15 @@ src/promises.stet):
   lower priority who didn't hold a seat there.
 - All that is said above of siblings, quotas, the best match, refusals and ending still holds, with a
   held seat counting as a sibling's.
-- If the schools and lists are the last round's, and each child has the number and holds the seat that
-  it gave them, there is a match and nobody moves, whatever the seed.
+- If nothing has changed since the last round, there is a match and nobody moves, whatever the seed.
 
 **Proved of the waiting lists** (src/waitlist.stet): each has just the children who prefer that school
 to their result, by group and then lottery number.
 
-**Proved of the command:** it decides at most once, for the district that it read and with the seed
-just as it was parsed. Apart from its help, it writes to standard output only once it has a match.
-Looking up an id finds that child's result and no other.
+**Proved of the command:** it runs the match at most once, on the district that it read and with the
+seed unchanged. Apart from its help, it writes to standard output only once it has a match. Looking up
+an id finds that child's result and no other, but it's only tested that `explain` then prints letters
+for just the children who were named.
 
 **Only tested:**
 
@@ -222,8 +223,9 @@ Looking up an id finds that child's result and no other.
   character in an id or a seed, is refused.
 - That renaming a school changes nobody's seat in a first round, nor whether a match is issued.
 - That nobody is on a waiting list twice, and that a letter gives the same position as the list.
-- All that is printed: the columns of the CSV, the summary, the refusal, the letters, and so that a
-  letter names no other child. The exit codes are only tested too.
+- All that is printed: the match's table, the waiting lists, the summary, the refusal and the letters.
+  So it's only tested that a letter gives the right school's cutoff, and names no other child. The exit
+  codes are only tested too.
 - That reading and printing don't panic. Indexes and sums there are checked at run time.
 
 The tests compare all that is printed, word for word, with a plain model (src/model.tests) on generated
