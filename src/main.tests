@@ -500,6 +500,18 @@ test "withdrawn.csv is needed with --after, and isn't read without it" with scen
   })
 }
 
+const needs_after: Text =
+  "place-matcher: the folder has withdrawn.csv, which is for a later round: "
+    + "give --after FILE, with the last round's table"
+
+test "forgetting --after can't offer a withdrawn child a seat, whatever withdrawn.csv has"
+    with scenarios {
+  with_district(example_schools, example_choices, example_priorities, () => {
+    write_file("d/withdrawn.csv", each("child\neve\n", "child\n", "", "\"\u{0}"))
+    expect_all_to_refuse(needs_after)
+  })
+}
+
 test "a later round's letters tell of withdrawals, held seats and waiting lists" with scenarios {
   in_second_round(() => {
     expect run_command("explain d eve gus ann ivy --seed spring --after last.csv")

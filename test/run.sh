@@ -42,6 +42,17 @@ for make in 'ln -s lost.csv' mkdir; do
   rm -r district/twins.csv
 done
 
+# Nor does such a withdrawn.csv mean that this is a first round.
+for make in 'ln -s lost.csv' mkdir; do
+  $make district/withdrawn.csv
+  code=0
+  "$PROGRAM" match district --seed "$seed" > out 2> err || code=$?
+  test "$code" = 2
+  test ! -s out
+  grep -q 'withdrawn.csv.*--after' err
+  rm -r district/withdrawn.csv
+done
+
 printf 'Oak,%s,sibling\n' ann ben cy >> district/priorities.csv
 code=0
 "$PROGRAM" match district --seed "$seed" > out 2> err || code=$?
