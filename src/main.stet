@@ -56,6 +56,13 @@ claim before round.later(data, _, _, _, _) {
   any district.read(_, _, _) returned reading { data == reading.district }
 }
 
+// No match ignores withdrawn.csv: either the folder has none, or the round was made from its text.
+claim before outcome.decide(data, _) {
+  any cli.read<Command>(_, _, _, _, _) returned command {
+    heeds(withdrawn_path(folder_of(command).path()), data)
+  }
+}
+
 // Nothing is printed without a match, and the tables and the letters are made from what was
 // decided. That it's their text which is printed is only tested.
 claim before io.write_stdout(_) { outcome.decide returned _ }
@@ -82,6 +89,21 @@ spec fn seed_of(command: Command) -> Text {
   }
 }
 
+spec fn folder_of(command: Command) -> cli.File {
+  match command {
+    :match(folder, _) | :explain(folder, _, _) | :waitlist(folder, _) => folder
+  }
+}
+
+spec fn heeds(withdrawn: Path, data: Round) -> Bool {
+  io.exists(withdrawn) returned false or any io.read_text(path, _) returned text {
+    path == withdrawn
+      and any round.later(_, given, _, _, _) returned made { given == text and made == data }
+  }
+}
+
+fn withdrawn_path(folder: Path) -> Path { "{folder}/{round.withdrawn_file}" }
+
 fn load(folder: Path, after: cli.File?) -> Round {
   data = district.read(
     io.read_text("{folder}/{district.schools_file}"),
@@ -91,7 +113,7 @@ fn load(folder: Path, after: cli.File?) -> Round {
 
   families = load_twins(folder, data)
   table = after else return round.first(data, families)
-  withdrawn_text = io.read_text("{folder}/{round.withdrawn_file}")
+  withdrawn_text = io.read_text(withdrawn_path(folder))
   round.later(data, withdrawn_text, "{table}", io.read_text(table.path()), families)
 }
 
