@@ -34,6 +34,7 @@
 15. Children who aren't twins keep their order among themselves in the lottery, and without twins,
     the tickets alone give the order of those who are drawn.
 16. Reordering the rows of twins.csv, or giving a family an unused name, changes no result.
+17. No match is issued that ignores withdrawn.csv, or any cell of it.
 
 ## Other rules that a user would notice
 - A guarantee lapses when the child gets a school that they prefer, so a shortfall counts only those
@@ -86,5 +87,7 @@
 - A held seat at an unranked school is refused once the sibling's row is gone, until the family ranks
   that school.
 - A child or a lottery number that's twice in the last round's table is reported at the later row.
+- Without `--after`, anything called withdrawn.csv is refused, even a folder or a link to nothing. That
+  is reported once the other files are right.
 - A later round's seed only orders its late children, and needn't be the last round's.
 - withdrawn.csv and twins.csv give ids as choices.csv does, without any `'` that the match added.

@@ -113,6 +113,9 @@ ann moves up to eve's seat, and hal gets hers. The column `was` has each child's
 
 Save this under a new name, as FILE for the third round. An appeal needs that round's FILE too.
 
+Without `--after`, a folder that holds withdrawn.csv is refused, whatever is in it. So keep the first
+round's folder as it was, for its appeals.
+
 - A child is withdrawn if withdrawn.csv lists them, or their `choice` in FILE is `withdrawn`. They stay
   in choices.csv, but have no seat or guarantee, wait nowhere, and count only in the lottery's total.
 - Everyone in FILE keeps their lottery number. Late children take the following numbers, in the order
@@ -204,9 +207,10 @@ src/promises.stet):
 to their result, by group and then lottery number.
 
 **Proved of the command:** it runs the match at most once, on the district that it read and with the
-seed unchanged. Apart from its help, it writes to standard output only once it has a match. Looking up
-an id finds that child's result and no other, but it's only tested that `explain` then prints letters
-for just the children who were named.
+seed unchanged. It does so only if it found no withdrawn.csv in the folder, or handed that file's text
+to the code that reads a later round. Apart from its help, it writes to standard output only once it
+has a match. Looking up an id finds that child's result and no other, but it's only tested that
+`explain` then prints letters for just the children who were named.
 
 **Only tested:**
 

@@ -21,7 +21,7 @@ type Seed = Text
     not it.is_blank() and sheet.is_printable(it), "has to be one line of UTF-8 text"
 
 // Matches children to schools by deferred acceptance.
-// FOLDER holds schools.csv, choices.csv and priorities.csv, and with --after, withdrawn.csv.
+// FOLDER holds schools.csv, choices.csv and priorities.csv, and only with --after, withdrawn.csv.
 // It may also hold twins.csv, to give twins consecutive lottery numbers.
 type Command =
   | match(folder: cli.File, Options)  // print each child's school, as CSV
@@ -38,6 +38,7 @@ Command is cli.Cli
 Options is cli.Cli { seed as "--seed SEED", after as "--after FILE" }
 
 data Refused { exit_code: u8, message: Text }
+data NeedsAfter {}
 
 // The lottery is drawn once, from the seed exactly as it was given, and for the district just as it
 // was read.
@@ -112,7 +113,11 @@ fn load(folder: Path, after: cli.File?) -> Round {
   ).district
 
   families = load_twins(folder, data)
-  table = after else return round.first(data, families)
+  table = after else {
+    if io.exists(withdrawn_path(folder)) { fail NeedsAfter {} }
+    return round.first(data, families)
+  }
+
   withdrawn_text = io.read_text(withdrawn_path(folder))
   round.later(data, withdrawn_text, "{table}", io.read_text(table.path()), families)
 }
@@ -128,6 +133,9 @@ fn decide(folder: Path, options: Options) -> Outcome {
     message = match e {
       io.Error(reason) => "place-matcher: {reason}"
       sheet.BadInput(bad) => report.problems(bad.problems)
+      NeedsAfter(_) =>
+        "place-matcher: the folder has {round.withdrawn_file}, which is for a later round: "
+          + "give --after FILE, with the last round's table"
     }
 
     fail Refused { exit_code: exit_bad_input, message }

@@ -391,10 +391,14 @@ const second_table: Str = """
 const second_choices: Text = example_choices + "ivy,1,Ash\nivy,2,Elm\nivy,3,Maple\nhal,1,Maple\n"
 const second_priorities: Text = example_priorities + "Elm,ivy,walk zone\n"
 
+fn write_last_round() {
+  write_file("d/withdrawn.csv", "child\neve\n")
+  write_file("last.csv", first_table)
+}
+
 fn in_second_round(scene: fn()) {
   with_district(example_schools + "Ash,0,\n", second_choices, second_priorities, () => {
-    write_file("d/withdrawn.csv", "child\neve\n")
-    write_file("last.csv", first_table)
+    write_last_round()
     scene()
   })
 }
@@ -482,8 +486,10 @@ test "a held school that has left the child's list is refused, in the file as it
   })
 }
 
-test "withdrawn.csv is needed with --after, and isn't read without it" with scenarios {
+test "withdrawn.csv is needed with --after, and only then" with scenarios {
   with_district(example_schools, example_choices, example_priorities, () => {
+    expect run_command("match d --seed spring").stdout == first_table
+
     write_file("last.csv", first_table)
     expect_all_to_refuse(
       `place-matcher: "d/withdrawn.csv": no such file or folder`,
@@ -496,7 +502,6 @@ test "withdrawn.csv is needed with --after, and isn't read without it" with scen
       "--after last.csv",
     )
     expect_all_to_refuse(`place-matcher: "lost.csv": no such file or folder`, "--after lost.csv")
-    expect run_command("match d --seed spring").stdout == first_table
   })
 }
 
@@ -692,8 +697,10 @@ test "a twins.csv that can't be read isn't taken for a missing one" with scenari
 }
 
 test "a twins.csv with only its header changes nothing" with scenarios {
-  command = "{each("match", "explain", "waitlist")} d --seed spring {each("", "--after last.csv")}"
-  in_second_round(() => {
+  after = each("", "--after last.csv")
+  command = "{each("match", "explain", "waitlist")} d --seed spring {after}"
+  with_district(example_schools + "Ash,0,\n", second_choices, second_priorities, () => {
+    if not after.is_empty() { write_last_round() }
     without = run_command(command)
     write_file("d/twins.csv", "family,child\n")
     expect without.exit_code == 0 and run_command(command) == without
