@@ -517,6 +517,16 @@ test "forgetting --after can't offer a withdrawn child a seat, whatever withdraw
   })
 }
 
+test "a table with no child's row can't take everybody's seat away" with scenarios {
+  in_second_round(() => {
+    write_file("round 1.csv", "child,school,choice,group,lottery" + each("", "\n", "\n,,,,\n\n"))
+    expect_all_to_refuse(
+      "round 1.csv:1: there is no child's row, so this isn't the last round's table",
+      "--after 'round 1.csv'",
+    )
+  })
+}
+
 test "a later round's letters tell of withdrawals, held seats and waiting lists" with scenarios {
   in_second_round(() => {
     expect run_command("explain d eve gus ann ivy --seed spring --after last.csv")
