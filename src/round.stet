@@ -26,6 +26,8 @@ pub type Round {
     and every at, history in @histories { fits(@children[at], history) }
   claim has_whole_lottery(@histories)
   claim @is_later or every history in @histories { history == History {} }
+  // A later round carries on from the last one, and is never a fresh draw of everybody.
+  claim not @is_later or any history in @histories { history.drawn is not none }
 
 pub data History {
   drawn: Size? = none,  // how many came before the child in the last round's lottery
