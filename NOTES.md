@@ -35,6 +35,7 @@
     the tickets alone give the order of those who are drawn.
 16. Reordering the rows of twins.csv, or giving a family an unused name, changes no result.
 17. No match is issued that ignores withdrawn.csv, or any cell of it.
+18. A later round is never a fresh draw of everybody: somebody keeps a number from the last.
 
 ## Other rules that a user would notice
 - A guarantee lapses when the child gets a school that they prefer, so a shortfall counts only those
@@ -89,5 +90,7 @@
 - A child or a lottery number that's twice in the last round's table is reported at the later row.
 - Without `--after`, anything called withdrawn.csv is refused, even a folder or a link to nothing. That
   is reported once the other files are right.
+- A last round's table with no child's row is reported at its line 1. So if nobody applied in the first
+  round, the next has to be run as a first round too.
 - A later round's seed only orders its late children, and needn't be the last round's.
 - withdrawn.csv and twins.csv give ids as choices.csv does, without any `'` that the match added.

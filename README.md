@@ -127,9 +127,9 @@ round's folder as it was, for its appeals.
   that are still needed, that's a shortfall.
 - A letter gives the child's place on the waiting list of each school that they missed, and no cutoff.
 
-These are mistakes: a child in FILE or withdrawn.csv whom choices.csv lacks, a child who is in FILE
-twice, lottery numbers that aren't 1 to the number of FILE's rows, each once, and a held school that
-isn't on the child's list.
+These are mistakes: a FILE with no child's row, a child in FILE or withdrawn.csv whom choices.csv lacks,
+a child who is in FILE twice, lottery numbers that aren't 1 to the number of FILE's rows, each once, and
+a held school that isn't on the child's list.
 
 ## Waiting lists
 
@@ -153,6 +153,9 @@ their result, by group and then lottery number. Give it the same arguments as th
 - A letter gives the last admitted child's group and lottery number, so someone who knows all of the
   ids can tell who that is.
 - A spreadsheet has to import the ids as text, or it will change one such as `007`.
+- An older round's table can't be recognized as the wrong FILE, nor can one that lost only the rows with
+  its highest lottery numbers. The seats and withdrawals that it lacks are lost with no warning, and
+  the children whom it lacks count as late.
 
 ## What's proved, and what's tested
 
@@ -194,9 +197,9 @@ src/promises.stet):
 
 - A child who holds a seat gets it, or a school that they prefer. A withdrawn child gets no seat and
   has no list. Everybody else has the list that the district gives them.
-- No number that was read changes. Late children follow in the order of their tickets, with twins
-  together as far as "Later rounds" says. There is no gap or repeat, and it's these numbers that break
-  ties.
+- At least one number was read, and none that was read changes. Late children follow in the order of
+  their tickets, with twins together as far as "Later rounds" says. There is no gap or repeat, and it's
+  these numbers that break ties.
 - No child misses a school that they prefer while it has an empty seat, or has admitted someone with
   lower priority who didn't hold a seat there.
 - All that is said above of siblings, quotas, the best match, refusals and ending still holds, with a

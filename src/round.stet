@@ -106,6 +106,10 @@ pub fn later(
 fn read_histories(data: District, withdrawn_text: Str, file: Str, text: Str) -> List<History> {
   claim if succeeds { has_whole_lottery(result) }
   claim if succeeds {
+    any history in result { history.drawn is not none }
+  }
+
+  claim if succeeds {
     result.size == data.children.size
       and every at, history in result { may_hold(data.children[at], history) }
   }
@@ -155,6 +159,11 @@ fn read_histories(data: District, withdrawn_text: Str, file: Str, text: Str) -> 
     lines[drawn] = line
     histories[at] = History { drawn, was, held, is_withdrawn }
   })
+
+  if lines.is_empty() {
+    message = "there is no child's row, so this isn't the last round's table"
+    fail BadInput { problems: [Problem { file, line: 1, message }] }
+  }
 
   check_numbers(file, lines)
   histories

@@ -19,7 +19,13 @@ fn problems(rows: Str, withdrawn: Str = "") -> List<Text> {
 test "a child in the table keeps their number and holds their seat, and any other is late" {
   expect read_rows("ben,Oak,unranked,1\nann,,,2\n").histories
     == [History { drawn: 1 }, History { drawn: 0, was: "Oak", held: 1 }, History {}]
-  expect read_rows("").histories == [History {}, History {}, History {}]
+}
+
+test "the table needs a child's row, even if it's a withdrawn child's" {
+  expect problems("")
+    == ["last.csv:1: there is no child's row, so this isn't the last round's table"]
+  expect read_rows("cy,,withdrawn,1\n").histories
+    == [History {}, History {}, History { drawn: 0, is_withdrawn: true }]
 }
 
 test "either file can withdraw a child, who then holds nothing and has no list" {
