@@ -527,6 +527,33 @@ test "a table with no child's row can't take everybody's seat away" with scenari
   })
 }
 
+test "a column beside the child in withdrawn.csv can't cost them every seat" with scenarios {
+  (text, line) = each(
+    ("child,withdrawn\nann,no\neve,yes\n", 1),
+    ("child,school\neve,Maple\n", 1),
+    ("child,\neve,\n", 1),
+    ("child,note,note\n", 1),
+    ("\n,\n,child\nno,ann\n", 3),
+  )
+  in_second_round(() => {
+    write_file("d/withdrawn.csv", text)
+    expect_all_to_refuse(
+      "withdrawn.csv:{line}: the only column has to be \"child\", "
+        + "because each row withdraws a child from every school",
+      "--after last.csv",
+    )
+  })
+}
+
+test "other files may have extra columns, and withdrawn.csv's may be in any case" with scenarios {
+  in_second_round(() => {
+    write_file("d/withdrawn.csv", "Child\r\neve\r\n")
+    write_file("d/twins.csv", "family,child,note,\n")
+    write_file("last.csv", first_table.replace("\n", ",sent,\n"))
+    expect run_command("match d --seed spring --after last.csv").stdout == second_table
+  })
+}
+
 test "a later round's letters tell of withdrawals, held seats and waiting lists" with scenarios {
   in_second_round(() => {
     expect run_command("explain d eve gus ann ivy --seed spring --after last.csv")
