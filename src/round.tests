@@ -1,12 +1,14 @@
 // Oak is on ben's list only for a sibling.
-fn read_rows(rows: Str, withdrawn: Str = "") -> Round {
+fn read_files(withdrawn_text: Str, rows: Str) -> Round {
   data = district.read(
     "school,seats,groups\nElm,1,\nOak,1,\n",
     "child,rank,school\nann,1,Oak\nben,1,Elm\ncy,1,Elm\n",
     "school,child,group\nOak,ben,sibling\n",
   ).district
-  later(data, "child\n{withdrawn}", "last.csv", "child,school,choice,lottery\n{rows}")
+  later(data, withdrawn_text, "last.csv", "child,school,choice,lottery\n{rows}")
 }
+
+fn read_rows(rows: Str, withdrawn: Str = "") -> Round { read_files("child\n{withdrawn}", rows) }
 
 fn problems(rows: Str, withdrawn: Str = "") -> List<Text> {
   _ = read_rows(rows, withdrawn) catch e {
@@ -36,6 +38,27 @@ test "either file can withdraw a child, who then holds nothing and has no list" 
     History { drawn: 1, was: "Elm", is_withdrawn: true },
     History { is_withdrawn: true },
   ]
+}
+
+// Every file of up to five pieces is tried, with the column `child` at each place between them.
+test "withdrawn.csv is accepted only if every cell below `child` is a child who is then withdrawn" {
+  pieces: List<Text> = ["", "ann", "no", ",", "\n"]
+  var accepted = Set<List<Text>>()
+  for number in 0..5.pow(5) {
+    parts = List.filled_by(5, at => pieces[number / 5.pow(at) % 5])
+    for at in 0..=parts.size {
+      text = parts[..at].join("") + "child" + parts[at..].join("")
+      found = read_files(text, "ann,Oak,1,1\n") catch _ { continue }
+      withdrawn = found.children.filter(child => child.choices.is_empty()).map(child => child.id)
+      var cells = text.split_in(ascii_set(",\n")).map(cell => copy cell)
+      cells.retain(cell => not cell.is_empty())
+      cells.dedup()
+      expect cells == ["child"] + withdrawn
+      accepted.add(withdrawn)
+    }
+  }
+
+  expect accepted.keys().sorted() == [[], ["ann"]]
 }
 
 test "both files have to name children who applied" {
