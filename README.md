@@ -40,8 +40,8 @@ is given with its line.
 ## The files
 
 They are UTF-8 CSV with a header row. Rows and columns may be in any order, and other columns are
-ignored. A line break inside any cell is refused, even in the header or a note, because two stray
-quotes would otherwise hide the rows between them.
+ignored, except in a later round's withdrawn.csv. A line break inside any cell is refused, even in the
+header or a note, because two stray quotes would otherwise hide the rows between them.
 
 | File | Columns | Each row is |
 |-|-|-|
@@ -90,8 +90,9 @@ that can't be read.
 ## Later rounds
 
 After offer day, give any command `--after FILE`, where FILE is the table that the last round's `match`
-printed. The folder then also needs withdrawn.csv, with the column `child`. Seats, choices and
-priorities may have changed. Here eve withdraws, and hal applies late:
+printed. The folder then also needs withdrawn.csv, with the column `child`. Each row withdraws a child
+from every school, so any other column is refused, even an unnamed one. Seats, choices and priorities
+may have changed. Here eve withdraws, and hal applies late:
 
     tmp/place-matcher match example --seed spring > tmp/first.csv
     mkdir tmp/june && cp example/*.csv tmp/june
@@ -225,7 +226,7 @@ has a match. Looking up an id finds that child's result and no other, but it's o
   it's only tested that the order of its rows and the families' names change no result.
 - Reading withdrawn.csv and the last round's table: who has withdrawn, who holds which seat and has
   which number, and which tables are refused. So it's only tested that one round's result reaches the
-  next.
+  next, and that no cell of withdrawn.csv is ignored.
 - That each line is read as a row of its own, and that a line break in a cell, or an invisible
   character in an id or a seed, is refused.
 - That renaming a school changes nobody's seat in a first round, nor whether a match is issued.

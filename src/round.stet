@@ -9,6 +9,10 @@ pub const withdrawn_file: Str = "withdrawn.csv"
 // What a withdrawn child has in the column `choice` of a match's table.
 pub const withdrawn_choice: Str = "withdrawn"
 
+// Another column of withdrawn.csv might say "no", or name just one school.
+const only_child_message: Str =
+  "the only column has to be \"child\", because each row withdraws a child from every school"
+
 // The schools and children are the district's, except that a withdrawn child's list is empty.
 // `histories` has an item for each child.
 pub type Round {
@@ -118,12 +122,19 @@ fn read_histories(data: District, withdrawn_text: Str, file: Str, text: Str) -> 
   for at, child in data.children { index[child.id] = at }
 
   var histories = List.filled(data.children.size, History {})
-  sheet.for_each_row(withdrawn_file, withdrawn_text, ["child"], id_column: "child", (_, cells) => {
-    invariant histories.size == data.children.size
-    invariant every history in histories { history.drawn is none and history.held is none }
+  sheet.for_each_row(
+    withdrawn_file,
+    withdrawn_text,
+    ["child"],
+    id_column: "child",
+    other_column_message: only_child_message,
+    (_, cells) => {
+      invariant histories.size == data.children.size
+      invariant every history in histories { history.drawn is none and history.held is none }
 
-    histories[find_child(index, cells[0])].is_withdrawn = true
-  })
+      histories[find_child(index, cells[0])].is_withdrawn = true
+    },
+  )
 
   var lines = Map<Size, Size>()  // The line that gave each position in the lottery.
   columns: [Str] = ["child", "school", "choice", "lottery"]

@@ -61,6 +61,15 @@ test "withdrawn.csv is accepted only if every cell below `child` is a child who 
   expect accepted.keys().sorted() == [[], ["ann"]]
 }
 
+test "a withdrawn.csv that has lost its header is told that `child` is missing" {
+  expect read_files("ann\n", "ann,Oak,1,1\n") fails BadInput {
+    problems: [
+      Problem { file: "withdrawn.csv", line: 1, message: only_child_message },
+      Problem { file: "withdrawn.csv", line: 1, message: `the column "child" is missing` },
+    ],
+  }
+}
+
 test "both files have to name children who applied" {
   expect problems("Ann,,,1\n") == [`last.csv:2: the child "Ann" isn't in choices.csv`]
   expect problems("zed,,withdrawn,1\n") == [`last.csv:2: the child "zed" isn't in choices.csv`]

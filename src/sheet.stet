@@ -11,8 +11,9 @@ pub data BadRow { message: Text }
 
 const stray_quote_message: Str = "a cell has a line break, so a quote may be stray"
 
-// Calls `handle` with each row's line number and its cells in the order of `columns`. Other columns
-// and empty rows are ignored. If anything is wrong, this fails after the last row that it can read.
+// Calls `handle` with each row's line number and its cells in the order of `columns`. Empty rows
+// are ignored, and so are other columns, unless there is an `other_column_message` to refuse them
+// with. If anything is wrong, this fails after the last row that it can read.
 // A cell in `id_column` can't have an invisible character.
 pub fn for_each_row(
   file: Str,
@@ -20,11 +21,12 @@ pub fn for_each_row(
   columns: [Str],
   handle: fn(Size, [Str]) fails BadRow,
   id_column: Str? = none,
+  other_column_message: Str? = none,
 ) {
   var reader = csv.reader(text, ','), problems = List<Problem>()
   {
     header = read_header(file, edit reader)
-    positions = find_columns(file, reader.line, header, columns)
+    positions = find_columns(file, reader.line, header, columns, other_column_message)
     id_position = header.find_where(name => name == id_column)
     has_quotes = text.has('"')  // Without any, no cell needs to be searched for a line break.
     while next_row(edit reader) {
@@ -73,21 +75,28 @@ fn read_header(file: Str, edit reader: csv.Reader) -> List<Text> {
     fail BadInput { problems: [Problem { file, line: reader.line, message: stray_quote_message }] }
   }
 
-  names = reader.row.map(name => unicode.trim(name).lower_ascii())
-  given = names.filter(name => not name.is_empty())
-  if Set.of(given).size < given.size {
-    fail csv.ParseError { line: reader.line, kind: :duplicate_column }
-  }
-
-  names
+  reader.row.map(name => unicode.trim(name).lower_ascii())
 }
 
-fn find_columns(file: Str, line: Size, header: [Text], columns: [Str]) -> List<Size> {
+fn find_columns(
+  file: Str,
+  line: Size,
+  header: [Text],
+  columns: [Str],
+  other_column_message: Str?,
+) -> List<Size> {
   claim if succeeds {
     result.size == columns.size and every at, column in columns { header.get(result[at]) == column }
   }
 
   var positions = List<Size>(), problems = List<Problem>()
+  given = header.filter(name => not name.is_empty())
+  if other_column_message is some(message) and header.any(name => not columns.has(name)) {
+    problems.push(Problem { file, line, message })
+  } else if Set.of(given).size < given.size {
+    fail csv.ParseError { line, kind: :duplicate_column }
+  }
+
   for column in columns {
     match header.find_where(name => name == column) {
       some(position) => positions.push(position)
