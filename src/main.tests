@@ -332,6 +332,28 @@ const example_choices: Text = "ann,1,Oak\nann,2,Elm\nann,3,Maple\nben,1,Oak\nben
 const example_priorities: Str =
   "Oak,dee,sibling\nOak,eve,staff\nOak,ann,walk zone\nElm,cy,walk zone\nMaple,gus,sibling\n"
 
+fn with_gus_in(group: Str, scene: fn()) {
+  schools = example_schools.replace("Maple,2,", "Maple,2,staff; {group}")
+  priorities = example_priorities.replace("gus,sibling", "gus,{group}")
+  with_district(schools, example_choices, priorities, scene)
+}
+
+test "a school's own group for siblings can't leave one without a seat" with scenarios {
+  group = each("sibling enrolled", "Has Siblings enrolled")
+  with_gus_in(group, () => {
+    expect_all_to_refuse(
+      "schools.csv:3: leave out or rename \"{group}\": the guarantee's group is \"sibling\", "
+        + "which every school has, and any other needs a name without that word"
+    )
+  })
+}
+
+test "a group called brothers is accepted, and guarantees nothing" with scenarios {
+  with_gus_in("brothers", () => {
+    expect run_command("match d --seed spring").stdout.lines().last() == "gus,,,,7"
+  })
+}
+
 test "a waiting list goes by group, and then by lottery number" with scenarios {
   with_district(example_schools, example_choices, example_priorities, () => {
     expect run_command("waitlist d --seed spring") == CommandResult {
