@@ -126,6 +126,38 @@ test "no invisible character lets a group pass for the siblings, wherever it sta
   expect problems("Oak,1,a\u{200c}b;half-sibling\n") == []
 }
 
+// Each letter of the word in every case that it has, with the long s and Turkish's two i's.
+const sibling_letters: List<Text> = [
+  "sS\u{17f}",
+  "iI\u{130}\u{131}",
+  "bB",
+  "lL",
+  "iI\u{130}\u{131}",
+  "nN",
+  "gG",
+]
+
+test "a group is refused just if a reader would see the word sibling in its name" (number: u32) {
+  var rng = random.new(number)
+  around: List<Text> = ["", "", "s", "S", "half-", " enrolled", "Has ", "sib", "(2)", "\u{e9}"]
+  var letters = sibling_letters.map(cases => "{rng.sample(cases.char_list(), 1)[0]}")
+  is_spelled = each(true, false)
+  if not is_spelled { letters[rng.below(letters.size)] = "x" }
+
+  var name = around[rng.below(around.size)]
+  for letter in letters {
+    name.add(letter)
+    (first, last) = model.invisible_ranges[rng.below(model.invisible_ranges.size)]
+    char = Char.of(u32(rng.between(first, last))) else panic("no range has a surrogate")
+    if rng.chance(0.3) and not char.is_unsafe_to_print() { name.push_char(char) }
+  }
+
+  name.add(around[rng.below(around.size)])
+  groups = rng.sample([name, "staff", "near"], 3).join(";")
+  lines = problems("Elm,1,\nOak,1,{groups}\n").map(problem => copy problem.cut(' ').0)
+  expect lines == if is_spelled { ["schools.csv:3:"] } else { [] }
+}
+
 test "every invisible character is refused in a child's id, wherever it stands, and is named" {
   for (first, last) in model.invisible_ranges {
     for code in first..=last {
