@@ -36,6 +36,7 @@
 16. Reordering the rows of twins.csv, or giving a family an unused name, changes no result.
 17. No match is issued that ignores withdrawn.csv, or any cell of it.
 18. A later round is never a fresh draw of everybody: somebody keeps a number from the last.
+19. No group of a school's own has "sibling" in its name, in any case or with invisible characters added.
 
 ## Other rules that a user would notice
 - A guarantee lapses when the child gets a school that they prefer, so a shortfall counts only those
@@ -64,8 +65,7 @@
 - A quote that's never closed, and a carriage return outside quotes with no line feed after it, each
   have their own message, and not the one about a stray quote.
 - An id with several invisible characters is reported with the code of the first.
-- A school can't list a group of its own called "sibling" or "siblings", in any case, or with
-  invisible characters added.
+- In looking for "sibling" in a group's name, any case includes Turkish's `İ` and `ı`, and the long `ſ`.
 - Any other group is ignored at a school that the child didn't rank.
 - A child with siblings at several schools counts toward a shortfall only at the first on their list.
 - In a later round, late twins are numbered together at the lowest of their own tickets. A twin in the

@@ -53,6 +53,9 @@ header or a note, because two stray quotes would otherwise hide the rows between
 Each school puts siblings first, then its groups in order, and then everybody else. A child who is in
 several groups counts in the best.
 
+Only the group `sibling` gives a guarantee. So a group of a school's own is refused if it has "sibling"
+anywhere in its name, in any case, even with invisible characters added.
+
 A sibling's school that the family didn't rank is added after their last choice. If a child has two
 or more such schools, the files are refused, and the family has to rank them.
 
@@ -149,6 +152,7 @@ their result, by group and then lottery number. Give it the same arguments as th
 
 - A shortfall counts only the guarantees that are still needed, and so may depend on the seed.
 - One lottery serves all schools.
+- A group with a name such as `brothers` is accepted, and guarantees nothing.
 - Ids that differ in case, in how an accent is typed, or by letters that look alike are different
   children.
 - A letter gives the last admitted child's group and lottery number, so someone who knows all of the
@@ -219,7 +223,8 @@ has a match. Looking up an id finds that child's result and no other, but it's o
 **Only tested:**
 
 - Parsing the command line, opening the right files, cutting them into rows and cells, dropping spaces
-  and empty rows, and cutting a `groups` cell into names, and so which of a school's own groups is best.
+  and empty rows, and cutting a `groups` cell into names, and so which of a school's own groups is best,
+  and that one with "sibling" in its name is refused.
 - That good files are accepted, and that the order of the rows doesn't decide whether they are. The
   messages for mistakes give line numbers, so those do depend on the order.
 - Reading twins.csv: who is whose twin, that this reaches the lottery, and which files are refused. So

@@ -138,8 +138,11 @@ fn parse_groups(cell: Str) -> List<Text> {
     name = unicode.trim(part)
     if name.is_empty() { fail refusal("a group's name is blank") }
 
-    if looks_like_siblings(name) {
-      fail refusal("leave out \"{name}\": the group \"{sibling_name}\" is first at every school")
+    if mentions_siblings(name) {
+      fail refusal(
+        "leave out or rename \"{name}\": the guarantee's group is \"{sibling_name}\", "
+          + "which every school has, and any other needs a name without that word"
+      )
     }
 
     if groups.has(name) { fail refusal("the group \"{name}\" is listed twice") }
@@ -149,14 +152,17 @@ fn parse_groups(cell: Str) -> List<Text> {
   groups
 }
 
-// A group of the office's own called "Siblings" would look like a guarantee, and not be one.
-fn looks_like_siblings(name: Str) -> Bool {
+// A group of the office's own called "Has siblings" would look like a guarantee, and not be one.
+fn mentions_siblings(name: Str) -> Bool {
   var visible = ""
   for char in name.chars {
-    if not unicode.is_default_ignorable(char) { visible.push_char(char) }
+    if unicode.is_default_ignorable(char) { continue }
+
+    // Going through the capital also catches a letter with two small forms, such as a dotless i.
+    visible.push_char(unicode.lower_char(unicode.upper_char(char)))
   }
 
-  unicode.trim(visible).lower_ascii().trim_suffix("s") == sibling_name
+  visible.contains(sibling_name)
 }
 
 fn index_schools(schools: [School]) -> Map<Text, Size> {

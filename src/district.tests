@@ -25,6 +25,11 @@ fn first_list(choices: Str, priorities: Str) -> List<Text> {
   district.children[0].choices.map(choice => "{district.schools[choice.school].id} {choice.group}")
 }
 
+fn not_a_guarantee(name: Str) -> Text {
+  "leave out or rename \"{name}\": the guarantee's group is \"sibling\", "
+    + "which every school has, and any other needs a name without that word"
+}
+
 test "schools and children are sorted by id, and choices by rank" {
   elm = Choice { school: 0, group: 1 }
   oak = Choice { school: 1, group: 3 }
@@ -74,7 +79,7 @@ test "mistakes in the schools" {
       `schools.csv:6: "99999999999999999999" isn't a number of seats`,
       `schools.csv:7: a group's name is blank`,
       `schools.csv:8: the group "x" is listed twice`,
-      `schools.csv:9: leave out "Siblings": the group "sibling" is first at every school`,
+      "schools.csv:9: " + not_a_guarantee("Siblings"),
     ]
 }
 
@@ -101,15 +106,13 @@ test "mistakes in the priorities" {
 }
 
 test "no group of a school's own can pass for the siblings" {
-  name = each("sibling", "siblings", "SIBLING", "sibLings")
-  expect problems("Oak,1,staff; {name}\n")
-    == ["schools.csv:2: leave out \"{name}\": the group \"sibling\" is first at every school"]
+  name = each("sibling", "siblings", "SIBLING", "sibLings", "half-sibling")
+  expect problems("Oak,1,staff; {name}\n") == ["schools.csv:2: {not_a_guarantee(name)}"]
 }
 
 test "a group that only looks like the siblings is refused" {
-  expect problems("Oak,1,sibling\u{200b}\n") == [
-    "schools.csv:2: leave out \"sibling\u{200b}\": the group \"sibling\" is first at every school",
-  ]
+  expect problems("Oak,1,sibling\u{200b}\n")
+    == ["schools.csv:2: " + not_a_guarantee("sibling\u{200b}")]
 }
 
 test "no invisible character lets a group pass for the siblings, wherever it stands" {
@@ -123,7 +126,7 @@ test "no invisible character lets a group pass for the siblings, wherever it sta
   }
 
   // Other names may need such a character, as Persian ones need this one.
-  expect problems("Oak,1,a\u{200c}b;half-sibling\n") == []
+  expect problems("Oak,1,a\u{200c}b\n") == []
 }
 
 // Each letter of the word in every case that it has, with the long s and Turkish's two i's.
