@@ -825,3 +825,53 @@ test "no number from the last round changes to bring twins together" with scenar
     expect lines[1..].map(line => copy line.split(',').list()[4]).join(" ") == "3 2 4 6 5 1 {late}"
   })
 }
+
+const late_twins_lines: Text = "A twin's number from the last round can't change. "
+  + "If it was the last number, a new twin comes straight after it.\n"
+  + "Otherwise only twins who are new in this round are numbered together, "
+  + "at the place of their lowest ticket.\n"
+
+// These children have applied since the example's first round, in which finn drew 1 and gus 7.
+fn after_example(late_choices: Str, twins: Str, scene: fn()) {
+  with_district(example_schools, example_choices + late_choices, example_priorities, () => {
+    write_file("d/twins.csv", "family,child\n{twins}")
+    write_file("d/withdrawn.csv", "child\n")
+    write_file("last.csv", first_table)
+    scene()
+  })
+}
+
+test "a late twin isn't told that they are numbered with a twin from the last round"
+    with scenarios {
+  after_example("hal,1,Oak\n", "F1,finn\nF1,hal\n", () => {
+    expect run_command("explain d hal --seed spring --after last.csv") == CommandResult {
+      stdout: """
+        Result for hal: no seat at any school that you ranked.
+
+        Choice 1, Oak: no seat.
+          Its seats went to children who held them or have higher priority.
+          Your child is in no priority group there.
+          Your child is number 5 on its waiting list.
+
+        Your child's lottery number is 8 of 8. Within a group, lower numbers go first.
+        Late applicants come last, in the order of their tickets. Yours is the SHA-256 of "spring:hal":
+          2ab63ff653639d0fa9815069d143d3d696bae8002cc5d76c8523f2dfc12a9a61
+        {late_twins_lines}
+        """,
+    }
+
+    expect run_command("explain d finn --seed spring --after last.csv").stdout.ends_with(
+      "is 1 of 8. Within a group, lower numbers go first.\nIt is kept from the last round.\n"
+    )
+  })
+}
+
+test "the late twin of the last number, and the child whom they pass, are both told why"
+    with scenarios {
+  after_example("hal,1,Maple\nivy,1,Maple\njo,1,Maple\n", "F1,gus\nF1,jo\n", () => {
+    (id, number) = each(("jo", 8), ("hal", 9))
+    text = run_command("explain d {id} --seed spring --after last.csv").stdout
+    expect text.contains("lottery number is {number} of 10.")
+    expect text.ends_with("\n{late_twins_lines}")
+  })
+}
