@@ -170,6 +170,10 @@ fn changed(town: Town, records: [Record], has_twins: Bool, edit rng: random.Rng)
   Town { seats, families }
 }
 
+fn family_of(town: Town, id: Str) -> read model.Family {
+  town.families[id[1..].to_int() else panic("an id is c and a number")]
+}
+
 // What no later round may do to a family, checked on the tables alone and without the model.
 fn expect_no_harm(town: Town, after: After, table: Str) {
   for was in records_in(after.table) {
@@ -178,19 +182,86 @@ fn expect_no_harm(town: Town, after: After, table: Str) {
     expect now.is_withdrawn == (was.is_withdrawn or after.withdrawn.has(was.id))
     if now.is_withdrawn or was.school is none or now.school == was.school { continue }
 
-    wishes = town.families[was.id[1..].to_int() else panic("an id is c and a number")].wishes
+    wishes = family_of(town, was.id).wishes
     better = wishes.first_where(school => school == now.school or school == was.school)
     expect better is some(school) and school == now.school
   }
+}
+
+// A child's place in the lottery, as their family could check it. `family` is the child's own id
+// if they have no twin, and `was` is their number in the last round.
+data Numbered { family: Text, ticket: Text, number: Int, was: Int? }
+
+fn numbered_in(town: Town, seed: Str, last: [Record], table: Str) -> List<Numbered> {
+  records_in(table).map(record => Numbered {
+    family: family_of(town, record.id).surname?.name else record.id,
+    ticket: lottery.ticket(seed, record.id),
+    number: record.number,
+    was: last.first_where(each => each.id == record.id)?.number,
+  })
+}
+
+fn are_consecutive(children: [Numbered]) -> Bool {
+  children.all(child => {
+    twins = children.filter(each => each.family == child.family)
+    twins.all(twin => twin.number - child.number < twins.size)
+  })
+}
+
+fn follow_lowest_tickets(children: [Numbered]) -> Bool {
+  lowest = children.sorted_by(child => child.number).map(child => {
+    twins = children.filter(each => each.family == child.family)
+    twins.sorted_by(twin => twin.ticket[..])[0].ticket
+  })
+
+  lowest.is_sorted()
+}
+
+// A sentence that isn't known here counts as untrue, so a new one has to be given its meaning.
+fn is_borne_out(sentence: Str, children: [Numbered]) -> Bool {
+  new = children.filter(child => child.was is none)
+  kept = children.size - new.size
+  last_family = children.first_where(child => child.was == kept)?.family
+  match sentence {
+    "Twins are numbered together, at the place of their lowest ticket" =>
+      are_consecutive(children) and follow_lowest_tickets(new)
+    "A twin's number from the last round can't change" =>
+      children.all(child => child.was is none or child.was == child.number)
+    "If it was the last number, a new twin comes straight after it" => {
+      joined = new.filter(child => child.family == last_family)
+      joined.all(child => child.number <= kept + joined.size)
+    }
+    "Otherwise only twins who are new in this round are numbered together, at the place of their lowest ticket" => {
+      others = new.filter(child => child.family != last_family)
+      are_consecutive(others) and follow_lowest_tickets(others)
+    }
+    else => false
+  }
+}
+
+// Checks all that the letters say below a ticket against the table, without the model.
+fn expect_true_of_twins(town: Town, seed: Str, last: [Record], found: Printed) {
+  var sentences = Set<Text>()
+  for text in found.letters {
+    (_, some(rest)) = text.cut_text("SHA-256") else continue
+    for line in rest.lines()[2..] {
+      for sentence in line.trim_suffix(".").split_text(". ") { sentences.add(sentence) }
+    }
+  }
+
+  children = numbered_in(town, seed, last, found.table)
+  expect sentences.keys().filter(sentence => not is_borne_out(sentence, children)) == []
 }
 
 // Tries a first round and five more, each with its own seed, and returns all that the later ones
 // printed. After one that is refused, the next starts from the last match again.
 fn play_season(number: u32, has_twins: Bool = false) -> Text {
   var town = model.crowded_town(number, has_twins), rng = random.new(number), all = ""
-  var table = printed(town, "June", number).table
-  if table.is_empty() { return "" }
+  first = printed(town, "June", number)
+  if first.table.is_empty() { return "" }
+  expect_true_of_twins(town, "June", [], first)
 
+  var table = first.table
   for week in 0..5 {
     records = records_in(table)
     next = changed(town, records, has_twins, edit rng)
@@ -202,6 +273,7 @@ fn play_season(number: u32, has_twins: Bool = false) -> Text {
     if found.table.is_empty() { continue }
 
     expect_no_harm(next, after, found.table)
+    expect_true_of_twins(next, "week {week}", records, found)
 
     // If nothing changes, nobody moves, whatever the seed.
     again = printed(next, "again", number, After { table: found.table })
@@ -256,8 +328,9 @@ test "any twins among two kept and three late children agree with the model" {
     })
 
     town = Town { seats: [3; 4], families }
-    expect printed(town, "July", 1, After { table })
-      == model.printed(town, "July", Past { records: records_in(table), withdrawn: [] })
+    (records, found) = (records_in(table), printed(town, "July", 1, After { table }))
+    expect found == model.printed(town, "July", Past { records, withdrawn: [] })
+    expect_true_of_twins(town, "July", records, found)
   }
 }
 
