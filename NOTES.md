@@ -1,12 +1,7 @@
 # Notes
 
 ## Open questions about the spec
-- What should twins get when one of them already has a number from the last round? The ticket asks for
-  consecutive numbers, but rule 11 says that no number changes. Where both can't be had, rule 11 wins,
-  and the twins stay apart.
-- Should the letter to such a late twin say so? It has the ticket's line, "Twins are numbered
-  together, …", as every letter with a ticket does. That's true of the draw among the late applicants,
-  which it follows, but this family could take it for a promise (rule 7).
+None.
 
 ## Rules that must always hold
 1. My child never misses a school that we preferred while it has an empty seat, or has admitted a
@@ -25,7 +20,7 @@
 9. Renaming a school never changes who gets which seat, or whether a match is issued.
 10. No seed or child's id has an invisible character, meaning one that Unicode calls default
     ignorable.
-11. Nobody's lottery number changes, over any number of rounds.
+11. Nobody's lottery number changes, over any number of rounds, even for a twin.
 12. A round in which nothing has changed moves nobody.
 13. A school's waiting list has just the children who prefer it to their result, by group and then
     lottery number.

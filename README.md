@@ -83,8 +83,8 @@ had. With this twins.csv in the example, ben is still number 2, and ann is 3 and
     Lee,ben
 
 Only the lottery changes. Each twin has their own choices, groups and guarantees, so twins may still be
-split, as at a school's last seat. If there are any twins, every letter that gives a ticket ends with a
-line on how they are numbered.
+split, as at a school's last seat. If there are any twins, every letter that gives a ticket ends by
+saying how they are numbered in that round.
 
 A missing twins.csv, or one with only its header, means no twins. These are mistakes: an empty `family`,
 a child whom choices.csv lacks or who is listed twice, a family with only one child, and a twins.csv
@@ -237,8 +237,8 @@ has a match. Looking up an id finds that child's result and no other, but it's o
 - That renaming a school changes nobody's seat in a first round, nor whether a match is issued.
 - That nobody is on a waiting list twice, and that a letter gives the same position as the list.
 - All that is printed: the match's table, the waiting lists, the summary, the refusal and the letters.
-  So it's only tested that a letter gives the right school's cutoff, and names no other child. The exit
-  codes are only tested too.
+  So it's only tested that a letter gives the right school's cutoff, is true in what it says of twins,
+  and names no other child. The exit codes are only tested too.
 - That reading and printing don't panic. Indexes and sums there are checked at run time.
 
 The tests compare all that is printed, word for word, with a plain model (src/model.tests) on generated

@@ -47,7 +47,7 @@ pub fn write(decided: Outcome, grounds: Grounds, placement: Placement) -> Text {
     why_that_number(decided, placement),
   ])
   if decided.has_twins and placement.history.drawn is none {
-    lines.push("Twins are numbered together, at the place of their lowest ticket.")
+    lines.push(how_twins_are_numbered(decided))
   }
 
   lines.join("\n") + "\n"
@@ -63,6 +63,17 @@ fn why_that_number(decided: Outcome, placement: Placement) -> Text {
 
   id = placement.child.id
   "{order} Yours is the SHA-256 of \"{decided.seed}:{id}\":\n  {lottery.ticket(decided.seed, id)}"
+}
+
+fn how_twins_are_numbered(decided: Outcome) -> Text {
+  if not decided.is_later {
+    return "Twins are numbered together, at the place of their lowest ticket."
+  }
+
+  "A twin's number from the last round can't change. "
+    + "If it was the last number, a new twin comes straight after it.\n"
+    + "Otherwise only twins who are new in this round are numbered together, "
+    + "at the place of their lowest ticket."
 }
 
 fn headline(schools: [School], placement: Placement) -> Text {

@@ -801,13 +801,13 @@ test "late twins are numbered together, and only a letter with a ticket says so"
     }
 
     (id, ending) = each(
-      ("ann", "It is kept from the last round."),
-      ("eve", "Result for eve: withdrawn."),
-      ("gus", "Twins are numbered together, at the place of their lowest ticket."),
-      ("ivy", "Twins are numbered together, at the place of their lowest ticket."),
+      ("ann", "It is kept from the last round.\n"),
+      ("eve", "Result for eve: withdrawn.\n"),
+      ("gus", late_twins_lines),
+      ("ivy", late_twins_lines),
     )
-    expect run_command("explain d {id} --seed spring --after first.csv").stdout.lines().last()
-      == ending
+    text = run_command("explain d {id} --seed spring --after first.csv").stdout
+    expect "\n{text}".ends_with("\n{ending}")
   })
 }
 

@@ -367,7 +367,12 @@ fn letter(town: Town, seed: Str, pupils: [Pupil], pupil: Pupil, is_later: Bool) 
     }
   )
   text.add("Yours is the SHA-256 of \"{seed}:{pupil.id}\":\n  {ticket(seed, pupil.id)}\n")
-  if town.families.any(family => is_twin(town, family)) {
+  if not town.families.any(family => is_twin(town, family)) { return text }
+  if is_later {
+    text.add("A twin's number from the last round can't change. If it was the last number, ")
+    text.add("a new twin comes straight after it.\nOtherwise only twins who are new in this round ")
+    text.add("are numbered together, at the place of their lowest ticket.\n")
+  } else {
     text.add("Twins are numbered together, at the place of their lowest ticket.\n")
   }
 
