@@ -105,6 +105,19 @@ test "mistakes in the priorities" {
     ]
 }
 
+test "a school's groups are listed only in the first message about an unknown group there" {
+  priorities =
+    "Oak,al,Staff\nOak,ann,Staff\nOak,ann,Walk zone\nElm,ann,Staff\nOak,ann,Staff\nElm,ann,\n"
+  expect problems(two_schools, "ann,1,Oak\n", priorities) == [
+    `priorities.csv:2: the child "al" isn't in choices.csv`,
+    `priorities.csv:3: "Oak" has no group "Staff", only sibling; staff; walk zone`,
+    `priorities.csv:4: "Oak" has no group "Walk zone"`,
+    `priorities.csv:5: "Elm" has no group "Staff", only sibling`,
+    `priorities.csv:6: "Oak" has no group "Staff"`,
+    `priorities.csv:7: "Elm" has no group ""`,
+  ]
+}
+
 test "no group of a school's own can pass for the siblings" {
   name = each("sibling", "siblings", "SIBLING", "sibLings", "half-sibling")
   expect problems("Oak,1,staff; {name}\n") == ["schools.csv:2: {not_a_guarantee(name)}"]
