@@ -91,6 +91,64 @@ test "bad input exits with 2, and there is no match" with scenarios {
   })
 }
 
+// The rows of a later round's six files, each beginning with its header. They have no mistake.
+fn rows_by_file(children: Int, groups: Int) -> Map<Text, List<Text>> {
+  names = List.filled_by(groups, at => "score {at}").join(";")
+  var files = Map<Text, List<Text>>()
+  files["schools"] = ["school,seats,groups", "s0,{children},{names}", "s1,{children},{names}"]
+  files["choices"] = ["child,rank,school"]
+  files["priorities"] = ["school,child,group"]
+  files["twins"] = ["family,child"]
+  files["withdrawn"] = ["child"]
+  files["last"] = ["child,school,choice,lottery"]
+  for at in 0..children {
+    files["choices"].append(["c{at},1,s{at % 2}", "late{at},1,s0"])
+    files["priorities"].push("s{at % 2},c{at},score {at % groups}")
+    files["twins"].push("Lee,c{at}")
+    files["withdrawn"].push("late{at}")
+    files["last"].push("c{at},s{at % 2},1,{at + 1}")
+  }
+
+  files
+}
+
+test "a slip all down any column is reported at every row, and the report grows only as the files do" (
+  more_children: u8,
+  more_groups: u8,
+) with scenarios {
+  (file, column) = each(
+    ("schools", 1),
+    ("choices", 1),
+    ("choices", 2),
+    ("priorities", 0),
+    ("priorities", 1),
+    ("priorities", 2),
+    ("twins", 1),
+    ("withdrawn", 0),
+    ("last", 0),
+    ("last", 1),
+    ("last", 3),
+  )
+  var files = rows_by_file(20 + Int(more_children), 50 + Int(more_groups))
+  for edit row in files[file][1..] {
+    var cells = row.split(',').map(cell => copy cell)
+    cells[column].add("X")
+    row = cells.join(",")
+  }
+
+  scenarios.run(main, autostart: false, () => {
+    for name, rows in files { write_file("d/{name}.csv", rows.join("\n")) }
+    refused = run_command("match d --seed spring --after d/last.csv")
+    messages = refused.stderr.lines()
+    expect refused.exit_code == 2 and messages.size == files[file].size - 1
+    for at, message in messages { expect message.contains("{file}.csv:{at + 2}: ") }
+
+    // Besides what it quotes from the files, a message has at most 80 bytes of its own words.
+    files_size = files.values().sum(rows => rows.join("\n").size)
+    expect refused.stderr.size <= files_size + 80 * messages.size
+  })
+}
+
 test "a file that isn't UTF-8 is refused" with scenarios {
   with_district("Oak,1,\n", "", "", () => {
     write_file("d/choices.csv", concat(["child,rank,school\nzo", [0xeb], ",1,Oak\n"]))
