@@ -59,6 +59,7 @@ None.
 - A child with several unranked siblings' schools is reported at the row that gives the second.
 - A quote that's never closed, and a carriage return outside quotes with no line feed after it, each
   have their own message, and not the one about a stray quote.
+- A school's groups are listed only in the first message about an unknown group at that school.
 - An id with several invisible characters is reported with the code of the first.
 - In looking for "sibling" in a group's name, any case includes Turkish's `İ` and `ı`, and the long `ſ`.
 - Any other group is ignored at a school that the child didn't rank.

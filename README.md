@@ -245,7 +245,8 @@ The tests compare all that is printed, word for word, with a plain model (src/mo
 districts in shuffled rows, over as many as six rounds. The reader is tested on generated layouts of a
 file. A script runs 200,000 children through the built program for three rounds. It checks each row of
 the first against the files, and each row of a later one against the round before. It then checks
-every lottery number with half of the children as twins.
+every lottery number with half of the children as twins. Another script checks the report of 240,000
+mistakes, line for line.
 
 A million children with ten choices each took about 7 seconds and 900 MB to match, in a first or a
 later round. Their waiting lists took about 10 seconds, and their letters up to 13. If every child is a

@@ -287,6 +287,7 @@ fn read_priorities(text: Str, schools: [School], edit children: List<Child>) -> 
 
   // The children with several unranked siblings' schools, and the line that gave the second.
   var undecided = Map<Size, Size>()
+  var listed = Set<Size>()  // The schools whose groups a message has listed.
   var seen = no_rows()
   spec var kept = 0
   sheet.for_each_row(priorities_file, text, ["school", "child", "group"], (line, cells) => {
@@ -307,9 +308,8 @@ fn read_priorities(text: Str, schools: [School], edit children: List<Child>) -> 
     school = find_school(school_index, cells[0])
     child = child_index.get(cells[1])
       else fail refusal("the child \"{cells[1]}\" isn't in {choices_file}")
-    groups = schools[school].groups
-    group = groups.find_where(name => name == cells[2])
-      else fail refusal("\"{cells[0]}\" has no group \"{cells[2]}\", only {groups.join("; ")}")
+    group = schools[school].groups.find_where(name => name == cells[2])
+      else fail unknown_group(schools[school], cells[2], is_first: listed.add(school))
     children[child].join_group(school, group)
     prove every at in 0..children.size {
       if kept == earlier.size { has_priorities(seen, schools, children[at]) }
@@ -340,6 +340,12 @@ fn read_priorities(text: Str, schools: [School], edit children: List<Child>) -> 
   }
 
   seen
+}
+
+// A school may have hundreds of groups, and one slip may be in every row, so they are listed once.
+fn unknown_group(school: School, name: Str, is_first: Bool) -> BadRow {
+  message = "\"{school.id}\" has no group \"{name}\""
+  refusal(if is_first { "{message}, only {school.groups.join("; ")}" } else { message })
 }
 
 // Only the family can say which of two siblings' schools they prefer.
