@@ -209,7 +209,8 @@ src/promises.stet):
   lower priority who didn't hold a seat there.
 - All that is said above of siblings, quotas, the best match, refusals and ending still holds, with a
   held seat counting as a sibling's.
-- If nothing has changed since the last round, there is a match and nobody moves, whatever the seed.
+- If the files are accepted, and nothing has changed since the last round, there is a match and nobody
+  moves, whatever the seed.
 
 **Proved of the waiting lists** (src/waitlist.stet): each has just the children who prefer that school
 to their result, by group and then lottery number.
