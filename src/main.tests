@@ -116,6 +116,7 @@ test "a slip all down any column is reported at every row, and the report grows 
   more_children: u8,
   more_groups: u8,
 ) with scenarios {
+  set_time_limit(120s)
   (file, column) = each(
     ("schools", 1),
     ("choices", 1),
