@@ -11,82 +11,76 @@ None.
 3. No school gets more children than it has seats, and a child gets at most one seat, at a school on
    their list.
 4. No other match that keeps rules 1 to 3 would give my child a school that we like better.
-5. The same data and seed give the same result, however the rows are ordered.
-6. If the quotas can't cover the held seats and guarantees, no match is issued, and every school that
+5. If the quotas can't cover the held seats and guarantees, no match is issued, and every school that
    is short is named with the number of seats that it lacks. Once the files and the seed are accepted,
    a match is never refused if one keeps rules 1 to 3.
-7. What a family is told is true, and names no other child.
-8. Every line below a header that isn't an empty row is read as one row of its own, or the run stops.
-9. Renaming a school never changes who gets which seat, or whether a match is issued.
-10. No seed or child's id has an invisible character, meaning one that Unicode calls default
+6. The same data and seed give the same result, however the rows of any file are ordered. Renaming a
+   school, or giving a family of twins an unused name, changes neither who gets which seat or number,
+   nor whether a match is issued.
+7. A lottery number never changes once it's given, even for a twin, and in a later round somebody
+   always keeps one. The other children are numbered in the order of their tickets, except that twins
+   are consecutive wherever that changes no number already given: the one who would have come first
+   keeps that place in the order, and the others follow in the order that they would have had.
+8. A round in which nothing has changed moves nobody.
+9. A school's waiting list has just the children who prefer it to their result, by group and then
+   lottery number.
+10. What a family is told is true, and names no other child.
+11. Every line below a header that isn't an empty row is read as one row of its own, or the run stops.
+    No match is issued that ignores withdrawn.csv, or any cell of it.
+12. No seed or child's id has an invisible character, meaning one that Unicode calls default
     ignorable.
-11. Nobody's lottery number changes, over any number of rounds, even for a twin.
-12. A round in which nothing has changed moves nobody.
-13. A school's waiting list has just the children who prefer it to their result, by group and then
-    lottery number.
-14. Twins have consecutive lottery numbers, unless that would break rule 11. The one who would have
-    come first keeps that place in the order, and the others follow in the order that they would have had.
-15. Children who aren't twins keep their order among themselves in the lottery, and without twins,
-    the tickets alone give the order of those who are drawn.
-16. Reordering the rows of twins.csv, or giving a family an unused name, changes no result.
-17. No match is issued that ignores withdrawn.csv, or any cell of it.
-18. A later round is never a fresh draw of everybody: somebody keeps a number from the last.
-19. No group of a school's own has "sibling" in its name, in any case or with invisible characters added.
+13. No group of a school's own has "sibling" in its name, in any case or with invisible characters added.
 
 ## Other rules that a user would notice
-- A guarantee lapses when the child gets a school that they prefer, so a shortfall counts only those
-  that are still needed. A school with more guarantees than seats may pass with one seed and not
-  with another.
-- One lottery serves all schools: a child has the same number at each.
-- `ann`, `Ann`, an accent that's typed in two ways and letters that look alike give different
-  children. Each gets their own ticket, and can get a seat.
-- A letter gives the last admitted child's group and lottery number, though someone who knows all of
-  the ids can then work out who that is.
-- Ids get no mark to keep a spreadsheet from showing `007` as 7, or from rounding a long number.
+
+### Reading the files
 - Ids, groups and families have to match exactly, including their case. Column names may be in any case.
   Spaces around a cell are dropped, but none may stand outside its quotes. A row that has only spaces
   and commas is skipped, even above the header, but not if it has a line break between quotes.
 - Nothing is guessed. These all stop the run: a school or a group that's listed twice, a gap or a tie
   in a child's ranks, a school that a child ranks twice, a control character in a cell that is read,
   a column that's named twice, a row with more or fewer cells than the header, and a school, a group
-  or a child that the other files don't have.
-- So a child has to rank at least one school to take part, even with a sibling guarantee.
+  or a child that the other files don't have. So a child has to rank at least one school to take part,
+  even with a sibling guarantee.
+- The seed is required, and is used exactly as given. It has to be UTF-8, and can't be blank or have a
+  control character. Here and in a cell, those include line separators and marks of text direction.
+  The name of a school, a group or a family may have any other invisible character.
 - The folder may be a link, but a file in it can't be a link that leads out of it.
+- In looking for "sibling" in a group's name, any case includes Turkish's `İ` and `ı`, and the long `ſ`.
+- Any group but `sibling` is ignored at a school that the child didn't rank.
+- A twins.csv that has no header, or is a link to nothing, is refused, and doesn't mean "no twins".
+- withdrawn.csv and twins.csv give ids as choices.csv does, without any `'` that the match added.
+
+### Reporting mistakes
 - The files are checked in the order schools, choices, priorities, twins, withdrawn, the last round's
   table, and a run stops at the first that has mistakes. A child's ranks, their unranked siblings'
   schools, whether a family has only one child, and whether a lottery number is too high, are checked
   once every row of that file is right by itself.
-- A child with several unranked siblings' schools is reported at the row that gives the second.
+- A child with several unranked siblings' schools is reported at the row that gives the second. A child
+  or a lottery number that's twice in the last round's table is reported at the later row.
 - A quote that's never closed, and a carriage return outside quotes with no line feed after it, each
   have their own message, and not the one about a stray quote.
 - A school's groups are listed only in the first message about an unknown group at that school.
 - An id with several invisible characters is reported with the code of the first.
-- In looking for "sibling" in a group's name, any case includes Turkish's `İ` and `ı`, and the long `ſ`.
-- Any other group is ignored at a school that the child didn't rank.
-- A child with siblings at several schools counts toward a shortfall only at the first on their list.
-- In a later round, late twins are numbered together at the lowest of their own tickets. A twin in the
-  last round's table does nothing for them, unless that twin has the table's highest number: then
-  they come straight after, since that changes nobody's number.
-- A withdrawn twin still counts as one of the family, in twins.csv and in the lottery.
-- A twins.csv that has no header, or is a link to nothing, is refused, and doesn't mean "no twins".
-- `match` notes each school that has more guarantees than seats, when they fit all the same. Held
-  seats don't count toward that note. `waitlist` prints no count or note.
-- The seed is required, and is used exactly as given. It has to be UTF-8, and can't be blank or have a
-  control character. Here and in a cell, those include line separators and marks of text direction.
-  The name of a school, a group or a family may have any other invisible character.
-- Children are printed in the byte order of their ids, unless `explain` names them.
-- A cell of the match that a spreadsheet would run as a formula, such as `=1+1`, gets a `'` before it.
-- A withdrawn child holds no seat, so their school in the last round's table needn't be on their list,
-  or in schools.csv. `was` gives it all the same.
-- A late child who has already withdrawn still takes a lottery number.
-- In the last round's table, only a `choice` of exactly `withdrawn` means anything. Any other is
-  ignored, since the family may have changed their ranks.
-- A held seat at an unranked school is refused once the sibling's row is gone, until the family ranks
-  that school.
-- A child or a lottery number that's twice in the last round's table is reported at the later row.
 - Without `--after`, anything called withdrawn.csv is refused, even a folder or a link to nothing. That
   is reported once the other files are right.
 - A last round's table with no child's row is reported at its line 1. So if nobody applied in the first
   round, the next has to be run as a first round too.
+
+### Later rounds
 - A later round's seed only orders its late children, and needn't be the last round's.
-- withdrawn.csv and twins.csv give ids as choices.csv does, without any `'` that the match added.
+- A late child who has already withdrawn still takes a lottery number.
+- A withdrawn twin still counts as one of the family, in twins.csv and in the lottery.
+- A withdrawn child holds no seat, so their school in the last round's table needn't be on their list,
+  or in schools.csv. `was` gives it all the same.
+- In the last round's table, only a `choice` of exactly `withdrawn` means anything. Any other is
+  ignored, since the family may have changed their ranks.
+- A held seat at an unranked school is refused once the sibling's row is gone, until the family ranks
+  that school.
+
+### What is printed
+- Children are printed in the byte order of their ids, unless `explain` names them.
+- A cell of the match that a spreadsheet would run as a formula, such as `=1+1`, gets a `'` before it.
+- A child with siblings at several schools counts toward a shortfall only at the first on their list.
+- `match` notes each school that has more guarantees than seats, when they fit all the same. Held
+  seats don't count toward that note. `waitlist` prints no count or note.
