@@ -1,27 +1,16 @@
 import random
+import ./fixtures { district_of, problems_in }
 import ./model
 
 const two_schools: Str = "Oak,2,staff; walk zone\nElm,0,\n"
 
-fn read_rows(schools: Str, choices: Str, priorities: Str) -> District {
-  read(
-    "school,seats,groups\n{schools}",
-    "child,rank,school\n{choices}",
-    "school,child,group\n{priorities}",
-  ).district
-}
-
 fn problems(schools: Str, choices: Str = "", priorities: Str = "") -> List<Text> {
-  _ = read_rows(schools, choices, priorities) catch e {
-    return e.problems.map(problem => "{problem.file}:{problem.line}: {problem.message}")
-  }
-
-  []
+  problems_in(() => district_of(schools, choices, priorities))
 }
 
 // Returns the first child's choices, each as a school and a group.
 fn first_list(choices: Str, priorities: Str) -> List<Text> {
-  district = read_rows(two_schools + "Ash,1,near\n", choices, priorities)
+  district = district_of(two_schools + "Ash,1,near\n", choices, priorities)
   district.children[0].choices.map(choice => "{district.schools[choice.school].id} {choice.group}")
 }
 
@@ -33,7 +22,7 @@ fn not_a_guarantee(name: Str) -> Text {
 test "schools and children are sorted by id, and choices by rank" {
   elm = Choice { school: 0, group: 1 }
   oak = Choice { school: 1, group: 3 }
-  expect read_rows(two_schools, "ben,2,Elm\nann,1,Elm\nben,1,Oak\n", "") == District {
+  expect district_of(two_schools, "ben,2,Elm\nann,1,Elm\nben,1,Oak\n", "") == District {
     schools: [
       School { id: "Elm", seats: 0, groups: ["sibling"] },
       School { id: "Oak", seats: 2, groups: ["sibling", "staff", "walk zone"] },
@@ -188,7 +177,7 @@ test "every invisible character is refused in a child's id, wherever it stands, 
 
 test "ids that differ in case, in how an accent is typed or in alphabet are different children" {
   ids: List<Text> = ["zoe", "Zoe", "zo\u{eb}", "zoe\u{308}", "z\u{43e}e"]
-  district = read_rows(two_schools, ids.map(id => "{id},1,Oak\n").join(""), "")
+  district = district_of(two_schools, ids.map(id => "{id},1,Oak\n").join(""), "")
   expect district.children.map(child => child.id) == ids.sorted()
 }
 
@@ -204,7 +193,7 @@ test "ids and groups match only in the same case" {
       `priorities.csv:3: the child "Ann" isn't in choices.csv`,
       `priorities.csv:4: "Oak" has no group "Sibling", only sibling; staff; walk zone`,
     ]
-  district = read_rows("oak,1,Near;near\nOak,2,\n", "ann,1,Oak\nAnn,1,oak\n", "oak,Ann,near\n")
+  district = district_of("oak,1,Near;near\nOak,2,\n", "ann,1,Oak\nAnn,1,oak\n", "oak,Ann,near\n")
   expect district.children == [
     Child { id: "Ann", choices: [Choice { school: 1, group: 2 }], ranked: 1 },
     Child { id: "ann", choices: [Choice { school: 0, group: 1 }], ranked: 1 },

@@ -1,15 +1,15 @@
-import ./district
+import ./fixtures { district_of }
 import ./report
 import ./round
 
 // With the seed "spring", the lottery's order is ben, cy, dee, ann.
 fn letter_for(id: Str) -> Text {
-  data = district.read(
-    "school,seats,groups\nOak,1,staff;near\nElm,1,near\nAsh,0,\nFir,2,\nYew,1,\n",
-    "child,rank,school\nann,1,Ash\nann,2,Oak\nann,3,Elm\nann,4,Fir\nann,5,Yew\n"
+  data = district_of(
+    "Oak,1,staff;near\nElm,1,near\nAsh,0,\nFir,2,\nYew,1,\n",
+    "ann,1,Ash\nann,2,Oak\nann,3,Elm\nann,4,Fir\nann,5,Yew\n"
       + "ben,1,Oak\ncy,1,Oak\ncy,2,Elm\ndee,1,Elm\n",
-    "school,child,group\nOak,ben,staff\nOak,ann,near\nYew,dee,sibling\n",
-  ).district
+    "Oak,ben,staff\nOak,ann,near\nYew,dee,sibling\n",
+  )
   decided = outcome.decide(round.first(data), "spring")
   write(
     decided,
@@ -53,12 +53,11 @@ test "a school that was added for a sibling isn't called a choice" {
 test "late choices and groups keep their own numbers and names" {
   numbers = List.filled_by(12, at => at + 1)
   groups = numbers.map(number => "g{number}").join(";")
-  data = district.read(
-    "school,seats,groups\n"
-      + numbers.map(number => "s{number},{Int(number > 10)},{groups}\n").join(""),
-    "child,rank,school\nben,1,s11\n" + numbers.map(number => "ann,{number},s{number}\n").join(""),
-    "school,child,group\ns11,ben,g10\ns11,ann,g11\ns12,ann,g12\n",
-  ).district
+  data = district_of(
+    numbers.map(number => "s{number},{Int(number > 10)},{groups}\n").join(""),
+    "ben,1,s11\n" + numbers.map(number => "ann,{number},s{number}\n").join(""),
+    "s11,ben,g10\ns11,ann,g11\ns12,ann,g12\n",
+  )
   decided = outcome.decide(round.first(data), "spring")
   expect report.places(decided).lines()[1..] == ["ann,s12,12,g12,2", "ben,s11,1,g10,1"]
   expect write(decided, grounds_for(decided), decided.placements[0]).contains("""

@@ -1,37 +1,30 @@
-// Oak is on ben's list only for a sibling.
-fn read_files(withdrawn_text: Str, rows: Str) -> Round {
-  data = district.read(
-    "school,seats,groups\nElm,1,\nOak,1,\n",
-    "child,rank,school\nann,1,Oak\nben,1,Elm\ncy,1,Elm\n",
-    "school,child,group\nOak,ben,sibling\n",
-  ).district
-  later(data, withdrawn_text, "last.csv", "child,school,choice,lottery\n{rows}")
+import ./fixtures { district_of, problems_in }
+
+// `rows` are the last round's table below its header, and `withdrawn` is all of withdrawn.csv. Oak
+// is on ben's list only for a sibling.
+fn round_after(rows: Str, withdrawn: Str = "child\n") -> Round {
+  data = district_of("Elm,1,\nOak,1,\n", "ann,1,Oak\nben,1,Elm\ncy,1,Elm\n", "Oak,ben,sibling\n")
+  later(data, withdrawn, "last.csv", "child,school,choice,lottery\n{rows}")
 }
 
-fn read_rows(rows: Str, withdrawn: Str = "") -> Round { read_files("child\n{withdrawn}", rows) }
-
-fn problems(rows: Str, withdrawn: Str = "") -> List<Text> {
-  _ = read_rows(rows, withdrawn) catch e {
-    return e.problems.map(problem => "{problem.file}:{problem.line}: {problem.message}")
-  }
-
-  []
+fn problems(rows: Str, withdrawn: Str = "child\n") -> List<Text> {
+  problems_in(() => round_after(rows, withdrawn))
 }
 
 test "a child in the table keeps their number and holds their seat, and any other is late" {
-  expect read_rows("ben,Oak,unranked,1\nann,,,2\n").histories
+  expect round_after("ben,Oak,unranked,1\nann,,,2\n").histories
     == [History { drawn: 1 }, History { drawn: 0, was: "Oak", held: 1 }, History {}]
 }
 
 test "the table needs a child's row, even if it's a withdrawn child's" {
   expect problems("")
     == ["last.csv:1: there is no child's row, so this isn't the last round's table"]
-  expect read_rows("cy,,withdrawn,1\n").histories
+  expect round_after("cy,,withdrawn,1\n").histories
     == [History {}, History {}, History { drawn: 0, is_withdrawn: true }]
 }
 
 test "either file can withdraw a child, who then holds nothing and has no list" {
-  found = read_rows("ann,,withdrawn,1\nben,Elm,1,2\n", "ben\ncy\nben\n")
+  found = round_after("ann,,withdrawn,1\nben,Elm,1,2\n", "child\nben\ncy\nben\n")
   expect found.children.all(child => child.choices.is_empty())
   expect found.histories == [
     History { drawn: 0, is_withdrawn: true },
@@ -48,7 +41,7 @@ test "withdrawn.csv is accepted only if every cell below `child` is a child who 
     parts = List.filled_by(5, at => pieces[number / 5.pow(at) % 5])
     for at in 0..=parts.size {
       text = parts[..at].join("") + "child" + parts[at..].join("")
-      found = read_files(text, "ann,Oak,1,1\n") catch _ { continue }
+      found = round_after("ann,Oak,1,1\n", text) catch _ { continue }
       withdrawn = found.children.filter(child => child.choices.is_empty()).map(child => child.id)
       var cells = text.split_in(ascii_set(",\n")).map(cell => copy cell)
       cells.retain(cell => not cell.is_empty())
@@ -62,7 +55,7 @@ test "withdrawn.csv is accepted only if every cell below `child` is a child who 
 }
 
 test "a withdrawn.csv that has lost its header is told that `child` is missing" {
-  expect read_files("ann\n", "ann,Oak,1,1\n") fails BadInput {
+  expect round_after("ann,Oak,1,1\n", "ann\n") fails BadInput {
     problems: [
       Problem { file: "withdrawn.csv", line: 1, message: only_child_message },
       Problem { file: "withdrawn.csv", line: 1, message: `the column "child" is missing` },
@@ -73,11 +66,12 @@ test "a withdrawn.csv that has lost its header is told that `child` is missing" 
 test "both files have to name children who applied" {
   expect problems("Ann,,,1\n") == [`last.csv:2: the child "Ann" isn't in choices.csv`]
   expect problems("zed,,withdrawn,1\n") == [`last.csv:2: the child "zed" isn't in choices.csv`]
-  expect problems("", "ann\nBen\n") == [`withdrawn.csv:3: the child "Ben" isn't in choices.csv`]
+  expect problems("", "child\nann\nBen\n")
+    == [`withdrawn.csv:3: the child "Ben" isn't in choices.csv`]
 
   invisible = "the id has an invisible character, U+200B"
   expect problems("ann\u{200b},,,1\n") == ["last.csv:2: {invisible}"]
-  expect problems("", "ann\u{200b}\n") == ["withdrawn.csv:2: {invisible}"]
+  expect problems("", "child\nann\u{200b}\n") == ["withdrawn.csv:2: {invisible}"]
 }
 
 test "a child can't be in the table twice" {
@@ -105,6 +99,6 @@ test "a school in the table has to be on the child's list, unless they have with
   school = each("Elm", "oak", "Closed")
   expect problems("ann,{school},1,1\n")
     == ["last.csv:2: \"ann\" holds a seat at \"{school}\", which isn't on their list"]
-  expect read_rows("ann,{school},1,1\n", "ann\n").histories[0].was == school
-  expect read_rows("ann,{school},withdrawn,1\n").histories[0].was == school
+  expect round_after("ann,{school},1,1\n", "child\nann\n").histories[0].was == school
+  expect round_after("ann,{school},withdrawn,1\n").histories[0].was == school
 }

@@ -1,23 +1,15 @@
-fn read_rows(rows: Str) -> Families {
-  data = district.read(
-    "school,seats,groups\nOak,1,\n",
-    "child,rank,school\nann,1,Oak\nben,1,Oak\ncy,1,Oak\ndee,1,Oak\neve,1,Oak\n",
-    "school,child,group\n",
-  ).district
+import ./fixtures { district_of, problems_in }
+
+fn families_in(rows: Str) -> Families {
+  data = district_of("Oak,1,\n", "ann,1,Oak\nben,1,Oak\ncy,1,Oak\ndee,1,Oak\neve,1,Oak\n")
   read(data, "family,child\n{rows}")
 }
 
-fn problems(rows: Str) -> List<Text> {
-  _ = read_rows(rows) catch e {
-    return e.problems.map(problem => "{problem.file}:{problem.line}: {problem.message}")
-  }
-
-  []
-}
+fn problems(rows: Str) -> List<Text> { problems_in(() => families_in(rows)) }
 
 test "a family has two or more children, in any rows" {
-  expect read_rows("").is_empty()
-  expect read_rows("Roy,eve\nLee,ann\n Roy , cy\n,\nLee,ben\nRoy,dee\n")
+  expect families_in("").is_empty()
+  expect families_in("Roy,eve\nLee,ann\n Roy , cy\n,\nLee,ben\nRoy,dee\n")
     == Map.of_pairs([("ann", "Lee"), ("ben", "Lee"), ("cy", "Roy"), ("dee", "Roy"), ("eve", "Roy")])
 }
 
