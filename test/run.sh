@@ -31,31 +31,26 @@ for byte in $(seq 1 255); do
   fi
 done
 
-# A twins.csv that is a link to nothing, or a folder, doesn't mean that there are no twins.
-for make in 'ln -s lost.csv' mkdir; do
-  $make district/twins.csv
+# Expects `match` to print nothing, and to exit with code $1 and a message that matches $2.
+expect_no_match() {
   code=0
   "$PROGRAM" match district --seed "$seed" > out 2> err || code=$?
-  test "$code" = 2
+  test "$code" = "$1"
   test ! -s out
-  grep -qF twins.csv err
-  rm -r district/twins.csv
-done
+  grep -q "$2" err
+}
 
-# Nor does such a withdrawn.csv mean that this is a first round.
-for make in 'ln -s lost.csv' mkdir; do
-  $make district/withdrawn.csv
-  code=0
-  "$PROGRAM" match district --seed "$seed" > out 2> err || code=$?
-  test "$code" = 2
-  test ! -s out
-  grep -q 'withdrawn.csv.*--after' err
-  rm -r district/withdrawn.csv
-done
+# An optional file that is a link to nothing, or a folder, isn't taken for a missing one.
+expect_noticed() {
+  for make in 'ln -s lost.csv' mkdir; do
+    $make "district/$1"
+    expect_no_match 2 "$2"
+    rm -r "district/$1"
+  done
+}
+
+expect_noticed twins.csv 'twins\.csv'
+expect_noticed withdrawn.csv 'withdrawn.csv.*--after'
 
 printf 'Oak,%s,sibling\n' ann ben cy >> district/priorities.csv
-code=0
-"$PROGRAM" match district --seed "$seed" > out 2> err || code=$?
-test "$code" = 1
-test ! -s out
-grep -qF 'Oak is 1 seat short' err
+expect_no_match 1 'Oak is 1 seat short'
