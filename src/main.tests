@@ -3,42 +3,60 @@ import shlex
 import server/scenarios { CommandResult, run_command, start_command, write_file }
 import ./model
 
-// With the seed "spring", the lottery's order is ben, cy, dee, ann.
-fn with_district(schools: Str, choices: Str, priorities: Str, scene: fn()) {
+// The whole text of each file in the folder d, and of last.csv beside it.
+data Folder {
+  schools: Text,
+  choices: Text,
+  priorities: Text = "school,child,group\n",
+  twins: Text? = none,
+  withdrawn: Text? = none,
+  last: Text? = none,
+}
+
+// Takes the rows below the usual headers.
+fn Folder.new(schools: Str, choices: Str, priorities: Str = "") -> Folder {
+  Folder {
+    schools: "school,seats,groups\n{schools}",
+    choices: "child,rank,school\n{choices}",
+    priorities: "school,child,group\n{priorities}",
+  }
+}
+
+// With the seed "spring", the tickets go finn, ben, cy, eve, dee, ann, gus.
+fn in_folder(folder: Folder, scene: fn()) {
   scenarios.run(main, autostart: false, () => {
-    write_file("d/schools.csv", "school,seats,groups\n{schools}")
-    write_file("d/choices.csv", "child,rank,school\n{choices}")
-    write_file("d/priorities.csv", "school,child,group\n{priorities}")
+    write_file("d/schools.csv", folder.schools)
+    write_file("d/choices.csv", folder.choices)
+    write_file("d/priorities.csv", folder.priorities)
+    if folder.twins is some(text) { write_file("d/twins.csv", text) }
+    if folder.withdrawn is some(text) { write_file("d/withdrawn.csv", text) }
+    if folder.last is some(text) { write_file("last.csv", text) }
     scene()
   })
 }
 
 test "the match has a row for each child" with scenarios {
   choices = "ann,1,Oak\nben,1,Oak\nben,2,Elm\ncy,1,Elm\ndee,1,Oak\n"
-  with_district(
-    "Oak,1,staff\nElm,1,\nAsh,1,\n",
-    choices,
-    "Oak,ann,staff\nAsh,dee,sibling\n",
-    () => {
-      expect run_command("match d --seed spring") == CommandResult {
-        stdout: """
-          child,school,choice,group,lottery
-          ann,Oak,1,staff,4
-          ben,Elm,2,,1
-          cy,,,,2
-          dee,Ash,unranked,sibling,3
+  folder = Folder("Oak,1,staff\nElm,1,\nAsh,1,\n", choices, "Oak,ann,staff\nAsh,dee,sibling\n")
+  in_folder(folder, () => {
+    expect run_command("match d --seed spring") == CommandResult {
+      stdout: """
+        child,school,choice,group,lottery
+        ann,Oak,1,staff,4
+        ben,Elm,2,,1
+        cy,,,,2
+        dee,Ash,unranked,sibling,3
 
-          """,
-        stderr: "Placed 3 of 4 children.\n",
-      }
-    },
-  )
+        """,
+      stderr: "Placed 3 of 4 children.\n",
+    }
+  })
 }
 
 test "quotas that can't cover the guarantees are named, and there is no match" with scenarios {
   choices = "ann,1,Oak\nben,1,Oak\ncy,1,Oak\ndee,1,Elm\n"
   priorities = "Oak,ann,sibling\nOak,ben,sibling\nOak,cy,sibling\nElm,dee,sibling\n"
-  with_district("Oak,1,\nElm,0,\nAsh,9,\n", choices, priorities, () => {
+  in_folder(Folder("Oak,1,\nElm,0,\nAsh,9,\n", choices, priorities), () => {
     expect run_command("match d --seed spring") == CommandResult {
       exit_code: 1,
       stderr: """
@@ -52,29 +70,26 @@ test "quotas that can't cover the guarantees are named, and there is no match" w
 }
 
 test "guarantees that fit only because one isn't used are pointed out" with scenarios {
-  with_district(
-    "Oak,1,\nElm,1,\n",
-    "ann,1,Oak\nben,1,Elm\n",
-    "Oak,ann,sibling\nOak,ben,sibling\n",
-    () => {
-      expect run_command("match d --seed spring") == CommandResult {
-        stdout: "child,school,choice,group,lottery\nann,Oak,1,sibling,2\nben,Elm,1,,1\n",
-        stderr: "Placed 2 of 2 children.\nNote: Oak has 2 sibling guarantees for 1 seat, "
-          + "and relies on children getting a school that they prefer.\n",
-      }
-    },
-  )
+  folder =
+    Folder("Oak,1,\nElm,1,\n", "ann,1,Oak\nben,1,Elm\n", "Oak,ann,sibling\nOak,ben,sibling\n")
+  in_folder(folder, () => {
+    expect run_command("match d --seed spring") == CommandResult {
+      stdout: "child,school,choice,group,lottery\nann,Oak,1,sibling,2\nben,Elm,1,,1\n",
+      stderr: "Placed 2 of 2 children.\nNote: Oak has 2 sibling guarantees for 1 seat, "
+        + "and relies on children getting a school that they prefer.\n",
+    }
+  })
 }
 
 test "a name is quoted if it has to be, and can't run as a formula" with scenarios {
-  with_district("\"Oak, North\",1,\n", "=1+1,1,\"Oak, North\"\n", "", () => {
+  in_folder(Folder("\"Oak, North\",1,\n", "=1+1,1,\"Oak, North\"\n"), () => {
     expect run_command("match d --seed spring").stdout.lines()[1]
       == `"'=1+1","Oak, North","1","","1"`
   })
 }
 
 test "bad input exits with 2, and there is no match" with scenarios {
-  with_district("Oak,1,\n", "ann,1,Elm\nben,x,Oak\n", "", () => {
+  in_folder(Folder("Oak,1,\n", "ann,1,Elm\nben,x,Oak\n"), () => {
     expect run_command("match d --seed spring") == CommandResult {
       exit_code: 2,
       stderr: """
@@ -137,9 +152,17 @@ test "a slip all down any column is reported at every row, and the report grows 
     row = cells.join(",")
   }
 
-  scenarios.run(main, autostart: false, () => {
-    for name, rows in files { write_file("d/{name}.csv", rows.join("\n")) }
-    refused = run_command("match d --seed spring --after d/last.csv")
+  folder = Folder {
+    schools: files["schools"].join("\n"),
+    choices: files["choices"].join("\n"),
+    priorities: files["priorities"].join("\n"),
+    twins: files["twins"].join("\n"),
+    withdrawn: files["withdrawn"].join("\n"),
+    last: files["last"].join("\n"),
+  }
+
+  in_folder(folder, () => {
+    refused = run_command("match d --seed spring --after last.csv")
     messages = refused.stderr.lines()
     expect refused.exit_code == 2 and messages.size == files[file].size - 1
     for at, message in messages { expect message.contains("{file}.csv:{at + 2}: ") }
@@ -151,7 +174,7 @@ test "a slip all down any column is reported at every row, and the report grows 
 }
 
 test "a file that isn't UTF-8 is refused" with scenarios {
-  with_district("Oak,1,\n", "", "", () => {
+  in_folder(example, () => {
     write_file("d/choices.csv", concat(["child,rank,school\nzo", [0xeb], ",1,Oak\n"]))
     expect run_command("match d --seed spring") == CommandResult {
       exit_code: 2,
@@ -168,34 +191,37 @@ fn expect_all_to_refuse(message: Str, options: Str = "") {
 }
 
 test "two ditto marks can't hide a child" with scenarios {
-  with_district("Oak,3,\n", "", "", () => {
-    write_file(
-      "d/choices.csv",
-      "child,rank,school,note\nann,1,Oak,by phone\nben,1,Oak,\"\ncy,1,Oak,\"\n",
-    )
+  folder = Folder {
+    schools: "school,seats,groups\nOak,3,\n",
+    choices: "child,rank,school,note\nann,1,Oak,by phone\nben,1,Oak,\"\ncy,1,Oak,\"\n",
+  }
+
+  in_folder(folder, () => {
     expect_all_to_refuse("choices.csv:3: a cell has a line break, so a quote may be stray")
   })
 }
 
 test "two ditto marks can't hide a guarantee" with scenarios {
-  with_district("Oak,3,\n", "ann,1,Oak\nben,1,Oak\ncy,1,Oak\ndee,1,Oak\n", "", () => {
-    write_file(
-      "d/priorities.csv",
-      "school,child,group,note\r\nOak,ben,sibling,checked\r\n"
-        + "Oak,cy,sibling,\"\r\nOak,ann,sibling,\"\r\n",
-    )
+  folder = Folder {
+    schools: "school,seats,groups\nOak,3,\n",
+    choices: "child,rank,school\nann,1,Oak\nben,1,Oak\ncy,1,Oak\ndee,1,Oak\n",
+    priorities: "school,child,group,note\r\nOak,ben,sibling,checked\r\n"
+      + "Oak,cy,sibling,\"\r\nOak,ann,sibling,\"\r\n",
+  }
+
+  in_folder(folder, () => {
     expect_all_to_refuse("priorities.csv:3: a cell has a line break, so a quote may be stray")
   })
 }
 
 test "a byte order mark, and any note on one line, are accepted" with scenarios {
-  with_district("", "", "", () => {
-    write_file("d/schools.csv", "\u{feff}school,seats,groups\nOak,2,\n")
-    write_file(
-      "d/choices.csv",
-      "\u{feff}child,rank,school,note\r\nann,1,Oak,\"by phone, said \"\"urgent\"\"\"\r\n"
-        + "ben,1,Oak,pasted\u{200b}\r\ncy,1,Oak,\"\"\"\"\r\n",
-    )
+  folder = Folder {
+    schools: "\u{feff}school,seats,groups\nOak,2,\n",
+    choices: "\u{feff}child,rank,school,note\r\nann,1,Oak,\"by phone, said \"\"urgent\"\"\"\r\n"
+      + "ben,1,Oak,pasted\u{200b}\r\ncy,1,Oak,\"\"\"\"\r\n",
+  }
+
+  in_folder(folder, () => {
     expect run_command("match d --seed spring") == CommandResult {
       stdout: "child,school,choice,group,lottery\nann,,,,3\nben,Oak,1,,1\ncy,Oak,1,,2\n",
       stderr: "Placed 2 of 3 children.\n",
@@ -206,7 +232,8 @@ test "a byte order mark, and any note on one line, are accepted" with scenarios 
 test "a family has to rank two siblings' schools, whatever their names and seats" with scenarios {
   (other, seats) = (each("Elm", "Yew"), each(0, 1))
   priorities = "Oak,ann,sibling\n{other},ann,sibling\n"
-  with_district("Ash,{seats},\n{other},{seats},\nOak,1,\n", "ann,1,Ash\n", priorities, () => {
+  folder = Folder("Ash,{seats},\n{other},{seats},\nOak,1,\n", "ann,1,Ash\n", priorities)
+  in_folder(folder, () => {
     names = if other == "Elm" { `"Elm", "Oak"` } else { `"Oak", "Yew"` }
     expect_all_to_refuse(
       "priorities.csv:3: \"ann\" has siblings at the unranked schools {names}: "
@@ -217,7 +244,8 @@ test "a family has to rank two siblings' schools, whatever their names and seats
 
 test "one unranked sibling's school is added, even if its row is repeated" with scenarios {
   priorities = "Elm,ann,sibling\nOak,ann,sibling\nElm,ben,sibling\nElm,ben,sibling\n"
-  with_district("Ash,0,\nElm,1,\nOak,1,\n", "ann,1,Ash\nann,2,Oak\nben,1,Oak\n", priorities, () => {
+  folder = Folder("Ash,0,\nElm,1,\nOak,1,\n", "ann,1,Ash\nann,2,Oak\nben,1,Oak\n", priorities)
+  in_folder(folder, () => {
     matched = run_command("match d --seed spring")
     expect matched.exit_code == 0
     expect matched.stdout
@@ -226,7 +254,7 @@ test "one unranked sibling's school is added, even if its row is repeated" with 
 }
 
 test "a zero-width space can't give a child a second ticket" with scenarios {
-  with_district("Oak,2,\n", "ann,1,Oak\nann\u{200b},1,Oak\n", "", () => {
+  in_folder(Folder("Oak,2,\n", "ann,1,Oak\nann\u{200b},1,Oak\n"), () => {
     expect_all_to_refuse("choices.csv:3: the id has an invisible character, U+200B")
   })
 }
@@ -241,10 +269,8 @@ fn expect_invisible_seed_refused(seed: Str) {
 }
 
 test "a zero-width space in the seed can't draw another lottery" with scenarios {
-  with_district(
-    "Oak,1,\n",
-    "ann,1,Oak\n",
-    "",
+  in_folder(
+    Folder("Oak,1,\n", "ann,1,Oak\n"),
     () => expect_invisible_seed_refused("spring\u{200b}"),
   )
 }
@@ -259,7 +285,7 @@ test "a seed may have any character that is visible and safe to print, and no ot
 
 test "an invisible character is called that, even if it's a control or the seed is blank"
     with scenarios {
-  with_district("Oak,1,\n", "ann,1,Oak\n", "", () => {
+  in_folder(Folder("Oak,1,\n", "ann,1,Oak\n"), () => {
     for (code, _) in model.invisible_ranges {
       char = Char.of(code) else panic("no range has a surrogate")
       expect_invisible_seed_refused("{char}")
@@ -269,7 +295,7 @@ test "an invisible character is called that, even if it's a control or the seed 
 }
 
 test "the office has to supply exactly one seed" with scenarios {
-  with_district("", "", "", () => {
+  in_folder(Folder("", ""), () => {
     expect run_command("match d --seed a").exit_code == 0
     refused = run_command(
       each(
@@ -286,22 +312,22 @@ test "the office has to supply exactly one seed" with scenarios {
 
 test "a seed that could break or reorder a line of a letter is refused" with scenarios {
   char = each("\n", "\u{1b}", "\u{85}", "\u{2028}", "\u{2029}", "\u{200e}", "\u{202e}")
-  with_district("Oak,1,\n", "ann,1,Oak\n", "", () => {
+  in_folder(Folder("Oak,1,\n", "ann,1,Oak\n"), () => {
     refused =
       run_command(shlex.join([each("match", "explain", "waitlist"), "d", "--seed=a{char}b"]))
     expect refused.exit_code == 2 and refused.stdout == "" and refused.stderr.contains("--seed")
   })
 }
 
-// Runs every command, and expects just what the model prints for this seed.
+fn folder_for(town: model.Town) -> Folder {
+  model.Files { schools, choices, priorities, twins } = model.shuffled_files(town, 1)
+  Folder { schools, choices, priorities, twins }
+}
+
+// Runs every command in the town's folder, and expects just what the model prints for this seed.
 fn expect_as_modeled(town: model.Town, seed: Str) {
-  files = model.shuffled_files(town, 1)
   expected = model.printed(town, seed)
   exit_code: u8 = if expected.table.is_empty() { 1 } else { 0 }
-  write_file("d/schools.csv", files.schools)
-  write_file("d/choices.csv", files.choices)
-  write_file("d/priorities.csv", files.priorities)
-  write_file("d/twins.csv", files.twins)
   if not expected.mistakes.is_empty() {
     for command in ["match", "explain", "waitlist"] {
       refused = run_command(shlex.join([command, "d", "--seed={seed}"]))
@@ -343,17 +369,17 @@ test "the seed is used exactly as given" with scenarios {
     "e\u{301}te\u{301}",
     "long".repeat(100),
   ]
-  with_district("", "", "", () => for seed in seeds { expect_as_modeled(town, seed) })
+  in_folder(folder_for(town), () => for seed in seeds { expect_as_modeled(town, seed) })
 }
 
-test "every command prints what the model does" (town: u32, seed: Seed) with scenarios {
+test "every command prints what the model does" (number: u32, seed: Seed) with scenarios {
   set_time_limit(120s)
-  has_twins = each(false, true)
-  with_district("", "", "", () => expect_as_modeled(model.crowded_town(town, has_twins), seed))
+  town = model.crowded_town(number, has_twins: each(false, true))
+  in_folder(folder_for(town), () => expect_as_modeled(town, seed))
 }
 
 test "output that is lost exits with 3" with scenarios {
-  with_district("Oak,1,\n", "ann,1,Oak\n", "", () => {
+  in_folder(Folder("Oak,1,\n", "ann,1,Oak\n"), () => {
     process = start_command("{each("match", "explain", "waitlist")} d --seed spring")
     process.close_output()
     expect process.wait_for_exit(1m) == 3
@@ -361,7 +387,7 @@ test "output that is lost exits with 3" with scenarios {
 }
 
 test "explain writes to the families that are named, or else to all" with scenarios {
-  with_district("Oak,1,\n", "ann,1,Oak\nben,1,Oak\n", "", () => {
+  in_folder(Folder("Oak,1,\n", "ann,1,Oak\nben,1,Oak\n"), () => {
     ann = run_command("explain d ann --seed spring").stdout
     ben = run_command("explain d ben --seed spring").stdout
     expect ann.starts_with("Result for ann: no seat") and ben.starts_with("Result for ben: a seat")
@@ -376,30 +402,32 @@ test "explain writes to the families that are named, or else to all" with scenar
 }
 
 test "nothing is explained if there is no match" with scenarios {
-  with_district("Oak,0,\n", "ann,1,Oak\n", "Oak,ann,sibling\n", () => {
+  in_folder(Folder("Oak,0,\n", "ann,1,Oak\n", "Oak,ann,sibling\n"), () => {
     refused = run_command("explain d ann --seed spring")
     expect refused.exit_code == 1 and refused == run_command("match d --seed spring")
   })
 }
 
 // The district in example/.
-const example_schools: Str = "Elm,2,walk zone\nMaple,2,\nOak,2,staff; walk zone\n"
+const example = Folder(
+  "Elm,2,walk zone\nMaple,2,\nOak,2,staff; walk zone\n",
+  "ann,1,Oak\nann,2,Elm\nann,3,Maple\nben,1,Oak\nben,2,Elm\ncy,1,Elm\ncy,2,Oak\ndee,1,Oak\n"
+    + "eve,1,Oak\neve,2,Maple\nfinn,1,Oak\nfinn,2,Elm\ngus,1,Oak\n",
+  "Oak,dee,sibling\nOak,eve,staff\nOak,ann,walk zone\nElm,cy,walk zone\nMaple,gus,sibling\n",
+)
 
-const example_choices: Text = "ann,1,Oak\nann,2,Elm\nann,3,Maple\nben,1,Oak\nben,2,Elm\ncy,1,Elm\n"
-  + "cy,2,Oak\ndee,1,Oak\neve,1,Oak\neve,2,Maple\nfinn,1,Oak\nfinn,2,Elm\ngus,1,Oak\n"
-
-const example_priorities: Str =
-  "Oak,dee,sibling\nOak,eve,staff\nOak,ann,walk zone\nElm,cy,walk zone\nMaple,gus,sibling\n"
-
-fn with_gus_in(group: Str, scene: fn()) {
-  schools = example_schools.replace("Maple,2,", "Maple,2,staff; {group}")
-  priorities = example_priorities.replace("gus,sibling", "gus,{group}")
-  with_district(schools, example_choices, priorities, scene)
+// The example, with gus in a group of Maple's own and not among its siblings.
+fn gus_in(group: Str) -> Folder {
+  Folder {
+    ..example,
+    schools: example.schools.replace("Maple,2,", "Maple,2,staff; {group}"),
+    priorities: example.priorities.replace("gus,sibling", "gus,{group}"),
+  }
 }
 
 test "a school's own group for siblings can't leave one without a seat" with scenarios {
   group = each("sibling enrolled", "Has Siblings enrolled")
-  with_gus_in(group, () => {
+  in_folder(gus_in(group), () => {
     expect_all_to_refuse(
       "schools.csv:3: leave out or rename \"{group}\": the guarantee's group is \"sibling\", "
         + "which every school has, and any other needs a name without that word"
@@ -408,13 +436,13 @@ test "a school's own group for siblings can't leave one without a seat" with sce
 }
 
 test "a group called brothers is accepted, and guarantees nothing" with scenarios {
-  with_gus_in("brothers", () => {
+  in_folder(gus_in("brothers"), () => {
     expect run_command("match d --seed spring").stdout.lines().last() == "gus,,,,7"
   })
 }
 
 test "a waiting list goes by group, and then by lottery number" with scenarios {
-  with_district(example_schools, example_choices, example_priorities, () => {
+  in_folder(example, () => {
     expect run_command("waitlist d --seed spring") == CommandResult {
       stdout: """
         school,position,child,group,lottery
@@ -431,15 +459,12 @@ test "a waiting list goes by group, and then by lottery number" with scenarios {
 }
 
 test "a school with no seats has a waiting list, whose cells can't run as formulas" with scenarios {
-  with_district(
-    "\"Oak, North\",0,@home\n",
-    "=1+1,1,\"Oak, North\"\n",
-    "\"Oak, North\",=1+1,@home\n",
-    () => {
-      expect run_command("waitlist d --seed spring").stdout.lines()[1..]
-        == [`"Oak, North","1","'=1+1","'@home","1"`]
-    },
-  )
+  folder =
+    Folder("\"Oak, North\",0,@home\n", "=1+1,1,\"Oak, North\"\n", "\"Oak, North\",=1+1,@home\n")
+  in_folder(folder, () => {
+    expect run_command("waitlist d --seed spring").stdout.lines()[1..]
+      == [`"Oak, North","1","'=1+1","'@home","1"`]
+  })
 }
 
 const first_table: Str = """
@@ -469,35 +494,26 @@ const second_table: Str = """
   """
 
 // Since the example's first round, eve has withdrawn, and hal and ivy have applied.
-const second_choices: Text = example_choices + "ivy,1,Ash\nivy,2,Elm\nivy,3,Maple\nhal,1,Maple\n"
-const second_priorities: Text = example_priorities + "Elm,ivy,walk zone\n"
-
-fn write_last_round() {
-  write_file("d/withdrawn.csv", "child\neve\n")
-  write_file("last.csv", first_table)
-}
-
-fn in_second_round(scene: fn()) {
-  with_district(example_schools + "Ash,0,\n", second_choices, second_priorities, () => {
-    write_last_round()
-    scene()
-  })
+const second_round = Folder {
+  schools: example.schools + "Ash,0,\n",
+  choices: example.choices + "ivy,1,Ash\nivy,2,Elm\nivy,3,Maple\nhal,1,Maple\n",
+  priorities: example.priorities + "Elm,ivy,walk zone\n",
+  withdrawn: "child\neve\n",
+  last: first_table,
 }
 
 // Now jo has applied too, with a sibling at Oak.
-fn in_third_round(oak_seats: Int, withdrawn: Str, scene: fn()) {
-  schools = "Elm,2,walk zone\nMaple,2,\nOak,{oak_seats},staff; walk zone\nAsh,0,\n"
-  choices = second_choices + "jo,1,Elm\njo,2,Oak\n"
-  with_district(schools, choices, second_priorities + "Oak,jo,sibling\n", () => {
-    write_file("d/withdrawn.csv", "child\n{withdrawn}")
-    write_file("last.csv", second_table)
-    scene()
-  })
+const third_round = Folder {
+  schools: second_round.schools,
+  choices: second_round.choices + "jo,1,Elm\njo,2,Oak\n",
+  priorities: second_round.priorities + "Oak,jo,sibling\n",
+  withdrawn: "child\n",
+  last: second_table,
 }
 
 test "a freed seat is filled, and a late child of higher priority takes no held one"
     with scenarios {
-  in_second_round(() => {
+  in_folder(second_round, () => {
     expect run_command("match d --seed spring --after last.csv")
       == CommandResult { stdout: second_table, stderr: "Placed 6 of 8 children.\n" }
     expect run_command("waitlist d --seed spring --after last.csv") == CommandResult {
@@ -517,7 +533,8 @@ test "a freed seat is filled, and a late child of higher priority takes no held 
 }
 
 test "a third round reads the second's table, and its withdrawals last" with scenarios {
-  in_third_round(3, "dee\ndee\n", () => {
+  schools = third_round.schools.replace("Oak,2,", "Oak,3,")
+  in_folder(Folder { ..third_round, schools, withdrawn: "child\ndee\ndee\n" }, () => {
     expect run_command("match d --seed spring --after last.csv") == CommandResult {
       stdout: """
         child,school,choice,group,lottery,was
@@ -540,7 +557,7 @@ test "a third round reads the second's table, and its withdrawals last" with sce
 
 test "a late sibling can't take a held seat, and a sibling who holds one counts once"
     with scenarios {
-  in_third_round(2, "", () => {
+  in_folder(third_round, () => {
     command = each("match", "explain", "waitlist")
     expect run_command("{command} d --seed spring --after last.csv") == CommandResult {
       exit_code: 1,
@@ -555,10 +572,9 @@ test "a late sibling can't take a held seat, and a sibling who holds one counts 
 
 test "a held school that has left the child's list is refused, in the file as it was named"
     with scenarios {
-  choices = example_choices.replace("cy,1,Elm\ncy,2,Oak\n", "cy,1,Oak\n")
-  with_district(example_schools, choices, example_priorities, () => {
+  choices = example.choices.replace("cy,1,Elm\ncy,2,Oak\n", "cy,1,Oak\n")
+  in_folder(Folder { ..example, choices, withdrawn: "child\n" }, () => {
     name = each("last.csv", "d/round 1.csv")
-    write_file("d/withdrawn.csv", "child\n")
     write_file(name, first_table)
     expect_all_to_refuse(
       "{name}:4: \"cy\" holds a seat at \"Elm\", which isn't on their list",
@@ -568,7 +584,7 @@ test "a held school that has left the child's list is refused, in the file as it
 }
 
 test "withdrawn.csv is needed with --after, and only then" with scenarios {
-  with_district(example_schools, example_choices, example_priorities, () => {
+  in_folder(example, () => {
     expect run_command("match d --seed spring").stdout == first_table
 
     write_file("last.csv", first_table)
@@ -592,14 +608,12 @@ const needs_after: Text =
 
 test "forgetting --after can't offer a withdrawn child a seat, whatever withdrawn.csv has"
     with scenarios {
-  with_district(example_schools, example_choices, example_priorities, () => {
-    write_file("d/withdrawn.csv", each("child\neve\n", "child\n", "", "\"\u{0}"))
-    expect_all_to_refuse(needs_after)
-  })
+  withdrawn = each("child\neve\n", "child\n", "", "\"\u{0}")
+  in_folder(Folder { ..example, withdrawn }, () => expect_all_to_refuse(needs_after))
 }
 
 test "a table with no child's row can't take everybody's seat away" with scenarios {
-  in_second_round(() => {
+  in_folder(second_round, () => {
     write_file("round 1.csv", "child,school,choice,group,lottery" + each("", "\n", "\n,,,,\n\n"))
     expect_all_to_refuse(
       "round 1.csv:1: there is no child's row, so this isn't the last round's table",
@@ -616,8 +630,7 @@ test "a column beside the child in withdrawn.csv can't cost them every seat" wit
     ("child,note,note\n", 1),
     ("\n,\n,child\nno,ann\n", 3),
   )
-  in_second_round(() => {
-    write_file("d/withdrawn.csv", text)
+  in_folder(Folder { ..second_round, withdrawn: text }, () => {
     expect_all_to_refuse(
       "withdrawn.csv:{line}: the only column has to be \"child\", "
         + "because each row withdraws a child from every school",
@@ -627,16 +640,20 @@ test "a column beside the child in withdrawn.csv can't cost them every seat" wit
 }
 
 test "other files may have extra columns, and withdrawn.csv's may be in any case" with scenarios {
-  in_second_round(() => {
-    write_file("d/withdrawn.csv", "Child\r\neve\r\n")
-    write_file("d/twins.csv", "family,child,note,\n")
-    write_file("last.csv", first_table.replace("\n", ",sent,\n"))
+  folder = Folder {
+    ..second_round,
+    twins: "family,child,note,\n",
+    withdrawn: "Child\r\neve\r\n",
+    last: first_table.replace("\n", ",sent,\n"),
+  }
+
+  in_folder(folder, () => {
     expect run_command("match d --seed spring --after last.csv").stdout == second_table
   })
 }
 
 test "a later round's letters tell of withdrawals, held seats and waiting lists" with scenarios {
-  in_second_round(() => {
+  in_folder(second_round, () => {
     expect run_command("explain d eve gus ann ivy --seed spring --after last.csv")
       == CommandResult {
         stdout: """
@@ -693,15 +710,12 @@ test "a later round's letters tell of withdrawals, held seats and waiting lists"
   })
 }
 
-// With the seed "spring", the order of the tickets is finn, ben, cy, eve, dee, ann.
-const six_choices: Text = "ann,1,Oak\nann,2,Elm\nben,1,Oak\nben,2,Elm\ncy,1,Oak\ncy,2,Elm\n"
-  + "dee,1,Oak\ndee,2,Elm\neve,1,Oak\neve,2,Elm\nfinn,1,Oak\nfinn,2,Elm\n"
-
-fn with_twins(rows: Str, scene: fn()) {
-  with_district("Elm,2,\nOak,3,zone\n", six_choices, "", () => {
-    write_file("d/twins.csv", "family,child\n{rows}")
-    scene()
-  })
+// Six children who all want Oak and then Elm, of whom ann and ben are twins.
+const six_children = Folder {
+  schools: "school,seats,groups\nElm,2,\nOak,3,zone\n",
+  choices: "child,rank,school\nann,1,Oak\nann,2,Elm\nben,1,Oak\nben,2,Elm\ncy,1,Oak\ncy,2,Elm\n"
+    + "dee,1,Oak\ndee,2,Elm\neve,1,Oak\neve,2,Elm\nfinn,1,Oak\nfinn,2,Elm\n",
+  twins: "family,child\nLee,ann\nLee,ben\n",
 }
 
 const twins_table: Str = """
@@ -716,15 +730,20 @@ const twins_table: Str = """
   """
 
 test "a twin comes straight after the one with the lower ticket" with scenarios {
-  with_twins("Lee,ann\nLee,ben\n", () => {
+  in_folder(six_children, () => {
     expect run_command("match d --seed spring")
       == CommandResult { stdout: twins_table, stderr: "Placed 5 of 6 children.\n" }
   })
 }
 
 test "triplets are numbered together too, and each has their own groups" with scenarios {
-  with_district("Elm,2,\nOak,3,zone\n", six_choices, "Oak,ann,zone\n", () => {
-    write_file("d/twins.csv", "child,family\nann,Roy\neve,Kim\ndee,Roy\nfinn,Kim\nben,Roy\n")
+  folder = Folder {
+    ..six_children,
+    priorities: "school,child,group\nOak,ann,zone\n",
+    twins: "child,family\nann,Roy\neve,Kim\ndee,Roy\nfinn,Kim\nben,Roy\n",
+  }
+
+  in_folder(folder, () => {
     expect run_command("match d --seed spring") == CommandResult {
       stdout: """
         child,school,choice,group,lottery
@@ -753,7 +772,7 @@ test "triplets are numbered together too, and each has their own groups" with sc
 }
 
 test "a letter says how twins are numbered, whether it's a twin's or not" with scenarios {
-  with_twins("Lee,ann\nLee,ben\n", () => {
+  in_folder(six_children, () => {
     expect run_command("explain d ann cy --seed spring") == CommandResult {
       stdout: """
         Result for ann: a seat at Oak.
@@ -795,7 +814,7 @@ test "mistakes in twins.csv are refused, after priorities.csv's and before a lat
     ("Roy,cy\nRoy,dee\nRoy,ann", `twins.csv:6: "ann" is already on line 2`),
     ("lee,cy", `twins.csv:4: the family "lee" has only one child`),
   )
-  with_twins("Lee,ann\nLee,ben\n{row}\n", () => {
+  in_folder(Folder { ..six_children, twins: "family,child\nLee,ann\nLee,ben\n{row}\n" }, () => {
     expect_all_to_refuse(message)
     expect_all_to_refuse(message, "--after lost.csv")
     write_file("d/priorities.csv", "school,child,group\nOak,al,zone\n")
@@ -804,7 +823,7 @@ test "mistakes in twins.csv are refused, after priorities.csv's and before a lat
 }
 
 test "a twins.csv that can't be read isn't taken for a missing one" with scenarios {
-  with_twins("", () => {
+  in_folder(Folder { ..six_children, twins: none }, () => {
     write_file("d/twins.csv", concat(["family,child\nZo", [0xeb], ",ann\n"]))
     expect_all_to_refuse(`place-matcher: "d/twins.csv": it isn't UTF-8 text`)
     write_file("d/twins.csv", "")
@@ -817,8 +836,8 @@ test "a twins.csv that can't be read isn't taken for a missing one" with scenari
 test "a twins.csv with only its header changes nothing" with scenarios {
   after = each("", "--after last.csv")
   command = "{each("match", "explain", "waitlist")} d --seed spring {after}"
-  with_district(example_schools + "Ash,0,\n", second_choices, second_priorities, () => {
-    if not after.is_empty() { write_last_round() }
+  first_round = Folder { ..second_round, withdrawn: none, last: none }
+  in_folder(if after.is_empty() { first_round } else { second_round }, () => {
     without = run_command(command)
     write_file("d/twins.csv", "family,child\n")
     expect without.exit_code == 0 and run_command(command) == without
@@ -826,23 +845,17 @@ test "a twins.csv with only its header changes nothing" with scenarios {
 }
 
 // Since `twins_table`, eve has withdrawn and three have applied, whose tickets go hal, ivy, gus.
-fn with_late_twins(rows: Str, scene: fn()) {
-  with_district(
-    "Elm,4,\nOak,3,zone\n",
-    six_choices + "gus,1,Elm\nhal,1,Elm\nivy,1,Elm\n",
-    "",
-    () => {
-      write_file("d/twins.csv", "family,child\n{rows}")
-      write_file("d/withdrawn.csv", "child\neve\n")
-      write_file("first.csv", twins_table)
-      scene()
-    },
-  )
+const nine_children = Folder {
+  schools: "school,seats,groups\nElm,4,\nOak,3,zone\n",
+  choices: six_children.choices + "gus,1,Elm\nhal,1,Elm\nivy,1,Elm\n",
+  withdrawn: "child\neve\n",
+  last: twins_table,
 }
 
 test "late twins are numbered together, and only a letter with a ticket says so" with scenarios {
-  with_late_twins("Lee,ann\nLee,ben\nRoy,gus\nRoy,hal\n", () => {
-    expect run_command("match d --seed spring --after first.csv") == CommandResult {
+  twins = "family,child\nLee,ann\nLee,ben\nRoy,gus\nRoy,hal\n"
+  in_folder(Folder { ..nine_children, twins }, () => {
+    expect run_command("match d --seed spring --after last.csv") == CommandResult {
       stdout: """
         child,school,choice,group,lottery,was
         ann,Oak,1,,3,Oak
@@ -865,7 +878,7 @@ test "late twins are numbered together, and only a letter with a ticket says so"
       ("gus", late_twins_lines),
       ("ivy", late_twins_lines),
     )
-    text = run_command("explain d {id} --seed spring --after first.csv").stdout
+    text = run_command("explain d {id} --seed spring --after last.csv").stdout
     expect "\n{text}".ends_with("\n{ending}")
   })
 }
@@ -879,8 +892,8 @@ test "no number from the last round changes to bring twins together" with scenar
     ("Lee,finn\nLee,gus\nLee,hal\n", "8 7 9"),
     ("Lee,dee\nLee,gus\n", "7 8 9"),  // There is room after dee, who has the highest number.
   )
-  with_late_twins(rows, () => {
-    lines = run_command("match d --seed spring --after first.csv").stdout.lines()
+  in_folder(Folder { ..nine_children, twins: "family,child\n{rows}" }, () => {
+    lines = run_command("match d --seed spring --after last.csv").stdout.lines()
     expect lines[1..].map(line => copy line.split(',').list()[4]).join(" ") == "3 2 4 6 5 1 {late}"
   })
 }
@@ -890,19 +903,13 @@ const late_twins_lines: Text = "A twin's number from the last round can't change
   + "Otherwise only twins who are new in this round are numbered together, "
   + "at the place of their lowest ticket.\n"
 
-// These children have applied since the example's first round, in which finn drew 1 and gus 7.
-fn after_example(late_choices: Str, twins: Str, scene: fn()) {
-  with_district(example_schools, example_choices + late_choices, example_priorities, () => {
-    write_file("d/twins.csv", "family,child\n{twins}")
-    write_file("d/withdrawn.csv", "child\n")
-    write_file("last.csv", first_table)
-    scene()
-  })
-}
+// The round after the example's first, in which finn drew 1 and gus 7, before anybody applies late.
+const unchanged_round = Folder { ..example, withdrawn: "child\n", last: first_table }
 
 test "a late twin isn't told that they are numbered with a twin from the last round"
     with scenarios {
-  after_example("hal,1,Oak\n", "F1,finn\nF1,hal\n", () => {
+  choices = example.choices + "hal,1,Oak\n"
+  in_folder(Folder { ..unchanged_round, choices, twins: "family,child\nF1,finn\nF1,hal\n" }, () => {
     expect run_command("explain d hal --seed spring --after last.csv") == CommandResult {
       stdout: """
         Result for hal: no seat at any school that you ranked.
@@ -927,7 +934,8 @@ test "a late twin isn't told that they are numbered with a twin from the last ro
 
 test "the late twin of the last number, and the child whom they pass, are both told why"
     with scenarios {
-  after_example("hal,1,Maple\nivy,1,Maple\njo,1,Maple\n", "F1,gus\nF1,jo\n", () => {
+  choices = example.choices + "hal,1,Maple\nivy,1,Maple\njo,1,Maple\n"
+  in_folder(Folder { ..unchanged_round, choices, twins: "family,child\nF1,gus\nF1,jo\n" }, () => {
     (id, number) = each(("jo", 8), ("hal", 9))
     text = run_command("explain d {id} --seed spring --after last.csv").stdout
     expect text.contains("lottery number is {number} of 10.")
