@@ -1,6 +1,7 @@
 // Runs the real main on folders that have a twins.csv.
 import server/scenarios { CommandResult, run_command, write_file }
-import ../main { Folder, example, expect_all_to_refuse, first_table, in_folder, second_round }
+import ../main { Folder, example, expect_all_to_refuse, first_table, in_folder }
+import ./later_rounds { second_round }
 
 // Six children who all want Oak and then Elm, of whom ann and ben are twins.
 const six_children = Folder {
