@@ -1,4 +1,5 @@
-// These tests run the real main on a simulated machine.
+// Runs the real main on a simulated machine. This file has the shared helpers, a first round's
+// commands and the seed. Bad input, later rounds and twins each have a file in scenes/.
 import shlex
 import server/scenarios { CommandResult, run_command, start_command, write_file }
 import ./model
@@ -34,6 +35,36 @@ pub fn in_folder(folder: Folder, scene: fn()) {
     scene()
   })
 }
+
+pub fn expect_all_to_refuse(message: Str, options: Str = "") {
+  for command in ["match", "explain", "waitlist"] {
+    expect run_command("{command} d --seed spring {options}")
+      == CommandResult { exit_code: 2, stderr: "{message}\n" }
+  }
+}
+
+// The district in example/.
+pub const example = Folder(
+  "Elm,2,walk zone\nMaple,2,\nOak,2,staff; walk zone\n",
+  "ann,1,Oak\nann,2,Elm\nann,3,Maple\nben,1,Oak\nben,2,Elm\ncy,1,Elm\ncy,2,Oak\ndee,1,Oak\n"
+    + "eve,1,Oak\neve,2,Maple\nfinn,1,Oak\nfinn,2,Elm\ngus,1,Oak\n",
+  "Oak,dee,sibling\nOak,eve,staff\nOak,ann,walk zone\nElm,cy,walk zone\nMaple,gus,sibling\n",
+)
+
+// What `match` prints for the example, with the seed "spring".
+pub const first_table: Str = """
+  child,school,choice,group,lottery
+  ann,Maple,3,,6
+  ben,,,,2
+  cy,Elm,1,walk zone,3
+  dee,Oak,1,sibling,5
+  eve,Oak,1,staff,4
+  finn,Elm,2,,1
+  gus,Maple,unranked,sibling,7
+
+  """
+
+// The match
 
 test "the match has a row for each child" with scenarios {
   choices = "ann,1,Oak\nben,1,Oak\nben,2,Elm\ncy,1,Elm\ndee,1,Oak\n"
@@ -88,236 +119,59 @@ test "a name is quoted if it has to be, and can't run as a formula" with scenari
   })
 }
 
-test "bad input exits with 2, and there is no match" with scenarios {
-  in_folder(Folder("Oak,1,\n", "ann,1,Elm\nben,x,Oak\n"), () => {
-    expect run_command("match d --seed spring") == CommandResult {
+// Letters
+
+test "explain writes to the families that are named, or else to all" with scenarios {
+  in_folder(Folder("Oak,1,\n", "ann,1,Oak\nben,1,Oak\n"), () => {
+    ann = run_command("explain d ann --seed spring").stdout
+    ben = run_command("explain d ben --seed spring").stdout
+    expect ann.starts_with("Result for ann: no seat") and ben.starts_with("Result for ben: a seat")
+    expect run_command("explain d --seed spring") == CommandResult { stdout: "{ann}\n---\n\n{ben}" }
+    expect run_command("explain d ben ann --seed spring").stdout == "{ben}\n---\n\n{ann}"
+    id = each("al", "bea", "zed")
+    expect run_command("explain d ann {id} --seed spring") == CommandResult {
       exit_code: 2,
-      stderr: """
-        choices.csv:2: the school "Elm" isn't in schools.csv
-        choices.csv:3: "x" isn't a rank, such as 1 or 2
+      stderr: "place-matcher: the child \"{id}\" isn't in choices.csv\n",
+    }
+  })
+}
+
+test "nothing is explained if there is no match" with scenarios {
+  in_folder(Folder("Oak,0,\n", "ann,1,Oak\n", "Oak,ann,sibling\n"), () => {
+    refused = run_command("explain d ann --seed spring")
+    expect refused.exit_code == 1 and refused == run_command("match d --seed spring")
+  })
+}
+
+// Waiting lists
+
+test "a waiting list goes by group, and then by lottery number" with scenarios {
+  in_folder(example, () => {
+    expect run_command("waitlist d --seed spring") == CommandResult {
+      stdout: """
+        school,position,child,group,lottery
+        Elm,1,ben,,2
+        Elm,2,ann,,6
+        Oak,1,ann,walk zone,6
+        Oak,2,finn,,1
+        Oak,3,ben,,2
+        Oak,4,gus,,7
 
         """,
     }
-
-    expect run_command("match x --seed spring") == CommandResult {
-      exit_code: 2,
-      stderr: "place-matcher: \"x/schools.csv\": no such file or folder\n",
-    }
   })
 }
 
-// The rows of a later round's six files, each beginning with its header. They have no mistake.
-fn rows_by_file(children: Int, groups: Int) -> Map<Text, List<Text>> {
-  names = List.filled_by(groups, at => "score {at}").join(";")
-  var files = Map<Text, List<Text>>()
-  files["schools"] = ["school,seats,groups", "s0,{children},{names}", "s1,{children},{names}"]
-  files["choices"] = ["child,rank,school"]
-  files["priorities"] = ["school,child,group"]
-  files["twins"] = ["family,child"]
-  files["withdrawn"] = ["child"]
-  files["last"] = ["child,school,choice,lottery"]
-  for at in 0..children {
-    files["choices"].append(["c{at},1,s{at % 2}", "late{at},1,s0"])
-    files["priorities"].push("s{at % 2},c{at},score {at % groups}")
-    files["twins"].push("Lee,c{at}")
-    files["withdrawn"].push("late{at}")
-    files["last"].push("c{at},s{at % 2},1,{at + 1}")
-  }
-
-  files
-}
-
-test "a slip all down any column is reported at every row, and the report grows only as the files do" (
-  more_children: u8,
-  more_groups: u8,
-) with scenarios {
-  set_time_limit(120s)
-  (file, column) = each(
-    ("schools", 1),
-    ("choices", 1),
-    ("choices", 2),
-    ("priorities", 0),
-    ("priorities", 1),
-    ("priorities", 2),
-    ("twins", 1),
-    ("withdrawn", 0),
-    ("last", 0),
-    ("last", 1),
-    ("last", 3),
-  )
-  var files = rows_by_file(20 + Int(more_children), 50 + Int(more_groups))
-  for edit row in files[file][1..] {
-    var cells = row.split(',').map(cell => copy cell)
-    cells[column].add("X")
-    row = cells.join(",")
-  }
-
-  folder = Folder {
-    schools: files["schools"].join("\n"),
-    choices: files["choices"].join("\n"),
-    priorities: files["priorities"].join("\n"),
-    twins: files["twins"].join("\n"),
-    withdrawn: files["withdrawn"].join("\n"),
-    last: files["last"].join("\n"),
-  }
-
+test "a school with no seats has a waiting list, whose cells can't run as formulas" with scenarios {
+  folder =
+    Folder("\"Oak, North\",0,@home\n", "=1+1,1,\"Oak, North\"\n", "\"Oak, North\",=1+1,@home\n")
   in_folder(folder, () => {
-    refused = run_command("match d --seed spring --after last.csv")
-    messages = refused.stderr.lines()
-    expect refused.exit_code == 2 and messages.size == files[file].size - 1
-    for at, message in messages { expect message.contains("{file}.csv:{at + 2}: ") }
-
-    // Besides what it quotes from the files, a message has at most 80 bytes of its own words.
-    files_size = files.values().sum(rows => rows.join("\n").size)
-    expect refused.stderr.size <= files_size + 80 * messages.size
+    expect run_command("waitlist d --seed spring").stdout.lines()[1..]
+      == [`"Oak, North","1","'=1+1","'@home","1"`]
   })
 }
 
-test "a file that isn't UTF-8 is refused" with scenarios {
-  in_folder(example, () => {
-    write_file("d/choices.csv", concat(["child,rank,school\nzo", [0xeb], ",1,Oak\n"]))
-    expect run_command("match d --seed spring") == CommandResult {
-      exit_code: 2,
-      stderr: "place-matcher: \"d/choices.csv\": it isn't UTF-8 text\n",
-    }
-  })
-}
-
-pub fn expect_all_to_refuse(message: Str, options: Str = "") {
-  for command in ["match", "explain", "waitlist"] {
-    expect run_command("{command} d --seed spring {options}")
-      == CommandResult { exit_code: 2, stderr: "{message}\n" }
-  }
-}
-
-test "two ditto marks can't hide a child" with scenarios {
-  folder = Folder {
-    schools: "school,seats,groups\nOak,3,\n",
-    choices: "child,rank,school,note\nann,1,Oak,by phone\nben,1,Oak,\"\ncy,1,Oak,\"\n",
-  }
-
-  in_folder(folder, () => {
-    expect_all_to_refuse("choices.csv:3: a cell has a line break, so a quote may be stray")
-  })
-}
-
-test "two ditto marks can't hide a guarantee" with scenarios {
-  folder = Folder {
-    schools: "school,seats,groups\nOak,3,\n",
-    choices: "child,rank,school\nann,1,Oak\nben,1,Oak\ncy,1,Oak\ndee,1,Oak\n",
-    priorities: "school,child,group,note\r\nOak,ben,sibling,checked\r\n"
-      + "Oak,cy,sibling,\"\r\nOak,ann,sibling,\"\r\n",
-  }
-
-  in_folder(folder, () => {
-    expect_all_to_refuse("priorities.csv:3: a cell has a line break, so a quote may be stray")
-  })
-}
-
-test "a byte order mark, and any note on one line, are accepted" with scenarios {
-  folder = Folder {
-    schools: "\u{feff}school,seats,groups\nOak,2,\n",
-    choices: "\u{feff}child,rank,school,note\r\nann,1,Oak,\"by phone, said \"\"urgent\"\"\"\r\n"
-      + "ben,1,Oak,pasted\u{200b}\r\ncy,1,Oak,\"\"\"\"\r\n",
-  }
-
-  in_folder(folder, () => {
-    expect run_command("match d --seed spring") == CommandResult {
-      stdout: "child,school,choice,group,lottery\nann,,,,3\nben,Oak,1,,1\ncy,Oak,1,,2\n",
-      stderr: "Placed 2 of 3 children.\n",
-    }
-  })
-}
-
-test "a family has to rank two siblings' schools, whatever their names and seats" with scenarios {
-  (other, seats) = (each("Elm", "Yew"), each(0, 1))
-  priorities = "Oak,ann,sibling\n{other},ann,sibling\n"
-  folder = Folder("Ash,{seats},\n{other},{seats},\nOak,1,\n", "ann,1,Ash\n", priorities)
-  in_folder(folder, () => {
-    names = if other == "Elm" { `"Elm", "Oak"` } else { `"Oak", "Yew"` }
-    expect_all_to_refuse(
-      "priorities.csv:3: \"ann\" has siblings at the unranked schools {names}: "
-        + "the family has to rank them"
-    )
-  })
-}
-
-test "one unranked sibling's school is added, even if its row is repeated" with scenarios {
-  priorities = "Elm,ann,sibling\nOak,ann,sibling\nElm,ben,sibling\nElm,ben,sibling\n"
-  folder = Folder("Ash,0,\nElm,1,\nOak,1,\n", "ann,1,Ash\nann,2,Oak\nben,1,Oak\n", priorities)
-  in_folder(folder, () => {
-    matched = run_command("match d --seed spring")
-    expect matched.exit_code == 0
-    expect matched.stdout
-      == "child,school,choice,group,lottery\nann,Oak,2,sibling,2\nben,Elm,unranked,sibling,1\n"
-  })
-}
-
-test "a zero-width space can't give a child a second ticket" with scenarios {
-  in_folder(Folder("Oak,2,\n", "ann,1,Oak\nann\u{200b},1,Oak\n"), () => {
-    expect_all_to_refuse("choices.csv:3: the id has an invisible character, U+200B")
-  })
-}
-
-fn expect_invisible_seed_refused(seed: Str) {
-  for command in ["match", "explain", "waitlist"] {
-    expect run_command(shlex.join([command, "d", "--seed", seed])) == CommandResult {
-      exit_code: 2,
-      stderr: "place-matcher: --seed: can't have an invisible character (see --help)\n",
-    }
-  }
-}
-
-test "a zero-width space in the seed can't draw another lottery" with scenarios {
-  in_folder(
-    Folder("Oak,1,\n", "ann,1,Oak\n"),
-    () => expect_invisible_seed_refused("spring\u{200b}"),
-  )
-}
-
-test "a seed may have any character that is visible and safe to print, and no other" {
-  for code in u32(0)..0xe2000 {
-    char = Char.of(code) else continue
-    is_refused = model.is_invisible(code) or char.is_unsafe_to_print()
-    expect (Seed.of("a{char}b") is none) == is_refused
-  }
-}
-
-test "an invisible character is called that, even if it's a control or the seed is blank"
-    with scenarios {
-  in_folder(Folder("Oak,1,\n", "ann,1,Oak\n"), () => {
-    for (code, _) in model.invisible_ranges {
-      char = Char.of(code) else panic("no range has a surrogate")
-      expect_invisible_seed_refused("{char}")
-      expect_invisible_seed_refused("{char}spring")
-    }
-  })
-}
-
-test "the office has to supply exactly one seed" with scenarios {
-  in_folder(Folder("", ""), () => {
-    expect run_command("match d --seed a").exit_code == 0
-    refused = run_command(
-      each(
-        "match d",
-        "match d --seed ''",
-        "match d --seed ' '",
-        "match d --seed 'a\r'",
-        "match d --seed a --seed b",
-      )
-    )
-    expect refused.exit_code == 2 and refused.stdout == "" and refused.stderr.contains("--seed")
-  })
-}
-
-test "a seed that could break or reorder a line of a letter is refused" with scenarios {
-  char = each("\n", "\u{1b}", "\u{85}", "\u{2028}", "\u{2029}", "\u{200e}", "\u{202e}")
-  in_folder(Folder("Oak,1,\n", "ann,1,Oak\n"), () => {
-    refused =
-      run_command(shlex.join([each("match", "explain", "waitlist"), "d", "--seed=a{char}b"]))
-    expect refused.exit_code == 2 and refused.stdout == "" and refused.stderr.contains("--seed")
-  })
-}
+// All three commands
 
 fn folder_for(town: model.Town) -> Folder {
   model.Files { schools, choices, priorities, twins } = model.shuffled_files(town, 1)
@@ -354,6 +208,38 @@ fn expect_as_modeled(town: model.Town, seed: Str) {
   }
 }
 
+test "every command prints what the model does" (number: u32, seed: Seed) with scenarios {
+  set_time_limit(120s)
+  town = model.crowded_town(number, has_twins: each(false, true))
+  in_folder(folder_for(town), () => expect_as_modeled(town, seed))
+}
+
+test "output that is lost exits with 3" with scenarios {
+  in_folder(Folder("Oak,1,\n", "ann,1,Oak\n"), () => {
+    process = start_command("{each("match", "explain", "waitlist")} d --seed spring")
+    process.close_output()
+    expect process.wait_for_exit(1m) == 3
+  })
+}
+
+// The seed
+
+test "the office has to supply exactly one seed" with scenarios {
+  in_folder(Folder("", ""), () => {
+    expect run_command("match d --seed a").exit_code == 0
+    refused = run_command(
+      each(
+        "match d",
+        "match d --seed ''",
+        "match d --seed ' '",
+        "match d --seed 'a\r'",
+        "match d --seed a --seed b",
+      )
+    )
+    expect refused.exit_code == 2 and refused.stdout == "" and refused.stderr.contains("--seed")
+  })
+}
+
 test "the seed is used exactly as given" with scenarios {
   family = model.Family { wishes: [:ash], groups: [] }
   town = model.Town { seats: [2; 4], families: List.filled(8, family) }
@@ -372,109 +258,46 @@ test "the seed is used exactly as given" with scenarios {
   in_folder(folder_for(town), () => for seed in seeds { expect_as_modeled(town, seed) })
 }
 
-test "every command prints what the model does" (number: u32, seed: Seed) with scenarios {
-  set_time_limit(120s)
-  town = model.crowded_town(number, has_twins: each(false, true))
-  in_folder(folder_for(town), () => expect_as_modeled(town, seed))
-}
-
-test "output that is lost exits with 3" with scenarios {
-  in_folder(Folder("Oak,1,\n", "ann,1,Oak\n"), () => {
-    process = start_command("{each("match", "explain", "waitlist")} d --seed spring")
-    process.close_output()
-    expect process.wait_for_exit(1m) == 3
-  })
-}
-
-test "explain writes to the families that are named, or else to all" with scenarios {
-  in_folder(Folder("Oak,1,\n", "ann,1,Oak\nben,1,Oak\n"), () => {
-    ann = run_command("explain d ann --seed spring").stdout
-    ben = run_command("explain d ben --seed spring").stdout
-    expect ann.starts_with("Result for ann: no seat") and ben.starts_with("Result for ben: a seat")
-    expect run_command("explain d --seed spring") == CommandResult { stdout: "{ann}\n---\n\n{ben}" }
-    expect run_command("explain d ben ann --seed spring").stdout == "{ben}\n---\n\n{ann}"
-    id = each("al", "bea", "zed")
-    expect run_command("explain d ann {id} --seed spring") == CommandResult {
-      exit_code: 2,
-      stderr: "place-matcher: the child \"{id}\" isn't in choices.csv\n",
-    }
-  })
-}
-
-test "nothing is explained if there is no match" with scenarios {
-  in_folder(Folder("Oak,0,\n", "ann,1,Oak\n", "Oak,ann,sibling\n"), () => {
-    refused = run_command("explain d ann --seed spring")
-    expect refused.exit_code == 1 and refused == run_command("match d --seed spring")
-  })
-}
-
-// The district in example/.
-pub const example = Folder(
-  "Elm,2,walk zone\nMaple,2,\nOak,2,staff; walk zone\n",
-  "ann,1,Oak\nann,2,Elm\nann,3,Maple\nben,1,Oak\nben,2,Elm\ncy,1,Elm\ncy,2,Oak\ndee,1,Oak\n"
-    + "eve,1,Oak\neve,2,Maple\nfinn,1,Oak\nfinn,2,Elm\ngus,1,Oak\n",
-  "Oak,dee,sibling\nOak,eve,staff\nOak,ann,walk zone\nElm,cy,walk zone\nMaple,gus,sibling\n",
-)
-
-// The example, with gus in a group of Maple's own and not among its siblings.
-fn gus_in(group: Str) -> Folder {
-  Folder {
-    ..example,
-    schools: example.schools.replace("Maple,2,", "Maple,2,staff; {group}"),
-    priorities: example.priorities.replace("gus,sibling", "gus,{group}"),
+test "a seed may have any character that is visible and safe to print, and no other" {
+  for code in u32(0)..0xe2000 {
+    char = Char.of(code) else continue
+    is_refused = model.is_invisible(code) or char.is_unsafe_to_print()
+    expect (Seed.of("a{char}b") is none) == is_refused
   }
 }
 
-test "a school's own group for siblings can't leave one without a seat" with scenarios {
-  group = each("sibling enrolled", "Has Siblings enrolled")
-  in_folder(gus_in(group), () => {
-    expect_all_to_refuse(
-      "schools.csv:3: leave out or rename \"{group}\": the guarantee's group is \"sibling\", "
-        + "which every school has, and any other needs a name without that word"
-    )
+test "a seed that could break or reorder a line of a letter is refused" with scenarios {
+  char = each("\n", "\u{1b}", "\u{85}", "\u{2028}", "\u{2029}", "\u{200e}", "\u{202e}")
+  in_folder(Folder("Oak,1,\n", "ann,1,Oak\n"), () => {
+    refused =
+      run_command(shlex.join([each("match", "explain", "waitlist"), "d", "--seed=a{char}b"]))
+    expect refused.exit_code == 2 and refused.stdout == "" and refused.stderr.contains("--seed")
   })
 }
 
-test "a group called brothers is accepted, and guarantees nothing" with scenarios {
-  in_folder(gus_in("brothers"), () => {
-    expect run_command("match d --seed spring").stdout.lines().last() == "gus,,,,7"
-  })
+fn expect_invisible_seed_refused(seed: Str) {
+  for command in ["match", "explain", "waitlist"] {
+    expect run_command(shlex.join([command, "d", "--seed", seed])) == CommandResult {
+      exit_code: 2,
+      stderr: "place-matcher: --seed: can't have an invisible character (see --help)\n",
+    }
+  }
 }
 
-test "a waiting list goes by group, and then by lottery number" with scenarios {
-  in_folder(example, () => {
-    expect run_command("waitlist d --seed spring") == CommandResult {
-      stdout: """
-        school,position,child,group,lottery
-        Elm,1,ben,,2
-        Elm,2,ann,,6
-        Oak,1,ann,walk zone,6
-        Oak,2,finn,,1
-        Oak,3,ben,,2
-        Oak,4,gus,,7
+test "a zero-width space in the seed can't draw another lottery" with scenarios {
+  in_folder(
+    Folder("Oak,1,\n", "ann,1,Oak\n"),
+    () => expect_invisible_seed_refused("spring\u{200b}"),
+  )
+}
 
-        """,
+test "an invisible character is called that, even if it's a control or the seed is blank"
+    with scenarios {
+  in_folder(Folder("Oak,1,\n", "ann,1,Oak\n"), () => {
+    for (code, _) in model.invisible_ranges {
+      char = Char.of(code) else panic("no range has a surrogate")
+      expect_invisible_seed_refused("{char}")
+      expect_invisible_seed_refused("{char}spring")
     }
   })
 }
-
-test "a school with no seats has a waiting list, whose cells can't run as formulas" with scenarios {
-  folder =
-    Folder("\"Oak, North\",0,@home\n", "=1+1,1,\"Oak, North\"\n", "\"Oak, North\",=1+1,@home\n")
-  in_folder(folder, () => {
-    expect run_command("waitlist d --seed spring").stdout.lines()[1..]
-      == [`"Oak, North","1","'=1+1","'@home","1"`]
-  })
-}
-
-pub const first_table: Str = """
-  child,school,choice,group,lottery
-  ann,Maple,3,,6
-  ben,,,,2
-  cy,Elm,1,walk zone,3
-  dee,Oak,1,sibling,5
-  eve,Oak,1,staff,4
-  finn,Elm,2,,1
-  gus,Maple,unranked,sibling,7
-
-  """
