@@ -64,6 +64,13 @@ pub const first_table: Str = """
 
   """
 
+// Ash has no seats, and ann has a sibling at Yew, which the family didn't rank.
+pub const three_children = Folder(
+  "Ash,0,\nOak,1,staff; near\nYew,1,\n",
+  "ann,1,Ash\nann,2,Oak\nben,1,Oak\ncy,1,Oak\ncy,2,Yew\n",
+  "Oak,cy,staff\nOak,ann,near\nYew,ann,sibling\n",
+)
+
 // The match
 
 test "the match has a row for each child" with scenarios {
@@ -88,6 +95,25 @@ test "quotas that can't cover the guarantees are named, and there is no match" w
   choices = "ann,1,Oak\nben,1,Oak\ncy,1,Oak\ndee,1,Elm\n"
   priorities = "Oak,ann,sibling\nOak,ben,sibling\nOak,cy,sibling\nElm,dee,sibling\n"
   in_folder(Folder("Oak,1,\nElm,0,\nAsh,9,\n", choices, priorities), () => {
+    expect run_command("match d --seed spring") == CommandResult {
+      exit_code: 1,
+      stderr: """
+        No match is issued, because the quotas can't cover the sibling guarantees.
+          Elm is 1 seat short: it has 0 and needs 1.
+          Oak is 2 seats short: it has 1 and needs 3.
+
+        """,
+    }
+  })
+}
+
+test "a shortfall counts the siblings who miss a school that they prefer" with scenarios {
+  folder = Folder(
+    "Oak,1,\nElm,0,\nAsh,1,\n",
+    "ann,1,Oak\nben,1,Ash\nben,2,Oak\ncy,1,Oak\ndee,1,Elm\neve,1,Ash\n",
+    "Oak,ann,sibling\nOak,ben,sibling\nOak,cy,sibling\nElm,dee,sibling\nOak,eve,sibling\n",
+  )
+  in_folder(folder, () => {
     expect run_command("match d --seed spring") == CommandResult {
       exit_code: 1,
       stderr: """
@@ -132,6 +158,60 @@ test "explain writes to the families that are named, or else to all" with scenar
     expect run_command("explain d ann {id} --seed spring") == CommandResult {
       exit_code: 2,
       stderr: "place-matcher: the child \"{id}\" isn't in choices.csv\n",
+    }
+  })
+}
+
+test "the letters give a reason for each school, and an id has to match in case" with scenarios {
+  in_folder(three_children, () => {
+    expect run_command("explain d --seed spring") == CommandResult {
+      stdout: """
+        Result for ann: a seat at Yew.
+
+        Choice 1, Ash: no seat.
+          The school has no seats to offer.
+        Choice 2, Oak: no seat.
+          The school filled its 1 seat with children of higher priority.
+          Your child is in the group "near" there.
+          The last child admitted is in the group "staff", which comes earlier.
+        Added for a sibling, Yew: seat offered.
+          A sibling is enrolled there, so it is guaranteed.
+
+        Your child's lottery number is 3 of 3. Within a group, lower numbers go first.
+        The numbers follow the order of the tickets. Yours is the SHA-256 of "spring:ann":
+          e631dfc8f5b122bc66596faca482bb1c1466fd1ff339a26e75e9564407f44768
+
+        ---
+
+        Result for ben: no seat at any school that you ranked.
+
+        Choice 1, Oak: no seat.
+          The school filled its 1 seat with children of higher priority.
+          Your child is in no priority group there.
+          The last child admitted is in the group "staff", which comes earlier.
+
+        Your child's lottery number is 1 of 3. Within a group, lower numbers go first.
+        The numbers follow the order of the tickets. Yours is the SHA-256 of "spring:ben":
+          1b2441b9853ba2b60639b416329aff336952b662e95c3ac58182c58305e4e667
+
+        ---
+
+        Result for cy: a seat at Oak.
+
+        Choice 1, Oak: seat offered.
+          Your child is in the group "staff" there.
+        Choice 2, Yew: not needed.
+
+        Your child's lottery number is 2 of 3. Within a group, lower numbers go first.
+        The numbers follow the order of the tickets. Yours is the SHA-256 of "spring:cy":
+          7af1ae3a24e9f804a3007eb66b8125f877459f886116f17ad168c5604efe6e01
+
+        """,
+    }
+
+    expect run_command("explain d ann Ben --seed spring") == CommandResult {
+      exit_code: 2,
+      stderr: "place-matcher: the child \"Ben\" isn't in choices.csv\n",
     }
   })
 }

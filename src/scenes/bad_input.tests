@@ -1,6 +1,6 @@
 // Runs the real main on files that have mistakes, and on odd ones that it has to accept.
 import server/scenarios { CommandResult, run_command, write_file }
-import ../main { Folder, example, expect_all_to_refuse, in_folder }
+import ../main { Folder, example, expect_all_to_refuse, in_folder, three_children }
 
 test "bad input exits with 2, and there is no match" with scenarios {
   in_folder(Folder("Oak,1,\n", "ann,1,Elm\nben,x,Oak\n"), () => {
@@ -17,6 +17,29 @@ test "bad input exits with 2, and there is no match" with scenarios {
       exit_code: 2,
       stderr: "place-matcher: \"x/schools.csv\": no such file or folder\n",
     }
+  })
+}
+
+test "the mistakes in several children's ranks are given in the order of their lines"
+    with scenarios {
+  choices = "child,rank,school\ncy,1,Oak\nben,2,Oak\nann,1,Oak\nann,1,Ash\ncy,2,Oak\n"
+  in_folder(Folder { ..three_children, choices }, () => {
+    expect_all_to_refuse("""
+      choices.csv:3: "ben" has a choice 2 but no choice 1
+      choices.csv:5: "ann" already has a choice 1, on line 4
+      choices.csv:6: "cy" ranks "Oak" twice
+      """)
+  })
+}
+
+test "a row of priorities.csv is reported only for its first unknown name" with scenarios {
+  priorities = "school,child,group\noak,ann,staff\nOak,al,Staff\nOak,ann,Staff\n"
+  in_folder(Folder { ..three_children, priorities }, () => {
+    expect_all_to_refuse("""
+      priorities.csv:2: the school "oak" isn't in schools.csv
+      priorities.csv:3: the child "al" isn't in choices.csv
+      priorities.csv:4: "Oak" has no group "Staff", only sibling; staff; near
+      """)
   })
 }
 
@@ -134,6 +157,31 @@ test "a byte order mark, and any note on one line, are accepted" with scenarios 
     expect run_command("match d --seed spring") == CommandResult {
       stdout: "child,school,choice,group,lottery\nann,,,,3\nben,Oak,1,,1\ncy,Oak,1,,2\n",
       stderr: "Placed 2 of 3 children.\n",
+    }
+  })
+}
+
+test "empty rows, stray spaces and columns in another order are accepted" with scenarios {
+  folder = Folder {
+    schools: "school,seats,groups\nOak,1,\nElm,2,staff; near\n",
+    choices: ",,,\r\nSchool,note, CHILD ,Rank\r\nElm,,dee,1\r\n Elm ,by phone,cy,1\r\n,,,\r\n"
+      + "Elm,,\"ben\",1\r\nOak,,ann,1",
+    priorities: "school,child,group\nOak,ann,sibling\nOak,ben,sibling\nElm,ben,near\n"
+      + "Elm,dee,near\nElm,dee,staff\nElm,cy,near\n",
+  }
+
+  in_folder(folder, () => {
+    expect run_command("match d --seed spring") == CommandResult {
+      stdout: """
+        child,school,choice,group,lottery
+        ann,Oak,1,sibling,4
+        ben,Elm,1,near,1
+        cy,,,,2
+        dee,Elm,1,staff,3
+
+        """,
+      stderr: "Placed 3 of 4 children.\nNote: Oak has 2 sibling guarantees for 1 seat, "
+        + "and relies on children getting a school that they prefer.\n",
     }
   })
 }

@@ -1,6 +1,6 @@
 // Runs the real main with --after, and on folders that need it.
 import server/scenarios { CommandResult, run_command, write_file }
-import ../main { Folder, example, expect_all_to_refuse, first_table, in_folder }
+import ../main { Folder, example, expect_all_to_refuse, first_table, in_folder, three_children }
 
 // Since the example's first round, eve has withdrawn, and hal and ivy have applied.
 pub const second_round = Folder {
@@ -213,6 +213,54 @@ test "other files may have extra columns, and withdrawn.csv's may be in any case
 }
 
 // Reading the last round's table
+
+test "ids that look like formulas are read back, and so is a withdrawn child's closed school"
+    with scenarios {
+  folder = Folder {
+    schools: "school,seats,groups\nOak,1,\nElm,1,\n",
+    choices: "child,rank,school\n=1+1,1,Oak\n=1+1,2,Elm\n@al,1,Oak\nben,1,Elm\ncy,1,Oak\n"
+      + "hal,1,Elm\nivy,1,Elm\n",
+    withdrawn: "child\n@al\nben\nhal\n",
+    last: """
+      child,school,choice,group,lottery
+      "'=1+1","Elm","2","","2"
+      "'@al","Oak","1","","1"
+      ben,Ash,1,,4
+      cy,,,,3
+
+      """,
+  }
+
+  in_folder(folder, () => {
+    expect run_command("match d --seed june --after last.csv") == CommandResult {
+      stdout: """
+        child,school,choice,group,lottery,was
+        "'=1+1","Oak","1","","2","Elm"
+        "'@al","","withdrawn","","1","Oak"
+        ben,,withdrawn,,4,Ash
+        cy,,,,3,
+        hal,,withdrawn,,5,
+        ivy,Elm,1,,6,
+
+        """,
+      stderr: "Placed 2 of 3 children.\n",
+    }
+  })
+}
+
+test "every row of the table that has a mistake is reported" with scenarios {
+  last = "child,school,choice,group,lottery\nann,Yew,unranked,sibling,3\nann,,,,2\nben,,,,3\n"
+    + "cy,Oak,1,staff,0\nzed,,,,1\n"
+  in_folder(Folder { ..three_children, withdrawn: "child\n", last }, () => {
+    messages = """
+      last.csv:3: "ann" is already on line 2
+      last.csv:4: the lottery number 3 is already on line 2
+      last.csv:5: "0" isn't a lottery number, such as 1 or 2
+      last.csv:6: the child "zed" isn't in choices.csv
+      """
+    expect_all_to_refuse(messages, "--after last.csv")
+  })
+}
 
 test "a table with no child's row can't take everybody's seat away" with scenarios {
   in_folder(second_round, () => {
