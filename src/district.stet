@@ -97,8 +97,6 @@ pub fn read(schools_text: Str, choices_text: Str, priorities_text: Str) -> Readi
   Reading { district: District { schools, children }, school_rows, choice_rows, priority_rows }
 }
 
-fn refusal(message: Str) -> BadRow { BadRow { message } }
-
 fn read_schools(text: Str) -> (List<School>, Rows) {
   claim if succeeds { are_all_that_were_read(text, result.1) }
   claim if succeeds { lists_schools(result.1, result.0) }
@@ -114,11 +112,11 @@ fn read_schools(text: Str) -> (List<School>, Rows) {
 
     note_row(edit seen, cells)
     id = cells[0]
-    if id.is_empty() { fail refusal("the school is blank") }
-    if lines.get(id) is some(first) { fail refusal("\"{id}\" is already on line {first}") }
+    if id.is_empty() { fail BadRow("the school is blank") }
+    if lines.get(id) is some(first) { fail sheet.repeated_id(id, first) }
     lines[id] = line
 
-    seats = parse_count(cells[1]) else fail refusal("\"{cells[1]}\" isn't a number of seats")
+    seats = parse_count(cells[1]) else fail BadRow("\"{cells[1]}\" isn't a number of seats")
     schools.push(School { id, seats, groups: parse_groups(cells[2]) })
   })
 
@@ -136,16 +134,16 @@ fn parse_groups(cell: Str) -> List<Text> {
   if cell.is_empty() { return groups }
   for part in cell.split(';') {
     name = unicode.trim(part)
-    if name.is_empty() { fail refusal("a group's name is blank") }
+    if name.is_empty() { fail BadRow("a group's name is blank") }
 
     if mentions_siblings(name) {
-      fail refusal(
+      fail BadRow(
         "leave out or rename \"{name}\": the guarantee's group is \"{sibling_name}\", "
           + "which every school has, and any other needs a name without that word"
       )
     }
 
-    if groups.has(name) { fail refusal("the group \"{name}\" is listed twice") }
+    if groups.has(name) { fail BadRow("the group \"{name}\" is listed twice") }
     groups.push(name)
   }
 
@@ -174,7 +172,7 @@ fn index_schools(schools: [School]) -> Map<Text, Size> {
 }
 
 fn find_school(index: Map<Text, Size>, id: Str) -> Size {
-  index.get(id) else fail refusal("the school \"{id}\" isn't in {schools_file}")
+  index.get(id) else fail BadRow("the school \"{id}\" isn't in {schools_file}")
 }
 
 data ChoiceRow { rank: Size, school: Size, line: Size }
@@ -195,8 +193,8 @@ fn read_choices(text: Str, schools: [School]) -> (List<Child>, Rows) {
     invariant if kept == seen.size { gathers(seen, schools, rows_by_child) }
 
     note_row(edit seen, cells)
-    if cells[0].is_empty() { fail refusal("the child is blank") }
-    rank = parse_rank(cells[1]) else fail refusal("\"{cells[1]}\" isn't a rank, such as 1 or 2")
+    if cells[0].is_empty() { fail BadRow("the child is blank") }
+    rank = parse_rank(cells[1]) else fail BadRow("\"{cells[1]}\" isn't a rank, such as 1 or 2")
     school = find_school(school_index, cells[2])
     rows_by_child.get_or_insert(cells[0], []).push(ChoiceRow { rank, school, line })
     spec kept += 1
@@ -306,8 +304,8 @@ fn read_priorities(text: Str, schools: [School], edit children: List<Child>) -> 
     spec (earlier, before) = (seen, children)
     note_row(edit seen, cells)
     school = find_school(school_index, cells[0])
-    child = child_index.get(cells[1])
-      else fail refusal("the child \"{cells[1]}\" isn't in {choices_file}")
+    child =
+      child_index.get(cells[1]) else fail BadRow("the child \"{cells[1]}\" isn't in {choices_file}")
     group = schools[school].groups.find_where(name => name == cells[2])
       else fail unknown_group(schools[school], cells[2], is_first: listed.add(school))
     children[child].join_group(school, group)
@@ -345,7 +343,7 @@ fn read_priorities(text: Str, schools: [School], edit children: List<Child>) -> 
 // A school may have hundreds of groups, and one slip may be in every row, so they are listed once.
 fn unknown_group(school: School, name: Str, is_first: Bool) -> BadRow {
   message = "\"{school.id}\" has no group \"{name}\""
-  refusal(if is_first { "{message}, only {school.groups.join("; ")}" } else { message })
+  BadRow(if is_first { "{message}, only {school.groups.join("; ")}" } else { message })
 }
 
 // Only the family can say which of two siblings' schools they prefer.

@@ -150,14 +150,12 @@ fn read_histories(data: District, withdrawn_text: Str, file: Str, text: Str) -> 
 
     (id, was) = (csv.unescape_formula(cells[0]), csv.unescape_formula(cells[1]))
     at = find_child(index, id)
-    if histories[at].drawn is some(earlier) {
-      fail BadRow { message: "\"{id}\" is already on line {lines[earlier]}" }
-    }
+    if histories[at].drawn is some(earlier) { fail sheet.repeated_id(id, lines[earlier]) }
 
     drawn = parse_drawn(cells[3])
-      else fail BadRow { message: "\"{cells[3]}\" isn't a lottery number, such as 1 or 2" }
+      else fail BadRow("\"{cells[3]}\" isn't a lottery number, such as 1 or 2")
     if lines.get(drawn) is some(other) {
-      fail BadRow { message: "the lottery number {drawn + 1} is already on line {other}" }
+      fail BadRow("the lottery number {drawn + 1} is already on line {other}")
     }
 
     is_withdrawn = histories[at].is_withdrawn or cells[2] == withdrawn_choice
@@ -181,7 +179,7 @@ fn read_histories(data: District, withdrawn_text: Str, file: Str, text: Str) -> 
 }
 
 fn find_child(index: Map<Text, Size>, id: Str) -> Size {
-  index.get(id) else fail BadRow { message: "the child \"{id}\" isn't in {district.choices_file}" }
+  index.get(id) else fail BadRow("the child \"{id}\" isn't in {district.choices_file}")
 }
 
 fn parse_drawn(cell: Str) -> Size? {
@@ -190,9 +188,8 @@ fn parse_drawn(cell: Str) -> Size? {
 }
 
 fn find_held(schools: [School], child: Child, school: Str) -> Size {
-  choice = child.choices.first_where(each => schools[each.school].id == school) else fail BadRow {
-    message: "\"{child.id}\" holds a seat at \"{school}\", which isn't on their list",
-  }
+  choice = child.choices.first_where(each => schools[each.school].id == school)
+    else fail BadRow("\"{child.id}\" holds a seat at \"{school}\", which isn't on their list")
 
   choice.school
 }

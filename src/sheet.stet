@@ -9,6 +9,13 @@ pub data BadInput { problems: List<Problem> }
 // What a row's handler fails with, to have the row reported.
 pub data BadRow { message: Text }
 
+pub fn BadRow.new(message: Str) -> BadRow { BadRow { message } }
+
+// For a row that gives an id which may only be listed once.
+pub fn repeated_id(id: Str, first_line: Size) -> BadRow {
+  BadRow("\"{id}\" is already on line {first_line}")
+}
+
 const stray_quote_message: Str = "a cell has a line break, so a quote may be stray"
 
 // Calls `handle` with each row's line number and its cells in the order of `columns`. Empty rows
@@ -137,10 +144,10 @@ fn pick_cells(row: [Text], positions: [Size], id_position: Size?) -> List<Str> {
     // This comes first, because a direction mark is a control character too.
     if position == id_position and first_invisible(cell) is some(char) {
       code = Int(char).hex(4).upper_ascii()
-      fail BadRow { message: "the id has an invisible character, U+{code}" }
+      fail BadRow("the id has an invisible character, U+{code}")
     }
 
-    if not is_printable(cell) { fail BadRow { message: "a cell has a control character" } }
+    if not is_printable(cell) { fail BadRow("a cell has a control character") }
     cells.push(cell)
   }
 

@@ -6,7 +6,7 @@ const stray_quote: Str = "a cell has a line break, so a quote may be stray"
 fn read(text: Str) -> List<Text> {
   var rows = List<Text>()
   for_each_row("f.csv", text, ["a", "b"], (line, cells) => {
-    if cells[0] == "bad" { fail BadRow { message: "refused" } }
+    if cells[0] == "bad" { fail BadRow("refused") }
     rows.push("{line} {cells[0]}|{cells[1]}")
   }) catch e {
     return e.problems.map(problem => "{problem.line}: {problem.message}")

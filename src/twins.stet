@@ -12,16 +12,13 @@ pub fn read(data: District, text: Str) -> Families {
   sheet.for_each_row(file, text, ["family", "child"], id_column: "child", (line, cells) => {
     (family, id) = (cells[0], cells[1])
     if not data.has_child(id) {
-      fail BadRow { message: "the child \"{id}\" isn't in {district.choices_file}" }
+      fail BadRow("the child \"{id}\" isn't in {district.choices_file}")
     }
 
-    if lines.get(id) is some(first) {
-      fail BadRow { message: "\"{id}\" is already on line {first}" }
-    }
-
+    if lines.get(id) is some(first) { fail sheet.repeated_id(id, first) }
     lines[id] = line
 
-    if family.is_empty() { fail BadRow { message: "the family is blank" } }
+    if family.is_empty() { fail BadRow("the family is blank") }
     families[id] = family
   })
 
