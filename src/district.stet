@@ -116,7 +116,7 @@ fn read_schools(text: Str) -> (List<School>, Rows) {
     if lines.get(id) is some(first) { fail sheet.repeated_id(id, first) }
     lines[id] = line
 
-    seats = parse_count(cells[1]) else fail BadRow("\"{cells[1]}\" isn't a number of seats")
+    seats = sheet.parse_count(cells[1]) else fail BadRow("\"{cells[1]}\" isn't a number of seats")
     schools.push(School { id, seats, groups: parse_groups(cells[2]) })
   })
 
@@ -124,8 +124,6 @@ fn read_schools(text: Str) -> (List<School>, Rows) {
   schools.sort_by(school => school.id[..])
   (schools, seen)
 }
-
-fn parse_count(cell: Str) -> Size? { Size.of(try cell.parse_digits(10)) }
 
 fn parse_groups(cell: Str) -> List<Text> {
   claim if succeeds { result.size > 0 and result[0] == sibling_name }
@@ -194,7 +192,8 @@ fn read_choices(text: Str, schools: [School]) -> (List<Child>, Rows) {
 
     note_row(edit seen, cells)
     if cells[0].is_empty() { fail BadRow("the child is blank") }
-    rank = parse_rank(cells[1]) else fail BadRow("\"{cells[1]}\" isn't a rank, such as 1 or 2")
+    rank =
+      sheet.parse_ordinal(cells[1]) else fail BadRow("\"{cells[1]}\" isn't a rank, such as 1 or 2")
     school = find_school(school_index, cells[2])
     rows_by_child.get_or_insert(cells[0], []).push(ChoiceRow { rank, school, line })
     spec kept += 1
@@ -231,11 +230,6 @@ fn read_choices(text: Str, schools: [School]) -> (List<Child>, Rows) {
 
   children.sort_by(child => child.id[..])
   (children, seen)
-}
-
-fn parse_rank(cell: Str) -> Size? {
-  rank = try parse_count(cell)
-  if rank > 0 { rank } else { none }
 }
 
 // A child's rows, sorted by rank, have to count up from 1 and name different schools. A gap is

@@ -152,10 +152,11 @@ fn read_histories(data: District, withdrawn_text: Str, file: Str, text: Str) -> 
     at = find_child(index, id)
     if histories[at].drawn is some(earlier) { fail sheet.repeated_id(id, lines[earlier]) }
 
-    drawn = parse_drawn(cells[3])
+    number = sheet.parse_ordinal(cells[3])
       else fail BadRow("\"{cells[3]}\" isn't a lottery number, such as 1 or 2")
+    drawn: Size = number - 1
     if lines.get(drawn) is some(other) {
-      fail BadRow("the lottery number {drawn + 1} is already on line {other}")
+      fail BadRow("the lottery number {number} is already on line {other}")
     }
 
     is_withdrawn = histories[at].is_withdrawn or cells[2] == withdrawn_choice
@@ -180,11 +181,6 @@ fn read_histories(data: District, withdrawn_text: Str, file: Str, text: Str) -> 
 
 fn find_child(index: Map<Text, Size>, id: Str) -> Size {
   index.get(id) else fail BadRow("the child \"{id}\" isn't in {district.choices_file}")
-}
-
-fn parse_drawn(cell: Str) -> Size? {
-  number = try Size.of(try cell.parse_digits(10))
-  Size.of(number - 1)
 }
 
 fn find_held(schools: [School], child: Child, school: Str) -> Size {

@@ -115,6 +115,15 @@ fn find_columns(
   positions
 }
 
+// Reads a number that is written in digits alone, with no sign.
+pub fn parse_count(cell: Str) -> Size? { Size.of(try cell.parse_digits(10)) }
+
+// Reads a number that counts from 1, as a rank or a lottery number does.
+pub fn parse_ordinal(cell: Str) -> Size? {
+  number = try parse_count(cell)
+  if number > 0 { number } else { none }
+}
+
 // A line break, an escape or a direction mark could forge a line of a report or a letter. This also
 // rules out the characters that stand for an argument's bytes when they aren't UTF-8.
 pub fn is_printable(text: Str) -> Bool {
