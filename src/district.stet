@@ -11,22 +11,30 @@ pub const priorities_file: Str = "priorities.csv"
 
 const sibling_name: Str = "sibling"
 
+// Each id's position in a list of schools or children.
+pub type Index = Map<Text, Size>
+
 // Both lists are sorted by id, and a Choice's school is an index into `schools`.
-pub type District { pub readonly schools: List<School>, pub readonly children: List<Child> }
+pub type District {
+  pub readonly schools: List<School>,
+  pub readonly children: List<Child>,
+  pub readonly child_index: Index,
+}
   claim @children.strictly_sorted((a, b) => a.id < b.id)
   claim every child in @children {
     every choice in child.choices { choice.school < @schools.size }
   }
+  claim is_index_of(@children, @child_index)
 
 pub fn District.into_lists(take self) -> (List<School>, List<Child>) {
-  District { schools, children } = take self
+  District { schools, children, .. } = take self
   (schools, children)
 }
 
-pub fn District.has_child(self, id: Str) -> Bool {
-  claim result == @children.any(child => child.id == id)
-
-  @children.get(@children.partition_point(child => child.id < id)) is some(found) and found.id == id
+// The index finds every child, and nobody else.
+spec fn is_index_of(children: [Child], index: Index) -> Bool {
+  (every id, at in index { at < children.size and children[at].id == id })
+    and every at, child in children { index.get(child.id) == at }
 }
 
 // A district, and the rows that it was read from. These terms are defined in rows.stet.
@@ -85,7 +93,7 @@ pub fn read(schools_text: Str, choices_text: Str, priorities_text: Str) -> Readi
       and (any read_choices(text, _) returned found {
         text == choices_text and found.1 == result.choice_rows
       })
-      and any read_priorities(text, _, _) returned rows {
+      and any read_priorities(text, _, _, _) returned rows {
         text == priorities_text and rows == result.priority_rows
       }
   }
@@ -93,8 +101,10 @@ pub fn read(schools_text: Str, choices_text: Str, priorities_text: Str) -> Readi
   (schools, school_rows) = read_schools(schools_text)
   (applicants, choice_rows) = read_choices(choices_text, schools)
   var children = applicants
-  priority_rows = read_priorities(priorities_text, schools, edit children)
-  Reading { district: District { schools, children }, school_rows, choice_rows, priority_rows }
+  child_index = index_children(children)
+  priority_rows = read_priorities(priorities_text, schools, child_index, edit children)
+  district = District { schools, children, child_index }
+  Reading { district, school_rows, choice_rows, priority_rows }
 }
 
 fn read_schools(text: Str) -> (List<School>, Rows) {
@@ -161,17 +171,36 @@ fn mentions_siblings(name: Str) -> Bool {
   visible.contains(sibling_name)
 }
 
-fn index_schools(schools: [School]) -> Map<Text, Size> {
+fn index_schools(schools: [School]) -> Index {
   claim every id, at in result { at < schools.size and schools[at].id == id }
 
-  var index = Map<Text, Size>()
+  var index = Index()
   for at, school in schools { index[school.id] = at }
   index
 }
 
-fn find_school(index: Map<Text, Size>, id: Str) -> Size {
+fn find_school(index: Index, id: Str) -> Size {
   index.get(id) else fail BadRow("the school \"{id}\" isn't in {schools_file}")
 }
+
+fn index_children(children: [Child]) -> Index {
+  proved require children.all_distinct(child => child.id)
+  claim is_index_of(children, result)
+
+  var index = Index()
+  for at, child in children { index[child.id] = at }
+  index
+}
+
+// Every file that names a child looks them up here.
+pub fn find_child(index: Index, id: Str) -> Size {
+  claim succeeds == index.has(id)
+  claim if succeeds { index.get(id) == result }
+
+  index.get(id) else fail BadRow(unknown_child_message(id))
+}
+
+pub fn unknown_child_message(id: Str) -> Text { "the child \"{id}\" isn't in {choices_file}" }
 
 data ChoiceRow { rank: Size, school: Size, line: Size }
 
@@ -259,10 +288,16 @@ fn ranking_problem(child: Str, rows: [ChoiceRow], schools: [School]) -> Problem?
   none
 }
 
-fn read_priorities(text: Str, schools: [School], edit children: List<Child>) -> Rows {
+fn read_priorities(
+  text: Str,
+  schools: [School],
+  child_index: Index,
+  edit children: List<Child>,
+) -> Rows {
   proved require schools.all_distinct(school => school.id), children.all_distinct(child => child.id)
   proved require every school in schools { school.groups.size > 0 }
   proved require every child in children { has_no_groups(schools, child) and has_valid_list(child) }
+  proved require is_index_of(children, child_index)
 
   claim if succeeds { are_all_that_were_read(text, result) }
   claim if succeeds { keeps_rankings(old children, children) }
@@ -274,8 +309,6 @@ fn read_priorities(text: Str, schools: [School], edit children: List<Child>) -> 
   }
 
   school_index = index_schools(schools)
-  var child_index = Map<Text, Size>()
-  for at, child in children { child_index[child.id] = at }
 
   // The children with several unranked siblings' schools, and the line that gave the second.
   var undecided = Map<Size, Size>()
@@ -298,8 +331,7 @@ fn read_priorities(text: Str, schools: [School], edit children: List<Child>) -> 
     spec (earlier, before) = (seen, children)
     note_row(edit seen, cells)
     school = find_school(school_index, cells[0])
-    child =
-      child_index.get(cells[1]) else fail BadRow("the child \"{cells[1]}\" isn't in {choices_file}")
+    child = find_child(child_index, cells[1])
     group = schools[school].groups.find_where(name => name == cells[2])
       else fail unknown_group(schools[school], cells[2], is_first: listed.add(school))
     children[child].join_group(school, group)

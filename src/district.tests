@@ -20,6 +20,7 @@ test "schools and children are sorted by id, and choices by rank" {
       Child { id: "ann", choices: [elm], ranked: 1 },
       Child { id: "ben", choices: [oak, elm], ranked: 2 },
     ],
+    child_index: Map.of_pairs([("ann", 0), ("ben", 1)]),
   }
 }
 

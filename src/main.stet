@@ -151,7 +151,7 @@ fn explain(decided: Outcome, ids: [Text]) {
   named: List<Placement> = ids.map(id => {
     decided.find(id) else fail Refused {
       exit_code: exit_bad_input,
-      message: "place-matcher: the child \"{id}\" isn't in {district.choices_file}",
+      message: "place-matcher: {district.unknown_child_message(id)}",
     }
   })
 

@@ -1,6 +1,6 @@
 // One round of the match: the district, and what each child brings to it from the last round.
 import csv
-import ./district { Child, District, School }
+import ./district { Child, District, School, find_child }
 import ./sheet { BadInput, BadRow, Problem }
 import ./twins { Families }
 
@@ -118,9 +118,6 @@ fn read_histories(data: District, withdrawn_text: Str, file: Str, text: Str) -> 
       and every at, history in result { may_hold(data.children[at], history) }
   }
 
-  var index = Map<Text, Size>()
-  for at, child in data.children { index[child.id] = at }
-
   var histories = List.filled(data.children.size, History {})
   sheet.for_each_row(
     withdrawn_file,
@@ -132,7 +129,7 @@ fn read_histories(data: District, withdrawn_text: Str, file: Str, text: Str) -> 
       invariant histories.size == data.children.size
       invariant every history in histories { history.drawn is none and history.held is none }
 
-      histories[find_child(index, cells[0])].is_withdrawn = true
+      histories[find_child(data.child_index, cells[0])].is_withdrawn = true
     },
   )
 
@@ -149,7 +146,7 @@ fn read_histories(data: District, withdrawn_text: Str, file: Str, text: Str) -> 
     invariant lines.size == histories.count(each => each.drawn is not none)
 
     (id, was) = (csv.unescape_formula(cells[0]), csv.unescape_formula(cells[1]))
-    at = find_child(index, id)
+    at = find_child(data.child_index, id)
     if histories[at].drawn is some(earlier) { fail sheet.repeated_id(id, lines[earlier]) }
 
     number = sheet.parse_ordinal(cells[3])
@@ -177,10 +174,6 @@ fn read_histories(data: District, withdrawn_text: Str, file: Str, text: Str) -> 
 
   check_numbers(file, lines)
   histories
-}
-
-fn find_child(index: Map<Text, Size>, id: Str) -> Size {
-  index.get(id) else fail BadRow("the child \"{id}\" isn't in {district.choices_file}")
 }
 
 fn find_held(schools: [School], child: Child, school: Str) -> Size {

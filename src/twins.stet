@@ -1,5 +1,5 @@
 // Reads twins.csv, which says whom the lottery numbers together.
-import ./district { District }
+import ./district { District, find_child }
 import ./sheet { BadInput, BadRow, Problem }
 
 pub const file: Str = "twins.csv"
@@ -11,10 +11,7 @@ pub fn read(data: District, text: Str) -> Families {
   var families = Families(), lines = Map<Text, Size>()
   sheet.for_each_row(file, text, ["family", "child"], id_column: "child", (line, cells) => {
     (family, id) = (cells[0], cells[1])
-    if not data.has_child(id) {
-      fail BadRow("the child \"{id}\" isn't in {district.choices_file}")
-    }
-
+    _ = find_child(data.child_index, id)
     if lines.get(id) is some(first) { fail sheet.repeated_id(id, first) }
     lines[id] = line
 
