@@ -124,7 +124,7 @@ fn read_histories(data: District, withdrawn_text: Str, file: Str, text: Str) -> 
     withdrawn_text,
     ["child"],
     id_column: "child",
-    other_column_message: only_child_message,
+    other_columns: :refuse(only_child_message),
     (_, cells) => {
       invariant histories.size == data.children.size
       invariant every history in histories { history.drawn is none and history.held is none }

@@ -18,22 +18,24 @@ pub fn repeated_id(id: Str, first_line: Size) -> BadRow {
 
 const stray_quote_message: Str = "a cell has a line break, so a quote may be stray"
 
+// What to do about a column that wasn't asked for.
+pub type OtherColumns = ignore | refuse(message: Text)
+
 // Calls `handle` with each row's line number and its cells in the order of `columns`. Empty rows
-// are ignored, and so are other columns, unless there is an `other_column_message` to refuse them
-// with. If anything is wrong, this fails after the last row that it can read.
-// A cell in `id_column` can't have an invisible character.
+// are ignored, and a cell in `id_column` can't have an invisible character. If anything is wrong,
+// this fails after the last row that it can read.
 pub fn for_each_row(
   file: Str,
   text: Str,
   columns: [Str],
   handle: fn(Size, [Str]) fails BadRow,
   id_column: Str? = none,
-  other_column_message: Str? = none,
+  other_columns: OtherColumns = :ignore,
 ) {
   var reader = csv.reader(text, ','), problems = List<Problem>()
   {
     header = read_header(file, edit reader)
-    positions = find_columns(file, reader.line, header, columns, other_column_message)
+    positions = find_columns(file, reader.line, header, columns, other_columns)
     id_position = header.find_where(name => name == id_column)
     has_quotes = text.has('"')  // Without any, no cell needs to be searched for a line break.
     while next_row(edit reader) {
@@ -90,7 +92,7 @@ fn find_columns(
   line: Size,
   header: [Text],
   columns: [Str],
-  other_column_message: Str?,
+  other_columns: OtherColumns,
 ) -> List<Size> {
   claim if succeeds {
     result.size == columns.size and every at, column in columns { header.get(result[at]) == column }
@@ -98,7 +100,7 @@ fn find_columns(
 
   var positions = List<Size>(), problems = List<Problem>()
   given = header.filter(name => not name.is_empty())
-  if other_column_message is some(message) and header.any(name => not columns.has(name)) {
+  if other_columns is :refuse(message) and header.any(name => not columns.has(name)) {
     problems.push(Problem { file, line, message })
   } else if Set.of(given).size < given.size {
     fail csv.ParseError { line, kind: :duplicate_column }
