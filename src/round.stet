@@ -95,7 +95,8 @@ pub fn later(
       }
   }
 
-  histories = read_histories(data, withdrawn_text, table_file, table_text)
+  withdrawn = read_withdrawn(data, withdrawn_text)
+  histories = read_table(data, withdrawn, table_file, table_text)
   (schools, applicants) = data.into_lists()
   var children = applicants
   for at, history in histories {
@@ -107,7 +108,26 @@ pub fn later(
   Round { is_later: true, schools, children, histories, families }
 }
 
-fn read_histories(data: District, withdrawn_text: Str, file: Str, text: Str) -> List<History> {
+// Returns, for each child, whether withdrawn.csv lists them.
+fn read_withdrawn(data: District, text: Str) -> List<Bool> {
+  claim if succeeds { result.size == data.children.size }
+
+  var withdrawn = List.filled(data.children.size, false)
+  sheet.for_each_row(
+    withdrawn_file,
+    text,
+    ["child"],
+    id_column: "child",
+    other_columns: :refuse(only_child_message),
+    (_, cells) => { withdrawn[find_child(data.child_index, cells[0])] = true },
+  )
+
+  withdrawn
+}
+
+// Returns each child's history, from the table that the last round printed.
+fn read_table(data: District, withdrawn: [Bool], file: Str, text: Str) -> List<History> {
+  proved require withdrawn.size == data.children.size
   claim if succeeds { has_whole_lottery(result) }
   claim if succeeds {
     any history in result { history.drawn is not none }
@@ -118,21 +138,7 @@ fn read_histories(data: District, withdrawn_text: Str, file: Str, text: Str) -> 
       and every at, history in result { may_hold(data.children[at], history) }
   }
 
-  var histories = List.filled(data.children.size, History {})
-  sheet.for_each_row(
-    withdrawn_file,
-    withdrawn_text,
-    ["child"],
-    id_column: "child",
-    other_columns: :refuse(only_child_message),
-    (_, cells) => {
-      invariant histories.size == data.children.size
-      invariant every history in histories { history.drawn is none and history.held is none }
-
-      histories[find_child(data.child_index, cells[0])].is_withdrawn = true
-    },
-  )
-
+  var histories = withdrawn.map(is_withdrawn => History { is_withdrawn })
   var lines = Map<Size, Size>()  // The line that gave each position in the lottery.
   columns: [Str] = ["child", "school", "choice", "lottery"]
   sheet.for_each_row(file, text, columns, id_column: "child", (line, cells) => {
@@ -156,7 +162,7 @@ fn read_histories(data: District, withdrawn_text: Str, file: Str, text: Str) -> 
       fail BadRow("the lottery number {number} is already on line {other}")
     }
 
-    is_withdrawn = histories[at].is_withdrawn or cells[2] == withdrawn_choice
+    is_withdrawn = withdrawn[at] or cells[2] == withdrawn_choice
     held: Size? = if is_withdrawn or was.is_empty() {
       none
     } else {
