@@ -309,11 +309,7 @@ fn read_priorities(
   }
 
   school_index = index_schools(schools)
-
-  // The children with several unranked siblings' schools, and the line that gave the second.
-  var undecided = Map<Size, Size>()
-  var listed = Set<Size>()  // The schools whose groups a message has listed.
-  var seen = no_rows()
+  var mistakes = PriorityMistakes {}, seen = no_rows()
   spec var kept = 0
   sheet.for_each_row(priorities_file, text, ["school", "child", "group"], (line, cells) => {
     invariant kept <= seen.size
@@ -324,7 +320,7 @@ fn read_priorities(
       every child in children { has_priorities(seen, schools, child) }
     }
 
-    invariant if undecided.is_empty() {
+    invariant if mistakes.undecided.is_empty() {
       every child in children { is_ordered_by_family(child) }
     }
 
@@ -333,7 +329,7 @@ fn read_priorities(
     school = find_school(school_index, cells[0])
     child = find_child(child_index, cells[1])
     group = schools[school].groups.find_where(name => name == cells[2])
-      else fail unknown_group(schools[school], cells[2], is_first: listed.add(school))
+      else fail mistakes.unknown_group(schools, school, cells[2])
     children[child].join_group(school, group)
     prove every at in 0..children.size {
       if kept == earlier.size { has_priorities(seen, schools, children[at]) }
@@ -350,35 +346,13 @@ fn read_priorities(
       )
     }
 
-    unranked = children[child].choices.size - children[child].ranked
-    if unranked > 1 and not undecided.has(child) { undecided[child] = line }
+    mistakes.note_if_undecided(children, child, line)
     spec kept += 1
   })
 
   prove kept == seen.size
-
-  if not undecided.is_empty() {
-    fail BadInput {
-      problems: undecided.map((child, line) => unranked_problem(children[child], line, schools)),
-    }
-  }
-
+  mistakes.refuse_undecided(schools, children)
   seen
-}
-
-// A school may have hundreds of groups, and one slip may be in every row, so they are listed once.
-fn unknown_group(school: School, name: Str, is_first: Bool) -> BadRow {
-  message = "\"{school.id}\" has no group \"{name}\""
-  BadRow(if is_first { "{message}, only {school.groups.join("; ")}" } else { message })
-}
-
-// Only the family can say which of two siblings' schools they prefer.
-fn unranked_problem(child: Child, line: Size, schools: [School]) -> Problem {
-  unranked = child.choices[child.ranked..].sorted_by(choice => choice.school)
-  names = unranked.map(choice => "\"{schools[choice.school].id}\"").join(", ")
-  message =
-    "\"{child.id}\" has siblings at the unranked schools {names}: the family has to rank them"
-  Problem { file: priorities_file, line, message }
 }
 
 // A child's best group counts. Only a guarantee matters at a school that the family didn't rank.
@@ -391,4 +365,40 @@ fn Child.join_group(edit self, school: Size, group: Group) {
   } else if group == sibling_group {
     @choices.push(Choice { school, group })
   }
+}
+
+// What the messages about priorities.csv have to remember from one row to the next.
+type PriorityMistakes {
+  // The schools whose groups a message has listed.
+  listed: Set<Size> = Set(),
+  // The children with several unranked siblings' schools, and the line that gave the second.
+  undecided: Map<Size, Size> = Map(),
+}
+
+// A school may have hundreds of groups, and one slip may be in every row, so they are listed once.
+fn PriorityMistakes.unknown_group(edit self, schools: [School], at: Size, name: Str) -> BadRow {
+  school = schools[at]
+  message = "\"{school.id}\" has no group \"{name}\""
+  BadRow(if @listed.add(at) { "{message}, only {school.groups.join("; ")}" } else { message })
+}
+
+fn PriorityMistakes.note_if_undecided(edit self, children: [Child], child: Size, line: Size) {
+  unranked = children[child].choices.size - children[child].ranked
+  if unranked > 1 and not @undecided.has(child) { @undecided[child] = line }
+}
+
+// Only the family can say which of two siblings' schools they prefer.
+fn PriorityMistakes.refuse_undecided(self, schools: [School], children: [Child]) {
+  if @undecided.is_empty() { return }
+  fail BadInput {
+    problems: @undecided.map((child, line) => undecided_problem(children[child], line, schools)),
+  }
+}
+
+fn undecided_problem(child: Child, line: Size, schools: [School]) -> Problem {
+  unranked = child.choices[child.ranked..].sorted_by(choice => choice.school)
+  names = unranked.map(choice => "\"{schools[choice.school].id}\"").join(", ")
+  message =
+    "\"{child.id}\" has siblings at the unranked schools {names}: the family has to rank them"
+  Problem { file: priorities_file, line, message }
 }
