@@ -38,43 +38,44 @@ fn is_behind(a: Standing, b: Standing) -> Bool {
   a.group > b.group or (a.group == b.group and a.child > b.child)
 }
 
-// The state of a match that is under way. `ranks` covers the children who have started to apply,
-// and each heap in `held` has the child with the lowest priority on top.
-type Progress { ranks: List<Size>, held: List<Heap<Standing>> }
+// The state of a match that is under way. `ranks` covers the children who have started to apply. A
+// school's shortlist has those whom it would admit so far, with the lowest priority on top.
+type Progress { ranks: List<Size>, shortlists: List<Heap<Standing>> }
 
 // Has a school consider one more applicant, and returns the child whom it turns away, if any.
-fn consider(edit held: Heap<Standing>, seats: Size, applicant: Standing) -> Standing? {
-  proved require is_heap(held.items(), is_behind)
-  claim is_heap(held.items(), is_behind)
+fn consider(edit shortlist: Heap<Standing>, seats: Size, applicant: Standing) -> Standing? {
+  proved require is_heap(shortlist.items(), is_behind)
+  claim is_heap(shortlist.items(), is_behind)
   claim result is none
-    or result is some(last) and turns_away((old held).items(), held.items(), seats, applicant, last)
-  claim result is not none or takes_in((old held).items(), held.items(), seats, applicant)
+    or result is some(last)
+      and turns_away((old shortlist).items(), shortlist.items(), seats, applicant, last)
+  claim result is not none or takes_in((old shortlist).items(), shortlist.items(), seats, applicant)
 
-  held.push(applicant, is_behind)
-  if held.size <= seats { return none }
+  shortlist.push(applicant, is_behind)
+  if shortlist.size <= seats { return none }
 
-  // A school holds siblings even beyond its quota. Any excess at the end is its shortfall, which
-  // would spill over and be counted at other schools too if they were sent on.
-  last = held.peek() else panic("the school holds the child who just applied")
-  proof heap_root_is_minimum(held.items(), is_behind)
+  // A school shortlists siblings even beyond its quota. Any excess at the end is its shortfall,
+  // which would spill over and be counted at other schools too if they were sent on.
+  last = shortlist.peek() else panic("the child who just applied is on the shortlist")
+  proof heap_root_is_minimum(shortlist.items(), is_behind)
   if last.group == sibling_group { return none }
-  held.pop(is_behind)
+  shortlist.pop(is_behind)
 }
 
 // Has the child apply to their favorite remaining school, and returns whoever is turned away.
 fn Progress.apply(edit self, market: Market, child: Size) -> Size? {
-  proved require child < @ranks.size and is_sound(market, @ranks, @held, child)
+  proved require child < @ranks.size and is_sound(market, @ranks, @shortlists, child)
   claim @ranks.size == old @ranks.size
   claim if result is some(next) { next < @ranks.size }
   claim @ranks.sum() == old @ranks.sum() + Int(result is not none)
-  claim is_sound(market, @ranks, @held, result else nobody)
+  claim is_sound(market, @ranks, @shortlists, result else nobody)
 
-  spec before = @held
+  spec before = @shortlists
   choice = market.choices[child].get(@ranks[child]) else return none
 
   applicant = Standing { group: choice.group, child }
-  turned_away =
-    consider(edit @held[choice.school], market.seats[choice.school], applicant) else return none
+  turned_away = consider(edit @shortlists[choice.school], market.seats[choice.school], applicant)
+    else return none
 
   spec ranks = @ranks
   proof after_turning_away(
@@ -82,7 +83,7 @@ fn Progress.apply(edit self, market: Market, child: Size) -> Size? {
     @ranks,
     choice.school,
     before[choice.school].items(),
-    @held[choice.school].items(),
+    @shortlists[choice.school].items(),
     applicant,
     turned_away,
   )
@@ -93,29 +94,29 @@ fn Progress.apply(edit self, market: Market, child: Size) -> Size? {
     ranks,
     @ranks,
     choice.school,
-    @held[choice.school].items(),
+    @shortlists[choice.school].items(),
     turned_away,
   )
-  prove every school in 0..@held.size {
-    holds_rightly(market, @ranks, turned_away.child, school, @held[school].items())
+  prove every school in 0..@shortlists.size {
+    is_right_shortlist(market, @ranks, turned_away.child, school, @shortlists[school].items())
   } by {
-    after_moving_on(market, ranks, @ranks, turned_away.child, school, @held[school].items())
+    after_moving_on(market, ranks, @ranks, turned_away.child, school, @shortlists[school].items())
   }
 
   turned_away.child
 }
 
 fn Progress.enter(edit self, market: Market) {
-  proved require @ranks.size < market.choices.size and is_sound(market, @ranks, @held, nobody)
+  proved require @ranks.size < market.choices.size and is_sound(market, @ranks, @shortlists, nobody)
   claim @ranks.size == old @ranks.size + 1
-  claim is_sound(market, @ranks, @held, old @ranks.size)
+  claim is_sound(market, @ranks, @shortlists, old @ranks.size)
 
   spec ranks = @ranks
   @ranks.push(0)
-  prove every school in 0..@held.size {
-    holds_rightly(market, @ranks, ranks.size, school, @held[school].items())
+  prove every school in 0..@shortlists.size {
+    is_right_shortlist(market, @ranks, ranks.size, school, @shortlists[school].items())
   } by {
-    after_entering(market, ranks, @ranks, school, @held[school].items())
+    after_entering(market, ranks, @ranks, school, @shortlists[school].items())
   }
 }
 
@@ -123,21 +124,24 @@ fn Progress.enter(edit self, market: Market) {
 // That ends in the same match as rounds in which everybody applies at once.
 fn defer_acceptance(market: Market) -> Progress {
   claim result.ranks.size == market.choices.size
-  claim is_sound(market, result.ranks, result.held, nobody)
+  claim is_sound(market, result.ranks, result.shortlists, nobody)
 
-  var progress = Progress { ranks: [], held: List.filled(market.seats.size, Heap<Standing>()) }
+  var progress = Progress {
+    ranks: [],
+    shortlists: List.filled(market.seats.size, Heap<Standing>()),
+  }
 
   for newcomer in 0..market.choices.size {
     invariant progress.ranks.size == newcomer
 
     // Between chains, the match is the best fair one for the children who have entered.
-    invariant is_sound(market, progress.ranks, progress.held, nobody)
+    invariant is_sound(market, progress.ranks, progress.shortlists, nobody)
 
     progress.enter(market)
     var moving: Size? = newcomer
     while moving is some(child) {
       invariant progress.ranks.size == newcomer + 1 and (moving else nobody) <= newcomer
-      invariant is_sound(market, progress.ranks, progress.held, moving else nobody)
+      invariant is_sound(market, progress.ranks, progress.shortlists, moving else nobody)
 
       decreases most_moves(market, newcomer + 1) - progress.ranks.sum() + Int(moving is not none)
 
@@ -206,12 +210,12 @@ pub fn assign(market: Market) -> Assignment {
       and every school, intake in result.intakes { describes(market, result.ranks, school, intake) }
   }
 
-  Progress { ranks, held } = defer_acceptance(market)
-  intakes = held.map(heap => Intake { admitted: heap.size, last: heap.peek() })
-  prove every school in 0..held.size {
+  Progress { ranks, shortlists } = defer_acceptance(market)
+  intakes = shortlists.map(heap => Intake { admitted: heap.size, last: heap.peek() })
+  prove every school in 0..shortlists.size {
     is_fair_at(market, ranks, school) and describes(market, ranks, school, intakes[school])
   } by {
-    at_the_end(market, ranks, school, held[school].items(), intakes[school])
+    at_the_end(market, ranks, school, shortlists[school].items(), intakes[school])
   }
 
   shortfalls = find_shortfalls(market.seats, intakes)

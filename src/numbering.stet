@@ -5,15 +5,15 @@ pub spec fn is_numbering(drawn: [Size]) -> Bool {
 }
 
 // The index of the child who has this position.
-pub spec fn holder(drawn: [Size], position: Int) -> Int {
+pub spec fn child_at(drawn: [Size], position: Int) -> Int {
   opaque
   drawn.find_where(each => each == position) else 0
 }
 
-pub proof fn has_holders(drawn: [Size]) {
+pub proof fn positions_are_taken(drawn: [Size]) {
   require is_numbering(drawn)
   claim every position in 0..drawn.size {
-    0 <= holder(drawn, position) < drawn.size and drawn[holder(drawn, position)] == position
+    0 <= child_at(drawn, position) < drawn.size and drawn[child_at(drawn, position)] == position
   }
 
   pigeonhole_in_range(drawn, position => position, 0, drawn.size)
@@ -34,10 +34,10 @@ pub proof fn same_start(a: [Size], b: [Size], count: Int) {
 
   if count > 0 {
     same_start(a, b, count - 1)
-    has_holders(a)
-    has_holders(b)
-    last = holder(a, count - 1)
-    prove b[last] >= count - 1 by { prove a[holder(a, b[last])] == b[last] }
-    prove holder(b, count - 1) == last
+    positions_are_taken(a)
+    positions_are_taken(b)
+    last = child_at(a, count - 1)
+    prove b[last] >= count - 1 by { prove a[child_at(a, b[last])] == b[last] }
+    prove child_at(b, count - 1) == last
   }
 }

@@ -4,7 +4,7 @@ part promises, proofs/outcome, proofs/draw
 import ./district { Child, School }
 import ./lottery { Entrant }
 import ./matching { Choice, Intake, Market, QuotasTooSmall, Shortfall, Standing, sibling_group }
-import ./numbering { has_holders, holder, is_numbering }
+import ./numbering { positions_are_taken, child_at, is_numbering }
 import ./round { History, Round }
 import ./together
 

@@ -1,10 +1,10 @@
 // Why deferred acceptance is fair. At any moment, at most one child is `moving`: they count as
-// placed at the school that they will ask next, but it doesn't hold them yet.
+// placed at the school that they will ask next, but aren't on its shortlist yet.
 part of matching
 
 const nobody: Int = -1
 
-spec fn is_held(
+spec fn is_shortlisted(
   market: Market,
   ranks: [Size],
   moving: Int,
@@ -16,55 +16,56 @@ spec fn is_held(
     and group_of(market, ranks, standing.child) == standing.group
 }
 
-spec fn all_outrank(held: [Standing], group: Int, child: Int) -> Bool {
+spec fn all_outrank(shortlist: [Standing], group: Int, child: Int) -> Bool {
   every each: Standing {
-    if held.count_of(each) > 0 { outranks(each.group, each.child, group, child) }
+    if shortlist.count_of(each) > 0 { outranks(each.group, each.child, group, child) }
   }
 }
 
-spec fn all_siblings(held: [Standing]) -> Bool {
+spec fn all_siblings(shortlist: [Standing]) -> Bool {
   every each: Standing {
-    if held.count_of(each) > 0 { each.group == sibling_group }
+    if shortlist.count_of(each) > 0 { each.group == sibling_group }
   }
 }
 
-// Whether a school that holds these children has good reason to turn this one away.
-spec fn may_refuse(held: [Standing], seats: Int, group: Int, child: Int) -> Bool {
-  group != sibling_group and held.size >= seats and all_outrank(held, group, child)
+// Whether a school with this shortlist has good reason to turn this one away.
+spec fn may_refuse(shortlist: [Standing], seats: Int, group: Int, child: Int) -> Bool {
+  group != sibling_group and shortlist.size >= seats and all_outrank(shortlist, group, child)
 }
 
 // What is true of each school between any two moves.
-spec fn holds_rightly(
+spec fn is_right_shortlist(
   market: Market,
   ranks: [Size],
   moving: Int,
   school: Int,
-  held: [Standing],
+  shortlist: [Standing],
 ) -> Bool {
   opaque
   0 <= school < market.seats.size
     and (every each: Standing {
-      held.count_of(each) == Int(is_held(market, ranks, moving, school, each))
+      shortlist.count_of(each) == Int(is_shortlisted(market, ranks, moving, school, each))
     })
-    and held.size + Int(is_placed(market, ranks, moving, school)) == admitted(market, ranks, school)
-    and (held.size <= market.seats[school] or all_siblings(held))
+    and shortlist.size + Int(is_placed(market, ranks, moving, school))
+      == admitted(market, ranks, school)
+    and (shortlist.size <= market.seats[school] or all_siblings(shortlist))
     and every child: Int {
       every rank: Int {
         if missed(market, ranks, child, rank, school) {
-          may_refuse(held, market.seats[school], market.choices[child][rank].group, child)
+          may_refuse(shortlist, market.seats[school], market.choices[child][rank].group, child)
         }
       }
     }
 }
 
-spec fn is_sound(market: Market, ranks: [Size], held: [Heap<Standing>], moving: Int) -> Bool {
-  held.size == market.seats.size
+spec fn is_sound(market: Market, ranks: [Size], shortlists: [Heap<Standing>], moving: Int) -> Bool {
+  shortlists.size == market.seats.size
     and ranks.size <= market.choices.size
     and is_unbeaten(market, ranks)
     and (every child, rank in ranks { rank <= market.choices[child].size })
-    and (every school in 0..held.size { is_heap(held[school].items(), is_behind) })
-    and every school in 0..held.size {
-      holds_rightly(market, ranks, moving, school, held[school].items())
+    and (every school in 0..shortlists.size { is_heap(shortlists[school].items(), is_behind) })
+    and every school in 0..shortlists.size {
+      is_right_shortlist(market, ranks, moving, school, shortlists[school].items())
     }
 }
 
@@ -119,11 +120,11 @@ proof fn after_entering(
   before: [Size],
   after: [Size],
   school: Int,
-  held: [Standing],
+  shortlist: [Standing],
 ) {
   require before.size < market.choices.size, after == before + [0]
-  require holds_rightly(market, before, nobody, school, held)
-  claim holds_rightly(market, after, before.size, school, held)
+  require is_right_shortlist(market, before, nobody, school, shortlist)
+  claim is_right_shortlist(market, after, before.size, school, shortlist)
 
   admitted_changes(market, before, after, before.size, school)
 }
@@ -138,12 +139,12 @@ proof fn after_turning_away(
   last: Standing,
 ) {
   require 0 <= school < market.seats.size
-  require holds_rightly(market, ranks, applicant.child, school, before)
-  require is_held(market, ranks, nobody, school, applicant)
+  require is_right_shortlist(market, ranks, applicant.child, school, before)
+  require is_shortlisted(market, ranks, nobody, school, applicant)
   require turns_away(before, after, market.seats[school], applicant, last)
-  claim is_held(market, ranks, nobody, school, last)
+  claim is_shortlisted(market, ranks, nobody, school, last)
   claim may_refuse(after, market.seats[school], last.group, last.child)
-  claim holds_rightly(market, ranks, last.child, school, after)
+  claim is_right_shortlist(market, ranks, last.child, school, after)
 }
 
 proof fn after_moving_on(
@@ -152,61 +153,67 @@ proof fn after_moving_on(
   after: [Size],
   child: Int,
   school: Int,
-  held: [Standing],
+  shortlist: [Standing],
 ) {
   require 0 <= school < market.seats.size, 0 <= child < before.size <= market.choices.size
   require after.size == before.size,
     every other in 0..before.size { after[other] == before[other] + Int(other == child) }
-  require holds_rightly(market, before, child, school, held)
+  require is_right_shortlist(market, before, child, school, shortlist)
   require if is_placed(market, before, child, school) {
-    may_refuse(held, market.seats[school], group_of(market, before, child), child)
+    may_refuse(shortlist, market.seats[school], group_of(market, before, child), child)
   }
 
-  claim holds_rightly(market, after, child, school, held)
+  claim is_right_shortlist(market, after, child, school, shortlist)
 }
 
-proof fn placed_is_held(
+proof fn placed_is_shortlisted(
   market: Market,
   ranks: [Size],
   moving: Int,
   school: Int,
-  held: [Standing],
+  shortlist: [Standing],
   child: Int,
 ) {
-  require holds_rightly(market, ranks, moving, school, held)
+  require is_right_shortlist(market, ranks, moving, school, shortlist)
   require is_placed(market, ranks, child, school), child != moving, ranks.size <= 1 << 56
-  claim held.count_of(Standing { group: group_of(market, ranks, child), child }) > 0
+  claim shortlist.count_of(Standing { group: group_of(market, ranks, child), child }) > 0
 }
 
-proof fn at_the_end(market: Market, ranks: [Size], school: Int, held: [Standing], intake: Intake) {
-  require holds_rightly(market, ranks, nobody, school, held), ranks.size <= 1 << 56
-  require intake.admitted == held.size, intake.last == held.first()
-  require every each in held { not is_behind(each, held[0]) }
+proof fn at_the_end(
+  market: Market,
+  ranks: [Size],
+  school: Int,
+  shortlist: [Standing],
+  intake: Intake,
+) {
+  require is_right_shortlist(market, ranks, nobody, school, shortlist), ranks.size <= 1 << 56
+  require intake.admitted == shortlist.size, intake.last == shortlist.first()
+  require every each in shortlist { not is_behind(each, shortlist[0]) }
   claim is_fair_at(market, ranks, school)
   claim describes(market, ranks, school, intake)
 
   prove every child: Int {
     if is_placed(market, ranks, child, school) {
-      held.count_of(Standing { group: group_of(market, ranks, child), child }) > 0
+      shortlist.count_of(Standing { group: group_of(market, ranks, child), child }) > 0
     }
   }
 }
 
 // Gale and Shapley's argument. If some fair match gave `last` this school, it would also have to
-// give it to everybody whom the school holds, since they outrank `last` and can do no better. That
+// give it to everybody on the shortlist, since they outrank `last` and can do no better. That
 // is more children than there are seats.
 proof fn no_fair_match_admits(
   market: Market,
   ranks: [Size],
   other: [Size],
   school: Int,
-  held: [Standing],
+  shortlist: [Standing],
   last: Standing,
 ) {
   require ranks.size <= market.choices.size, 0 <= school < market.seats.size
-  require holds_rightly(market, ranks, last.child, school, held)
-  require is_held(market, ranks, nobody, school, last)
-  require may_refuse(held, market.seats[school], last.group, last.child)
+  require is_right_shortlist(market, ranks, last.child, school, shortlist)
+  require is_shortlisted(market, ranks, nobody, school, last)
+  require may_refuse(shortlist, market.seats[school], last.group, last.child)
   require is_fair(market, other), every child, rank in ranks { rank <= other[child] }
   claim other[last.child] != ranks[last.child]
 
@@ -216,7 +223,7 @@ proof fn no_fair_match_admits(
       if is_placed(market, ranks, child, school) { is_placed(market, other, child, school) }
     } by {
       if child != last.child {
-        placed_is_held(market, ranks, last.child, school, held, child)
+        placed_is_shortlisted(market, ranks, last.child, school, shortlist, child)
       }
     }
   }
@@ -227,13 +234,13 @@ proof fn still_unbeaten(
   before: [Size],
   after: [Size],
   school: Int,
-  held: [Standing],
+  shortlist: [Standing],
   last: Standing,
 ) {
   require before.size <= market.choices.size, 0 <= school < market.seats.size
-  require holds_rightly(market, before, last.child, school, held)
-  require is_held(market, before, nobody, school, last)
-  require may_refuse(held, market.seats[school], last.group, last.child)
+  require is_right_shortlist(market, before, last.child, school, shortlist)
+  require is_shortlisted(market, before, nobody, school, last)
+  require may_refuse(shortlist, market.seats[school], last.group, last.child)
   require is_unbeaten(market, before)
   require after.size == before.size,
     every other in 0..before.size { after[other] == before[other] + Int(other == last.child) }
@@ -242,7 +249,7 @@ proof fn still_unbeaten(
   prove every other: List<Size> {
     if is_fair(market, other) { other[last.child] != before[last.child] }
   } by {
-    no_fair_match_admits(market, before, other, school, held, last)
+    no_fair_match_admits(market, before, other, school, shortlist, last)
   }
 }
 

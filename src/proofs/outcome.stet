@@ -116,7 +116,7 @@ proof fn just_is_fair(
   require is_just(data, seed, by_id)
   claim matching.is_fair(market, by_draw)
 
-  has_holders(drawn)
+  positions_are_taken(drawn)
   prove every school in 0..data.schools.size {
     enrollment(data, by_id, school) == matching.admitted(market, by_draw, school)
   } by {
@@ -124,13 +124,13 @@ proof fn just_is_fair(
   }
 
   prove every position in 0..drawn.size {
-    market.choices[position].size == data.children[holder(drawn, position)].choices.size
-      and by_draw[position] == by_id[holder(drawn, position)]
+    market.choices[position].size == data.children[child_at(drawn, position)].choices.size
+      and by_draw[position] == by_id[child_at(drawn, position)]
   }
 
   prove every position in 0..drawn.size {
     every school in 0..data.schools.size {
-      attends(data, by_id, holder(drawn, position), school)
+      attends(data, by_id, child_at(drawn, position), school)
         == matching.is_placed(market, by_draw, position, school)
     }
   }
@@ -139,7 +139,7 @@ proof fn just_is_fair(
 }
 
 spec fn in_draw_order(drawn: [Size], by_id: [Size]) -> [Size] {
-  range_list(0, drawn.size).map(position => by_id.get(holder(drawn, position)) else 0)
+  range_list(0, drawn.size).map(position => by_id.get(child_at(drawn, position)) else 0)
 }
 
 spec fn in_id_order(drawn: [Size], by_draw: [Size]) -> [Size] {
@@ -261,14 +261,14 @@ proof fn cutoff_carries_over(
   claim is_cutoff(data, decided, school, intake.last)
 
   same_counts(data, drawn, market, by_draw, ranks_of(decided), school)
-  has_holders(drawn)
+  positions_are_taken(drawn)
   prove every at in 0..drawn.size {
     attends(data, ranks_of(decided), at, school)
       == matching.is_placed(market, by_draw, drawn[at], school)
   }
 
   if intake.last is some(last) {
-    at = holder(drawn, last.child)
+    at = child_at(drawn, last.child)
     prove attends(data, ranks_of(decided), at, school)
       and decided.placements[at].drawn == last.child
   }
