@@ -2,7 +2,7 @@
 part rows, proofs/district
 
 import unicode
-import ./matching { Choice, Group, sibling_group }
+import ./matching { Choice, Group }
 import ./sheet { BadInput, BadRow, Problem }
 
 pub const schools_file: Str = "schools.csv"
@@ -10,6 +10,9 @@ pub const choices_file: Str = "choices.csv"
 pub const priorities_file: Str = "priorities.csv"
 
 const sibling_name: Str = "sibling"
+
+// The children who have a sibling at the school. This is the first of every school's groups.
+pub const sibling_group: Group = matching.guaranteed_group
 
 // Each id's position in a list of schools or children.
 pub type Index = Map<Text, Size>

@@ -44,14 +44,14 @@ pub spec fn is_complete(market: Market, ranks: [Size]) -> Bool {
     and every child, rank in ranks { rank <= market.choices[child].size }
 }
 
-// A child only misses a school if they have no sibling there, it's full, and everybody in it has
-// higher priority. It only goes over its quota if it admits nobody but siblings.
+// A child only misses a school if they have no guarantee there, it's full, and everybody in it has
+// higher priority. It only goes over its quota if everybody in it has a guarantee.
 pub spec fn is_fair_at(market: Market, ranks: [Size], school: Int) -> Bool {
   0 <= school < market.seats.size
     and (every child: Int {
       every rank: Int {
         if missed(market, ranks, child, rank, school) {
-          market.choices[child][rank].group != sibling_group
+          market.choices[child][rank].group != guaranteed_group
             and admitted(market, ranks, school) >= market.seats[school]
             and every other: Int {
               if is_placed(market, ranks, other, school) {
@@ -67,7 +67,9 @@ pub spec fn is_fair_at(market: Market, ranks: [Size], school: Int) -> Bool {
       }
     })
     and (admitted(market, ranks, school) <= market.seats[school] or every child: Int {
-      if is_placed(market, ranks, child, school) { group_of(market, ranks, child) == sibling_group }
+      if is_placed(market, ranks, child, school) {
+        group_of(market, ranks, child) == guaranteed_group
+      }
     })
 }
 

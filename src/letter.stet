@@ -1,8 +1,8 @@
 // Explains one child's result to their family. All that it says of anybody else is
 // the group and the lottery number at which a school filled up.
-import ./district { School }
+import ./district { School, sibling_group }
 import ./lottery
-import ./matching { Choice, Group, Intake, sibling_group }
+import ./matching { Choice, Group, Intake }
 import ./outcome { Outcome, Placement, lottery_number }
 import ./waitlist { Waiting }
 

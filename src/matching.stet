@@ -5,10 +5,8 @@ part fairness, proofs/matching
 // A priority group at one school. A lower number is a higher priority.
 pub type Group = Size
 
-// The children who have a sibling at the school. They rank first, and are guaranteed a seat. A
-// Market also puts here those who hold a seat there from the last round, and this module calls them
-// all siblings.
-pub const sibling_group: Group = 0
+// The children who are guaranteed a seat at the school. They rank first.
+pub const guaranteed_group: Group = 0
 
 // A school on a child's list, and the child's group at that school.
 pub data Choice { school: Size, group: Group }
@@ -29,7 +27,7 @@ pub data Assignment { ranks: List<Size>, intakes: List<Intake> }
 // How many children a school admitted, and the one among them with the lowest priority.
 pub data Intake { admitted: Size, last: Standing? }
 
-// A school that is `seats` short of what its sibling guarantees need.
+// A school that is `seats` short of what its guarantees need.
 pub data Shortfall { school: Size, seats: Size }
 
 pub data QuotasTooSmall { shortfalls: List<Shortfall> }
@@ -54,11 +52,11 @@ fn consider(edit shortlist: Heap<Standing>, seats: Size, applicant: Standing) ->
   shortlist.push(applicant, is_behind)
   if shortlist.size <= seats { return none }
 
-  // A school shortlists siblings even beyond its quota. Any excess at the end is its shortfall,
-  // which would spill over and be counted at other schools too if they were sent on.
+  // A child with a guarantee stays even beyond the quota. Any excess at the end is the school's
+  // shortfall, which would spill over and be counted at other schools too if they were sent on.
   last = shortlist.peek() else panic("the child who just applied is on the shortlist")
   proof heap_root_is_minimum(shortlist.items(), is_behind)
-  if last.group == sibling_group { return none }
+  if last.group == guaranteed_group { return none }
   shortlist.pop(is_behind)
 }
 
@@ -187,7 +185,9 @@ pub fn assign(market: Market) -> Assignment {
   // The broken promise that would hurt most, said without any of the terms above.
   claim if succeeds {
     every child, list in market.choices {
-      every rank, choice in list { choice.group != sibling_group or result.ranks[child] <= rank }
+      every rank, choice in list {
+        choice.group != guaranteed_group or result.ranks[child] <= rank
+      }
     }
   }
 
@@ -231,7 +231,7 @@ pub fn assign(market: Market) -> Assignment {
 
   prove every child, list in market.choices {
     every rank, choice in list {
-      choice.group != sibling_group or not missed(market, ranks, child, rank, choice.school)
+      choice.group != guaranteed_group or not missed(market, ranks, child, rank, choice.school)
     }
   }
 

@@ -1,9 +1,9 @@
 // Draws the lottery for a round, runs the match, and puts the names back on its result.
 part promises, proofs/outcome, proofs/draw
 
-import ./district { Child, School }
+import ./district { Child, School, sibling_group }
 import ./lottery { Entrant }
-import ./matching { Choice, Intake, Market, QuotasTooSmall, Shortfall, Standing, sibling_group }
+import ./matching { Choice, Intake, Market, QuotasTooSmall, Shortfall, Standing }
 import ./numbering { positions_are_taken, child_at, is_numbering }
 import ./round { History, Round }
 import ./together
@@ -76,7 +76,7 @@ fn draw(data: Round, seed: Str) -> List<Size> {
 // A held seat is guaranteed just as a sibling's is.
 fn with_held_seat(choices: [Choice], held: Size?) -> List<Choice> {
   choices.map(choice => if choice.school == held {
-    Choice { ..choice, group: sibling_group }
+    Choice { ..choice, group: matching.guaranteed_group }
   } else {
     choice
   })

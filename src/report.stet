@@ -1,7 +1,7 @@
 // What the enrollment office is shown.
 import csv
-import ./district { School }
-import ./matching { Group, Shortfall, sibling_group }
+import ./district { School, sibling_group }
+import ./matching { Group, Shortfall }
 import ./outcome { Outcome, Placement, lottery_number }
 import ./round { Round }
 import ./sheet { Problem }

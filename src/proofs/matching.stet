@@ -22,15 +22,15 @@ spec fn all_outrank(shortlist: [Standing], group: Int, child: Int) -> Bool {
   }
 }
 
-spec fn all_siblings(shortlist: [Standing]) -> Bool {
+spec fn all_guaranteed(shortlist: [Standing]) -> Bool {
   every each: Standing {
-    if shortlist.count_of(each) > 0 { each.group == sibling_group }
+    if shortlist.count_of(each) > 0 { each.group == guaranteed_group }
   }
 }
 
 // Whether a school with this shortlist has good reason to turn this one away.
 spec fn may_refuse(shortlist: [Standing], seats: Int, group: Int, child: Int) -> Bool {
-  group != sibling_group and shortlist.size >= seats and all_outrank(shortlist, group, child)
+  group != guaranteed_group and shortlist.size >= seats and all_outrank(shortlist, group, child)
 }
 
 // What is true of each school between any two moves.
@@ -48,7 +48,7 @@ spec fn is_right_shortlist(
     })
     and shortlist.size + Int(is_placed(market, ranks, moving, school))
       == admitted(market, ranks, school)
-    and (shortlist.size <= market.seats[school] or all_siblings(shortlist))
+    and (shortlist.size <= market.seats[school] or all_guaranteed(shortlist))
     and every child: Int {
       every rank: Int {
         if missed(market, ranks, child, rank, school) {
@@ -75,7 +75,7 @@ spec fn takes_in(before: [Standing], after: [Standing], seats: Int, applicant: S
     and (every each: Standing {
       after.count_of(each) == before.count_of(each) + Int(each == applicant)
     })
-    and (after.size <= seats or all_siblings(after))
+    and (after.size <= seats or all_guaranteed(after))
 }
 
 spec fn turns_away(
@@ -87,7 +87,7 @@ spec fn turns_away(
 ) -> Bool {
   after.size == before.size
     and after.size >= seats
-    and last.group != sibling_group
+    and last.group != guaranteed_group
     and (every each: Standing {
       after.count_of(each) + Int(each == last) == before.count_of(each) + Int(each == applicant)
     })
@@ -253,7 +253,8 @@ proof fn still_unbeaten(
   }
 }
 
-// A school that is over its quota admits only siblings, who can do no better and may do no worse.
+// All who are at a school that is over its quota have a guarantee. They can do no better, and may
+// do no worse.
 proof fn shortfall_is_unavoidable(market: Market, ranks: [Size], other: List<Size>, school: Int) {
   require is_fair(market, ranks), is_unbeaten(market, ranks), is_fair(market, other)
   require 0 <= school < market.seats.size, admitted(market, ranks, school) > market.seats[school]

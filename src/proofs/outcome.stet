@@ -13,7 +13,7 @@ spec fn is_market_of(data: Round, drawn: [Size], market: Market) -> Bool {
       market.choices[drawn[at]].size == child.choices.size and every rank, choice in child.choices {
         market.choices[drawn[at]][rank].school == choice.school
           and market.choices[drawn[at]][rank].group
-            == if holds(data, at, choice.school) { sibling_group } else { choice.group }
+            == if holds(data, at, choice.school) { matching.guaranteed_group } else { choice.group }
       }
     }
 }
