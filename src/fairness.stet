@@ -86,11 +86,11 @@ pub spec fn fits_quotas(market: Market, ranks: [Size]) -> Bool {
 pub spec fn describes(market: Market, ranks: [Size], school: Int, intake: Intake) -> Bool {
   intake.admitted == admitted(market, ranks, school) and match intake.last {
     none => intake.admitted == 0
-    some(last) => is_placed(market, ranks, last.child, school)
-      and group_of(market, ranks, last.child) == last.group
+    some(last) => is_placed(market, ranks, last.drawn, school)
+      and group_of(market, ranks, last.drawn) == last.group
       and every other: Int {
-        if is_placed(market, ranks, other, school) and other != last.child {
-          outranks(group_of(market, ranks, other), other, last.group, last.child)
+        if is_placed(market, ranks, other, school) and other != last.drawn {
+          outranks(group_of(market, ranks, other), other, last.group, last.drawn)
         }
       }
   }

@@ -91,7 +91,7 @@ fn why_offered(school: School, choice: Choice, held: Size?) -> Text {
 fn why_not(school: School, intake: Intake, choice: Choice) -> List<Text> {
   last = intake.last else return [no_seats]
   cutoff = if last.group == choice.group {
-    "So is the last child admitted, whose lottery number is {lottery_number(last.child)}."
+    "So is the last child admitted, whose lottery number is {lottery_number(last.drawn)}."
   } else {
     "The last child admitted is in {group_name(school, last.group)}, which comes earlier."
   }

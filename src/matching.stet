@@ -17,8 +17,9 @@ pub data Market { seats: List<Size>, choices: List<List<Choice>> }
     every choice in list { choice.school < seats.size }
   }
 
-// A child's place in the order of one school.
-pub data Standing { group: Group, child: Size }
+// A child's place in the order of one school. `drawn` is their position in the lottery, and so also
+// their index in the Market.
+pub data Standing { group: Group, drawn: Size }
 
 // `ranks` has the index of the choice that each child got, or the size of their list if they got
 // none. `intakes` has an item for each school.
@@ -33,7 +34,7 @@ pub data Shortfall { school: Size, seats: Size }
 pub data QuotasTooSmall { shortfalls: List<Shortfall> }
 
 fn is_behind(a: Standing, b: Standing) -> Bool {
-  a.group > b.group or (a.group == b.group and a.child > b.child)
+  a.group > b.group or (a.group == b.group and a.drawn > b.drawn)
 }
 
 // The state of a match that is under way. `ranks` covers the children who have started to apply. A
@@ -71,7 +72,7 @@ fn Progress.apply(edit self, market: Market, child: Size) -> Size? {
   spec before = @shortlists
   choice = market.choices[child].get(@ranks[child]) else return none
 
-  applicant = Standing { group: choice.group, child }
+  applicant = Standing { group: choice.group, drawn: child }
   turned_away = consider(edit @shortlists[choice.school], market.seats[choice.school], applicant)
     else return none
 
@@ -86,7 +87,7 @@ fn Progress.apply(edit self, market: Market, child: Size) -> Size? {
     turned_away,
   )
 
-  @ranks[turned_away.child] += 1
+  @ranks[turned_away.drawn] += 1
   proof still_unbeaten(
     market,
     ranks,
@@ -96,12 +97,12 @@ fn Progress.apply(edit self, market: Market, child: Size) -> Size? {
     turned_away,
   )
   prove every school in 0..@shortlists.size {
-    is_right_shortlist(market, @ranks, turned_away.child, school, @shortlists[school].items())
+    is_right_shortlist(market, @ranks, turned_away.drawn, school, @shortlists[school].items())
   } by {
-    after_moving_on(market, ranks, @ranks, turned_away.child, school, @shortlists[school].items())
+    after_moving_on(market, ranks, @ranks, turned_away.drawn, school, @shortlists[school].items())
   }
 
-  turned_away.child
+  turned_away.drawn
 }
 
 fn Progress.enter(edit self, market: Market) {

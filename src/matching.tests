@@ -7,7 +7,7 @@ fn market_of(seats: [Size], lists: [List<(Size, Group)>]) -> Market {
 test "a better group beats the lottery, which breaks ties" {
   assignment = assign(market_of([2], [[(0, 2)], [(0, 2)], [(0, 1)]]))
   expect assignment.ranks == [0, 1, 0]
-  expect assignment.intakes == [Intake { admitted: 2, last: Standing { group: 2, child: 0 } }]
+  expect assignment.intakes == [Intake { admitted: 2, last: Standing { group: 2, drawn: 0 } }]
 }
 
 test "a child who is turned away can take the seat of one who ranked that school first" {
@@ -118,7 +118,7 @@ test "the match is the best lawful one, and is refused only if there is none" (
   for school, intake in assignment.intakes {
     placed = roll(market, assignment.ranks, school)
     expect intake.admitted == placed.size
-    expect intake.last.map(last => (Int(last.group), Int(last.child))) == placed.max()
+    expect intake.last.map(last => (Int(last.group), Int(last.drawn))) == placed.max()
   }
 }
 

@@ -158,7 +158,7 @@ pub spec fn is_cutoff(data: Round, decided: Outcome, school: Int, cutoff: Standi
     seat_of(data, ranks, at) is some(seat)
       and seat.school == school
       and seat.group == last.group
-      and placement.drawn == last.child
+      and placement.drawn == last.drawn
       and every other in 0..data.children.size {
         if other != at and attends(data, ranks, other, school) {
           is_ahead(data, decided.seed, ranks, other, at, last.group)
@@ -174,7 +174,7 @@ pub spec fn bears_out_letter(data: Round, decided: Outcome, drawn: Int, choice: 
   intake = decided.intakes.get(choice.school) else return false
   last = intake.last else return school.seats == 0
   enrollment(data, ranks_of(decided), choice.school) == school.seats
-    and (last.group < choice.group or (last.group == choice.group and last.child < drawn))
+    and (last.group < choice.group or (last.group == choice.group and last.drawn < drawn))
 }
 
 // Whether `next` is the round after this outcome, with nothing changed in between.

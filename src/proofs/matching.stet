@@ -11,14 +11,14 @@ spec fn is_shortlisted(
   school: Int,
   standing: Standing,
 ) -> Bool {
-  standing.child != moving
-    and is_placed(market, ranks, standing.child, school)
-    and group_of(market, ranks, standing.child) == standing.group
+  standing.drawn != moving
+    and is_placed(market, ranks, standing.drawn, school)
+    and group_of(market, ranks, standing.drawn) == standing.group
 }
 
 spec fn all_outrank(shortlist: [Standing], group: Int, child: Int) -> Bool {
   every each: Standing {
-    if shortlist.count_of(each) > 0 { outranks(each.group, each.child, group, child) }
+    if shortlist.count_of(each) > 0 { outranks(each.group, each.drawn, group, child) }
   }
 }
 
@@ -92,7 +92,7 @@ spec fn turns_away(
       after.count_of(each) + Int(each == last) == before.count_of(each) + Int(each == applicant)
     })
     and every each: Standing {
-      if after.count_of(each) > 0 { not outranks(last.group, last.child, each.group, each.child) }
+      if after.count_of(each) > 0 { not outranks(last.group, last.drawn, each.group, each.drawn) }
     }
 }
 
@@ -139,12 +139,12 @@ proof fn after_turning_away(
   last: Standing,
 ) {
   require 0 <= school < market.seats.size
-  require is_right_shortlist(market, ranks, applicant.child, school, before)
+  require is_right_shortlist(market, ranks, applicant.drawn, school, before)
   require is_shortlisted(market, ranks, nobody, school, applicant)
   require turns_away(before, after, market.seats[school], applicant, last)
   claim is_shortlisted(market, ranks, nobody, school, last)
-  claim may_refuse(after, market.seats[school], last.group, last.child)
-  claim is_right_shortlist(market, ranks, last.child, school, after)
+  claim may_refuse(after, market.seats[school], last.group, last.drawn)
+  claim is_right_shortlist(market, ranks, last.drawn, school, after)
 }
 
 proof fn after_moving_on(
@@ -176,7 +176,7 @@ proof fn placed_is_shortlisted(
 ) {
   require is_right_shortlist(market, ranks, moving, school, shortlist)
   require is_placed(market, ranks, child, school), child != moving, ranks.size <= 1 << 56
-  claim shortlist.count_of(Standing { group: group_of(market, ranks, child), child }) > 0
+  claim shortlist.count_of(Standing { group: group_of(market, ranks, child), drawn: child }) > 0
 }
 
 proof fn at_the_end(
@@ -194,7 +194,7 @@ proof fn at_the_end(
 
   prove every child: Int {
     if is_placed(market, ranks, child, school) {
-      shortlist.count_of(Standing { group: group_of(market, ranks, child), child }) > 0
+      shortlist.count_of(Standing { group: group_of(market, ranks, child), drawn: child }) > 0
     }
   }
 }
@@ -211,19 +211,19 @@ proof fn no_fair_match_admits(
   last: Standing,
 ) {
   require ranks.size <= market.choices.size, 0 <= school < market.seats.size
-  require is_right_shortlist(market, ranks, last.child, school, shortlist)
+  require is_right_shortlist(market, ranks, last.drawn, school, shortlist)
   require is_shortlisted(market, ranks, nobody, school, last)
-  require may_refuse(shortlist, market.seats[school], last.group, last.child)
+  require may_refuse(shortlist, market.seats[school], last.group, last.drawn)
   require is_fair(market, other), every child, rank in ranks { rank <= other[child] }
-  claim other[last.child] != ranks[last.child]
+  claim other[last.drawn] != ranks[last.drawn]
 
-  if other[last.child] == ranks[last.child] {
-    prove is_fair_at(market, other, school) and is_placed(market, other, last.child, school)
+  if other[last.drawn] == ranks[last.drawn] {
+    prove is_fair_at(market, other, school) and is_placed(market, other, last.drawn, school)
     prove every child: Int {
       if is_placed(market, ranks, child, school) { is_placed(market, other, child, school) }
     } by {
-      if child != last.child {
-        placed_is_shortlisted(market, ranks, last.child, school, shortlist, child)
+      if child != last.drawn {
+        placed_is_shortlisted(market, ranks, last.drawn, school, shortlist, child)
       }
     }
   }
@@ -238,16 +238,16 @@ proof fn still_unbeaten(
   last: Standing,
 ) {
   require before.size <= market.choices.size, 0 <= school < market.seats.size
-  require is_right_shortlist(market, before, last.child, school, shortlist)
+  require is_right_shortlist(market, before, last.drawn, school, shortlist)
   require is_shortlisted(market, before, nobody, school, last)
-  require may_refuse(shortlist, market.seats[school], last.group, last.child)
+  require may_refuse(shortlist, market.seats[school], last.group, last.drawn)
   require is_unbeaten(market, before)
   require after.size == before.size,
-    every other in 0..before.size { after[other] == before[other] + Int(other == last.child) }
+    every other in 0..before.size { after[other] == before[other] + Int(other == last.drawn) }
   claim is_unbeaten(market, after)
 
   prove every other: List<Size> {
-    if is_fair(market, other) { other[last.child] != before[last.child] }
+    if is_fair(market, other) { other[last.drawn] != before[last.drawn] }
   } by {
     no_fair_match_admits(market, before, other, school, shortlist, last)
   }

@@ -268,9 +268,9 @@ proof fn cutoff_carries_over(
   }
 
   if intake.last is some(last) {
-    at = child_at(drawn, last.child)
+    at = child_at(drawn, last.drawn)
     prove attends(data, ranks_of(decided), at, school)
-      and decided.placements[at].drawn == last.child
+      and decided.placements[at].drawn == last.drawn
   }
 }
 
