@@ -128,7 +128,7 @@ fn load_twins(folder: Path, data: District) -> Families {
   if io.exists(path) { twins.read(data, io.read_text(path)) } else { Families() }
 }
 
-fn decide(folder: Path, options: Options) -> Outcome {
+fn match_folder(folder: Path, options: Options) -> Outcome {
   data = load(folder, options.after) catch e {
     message = match e {
       io.Error(reason) => "place-matcher: {reason}"
@@ -172,12 +172,12 @@ fn print(text: Str) {
 fn run(command: Command) {
   match command {
     :match(folder, options) => {
-      decided = decide(folder.path(), options)
+      decided = match_folder(folder.path(), options)
       print(report.places(decided))
       io.print_error(report.summary(decided))
     }
-    :explain(folder, ids, options) => explain(decide(folder.path(), options), ids)
-    :waitlist(folder, options) => print(report.waiting_lists(decide(folder.path(), options)))
+    :explain(folder, ids, options) => explain(match_folder(folder.path(), options), ids)
+    :waitlist(folder, options) => print(report.waiting_lists(match_folder(folder.path(), options)))
   }
 }
 

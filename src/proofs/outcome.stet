@@ -147,7 +147,13 @@ spec fn in_id_order(drawn: [Size], by_draw: [Size]) -> [Size] {
 }
 
 // Each just match is one of those that `assign` has compared its own with.
-proof fn has_fair_twin(data: Round, seed: [u8], drawn: [Size], market: Market, by_id: List<Size>) {
+proof fn has_fair_counterpart(
+  data: Round,
+  seed: [u8],
+  drawn: [Size],
+  market: Market,
+  by_id: List<Size>,
+) {
   require is_market_of(data, drawn, market),
     follows_tickets(data, seed, drawn),
     is_just(data, seed, by_id)
@@ -157,12 +163,12 @@ proof fn has_fair_twin(data: Round, seed: [u8], drawn: [Size], market: Market, b
       and matching.fits_quotas(market, by_draw) == is_within_quotas(data, by_id)
   }
 
-  twin = in_draw_order(drawn, by_id)
-  just_is_fair(data, seed, drawn, market, twin, by_id)
+  counterpart = in_draw_order(drawn, by_id)
+  just_is_fair(data, seed, drawn, market, counterpart, by_id)
   prove every school in 0..data.schools.size {
-    enrollment(data, by_id, school) == matching.admitted(market, twin, school)
+    enrollment(data, by_id, school) == matching.admitted(market, counterpart, school)
   } by {
-    same_counts(data, drawn, market, twin, by_id, school)
+    same_counts(data, drawn, market, counterpart, by_id, school)
   }
 }
 
@@ -191,7 +197,7 @@ proof fn carries_over(
       every at, rank in by_id { rank <= other[at] }
     }
   } by {
-    has_fair_twin(data, seed, drawn, market, other)
+    has_fair_counterpart(data, seed, drawn, market, other)
   }
 }
 
@@ -216,7 +222,7 @@ proof fn refusal_carries_over(
   claim every other: List<Size> {
     if is_just(data, seed, other) { not is_within_quotas(data, other) }
   } by {
-    has_fair_twin(data, seed, drawn, market, other)
+    has_fair_counterpart(data, seed, drawn, market, other)
   }
 
   claim any best: List<Size> {
