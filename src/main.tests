@@ -321,8 +321,8 @@ test "the office has to supply exactly one seed" with scenarios {
 }
 
 test "the seed is used exactly as given" with scenarios {
-  family = model.Family { wishes: [:ash], groups: [] }
-  town = model.Town { seats: [2; 4], families: List.filled(8, family) }
+  applicant = model.Applicant { wishes: [:ash], groups: [] }
+  town = model.Town { seats: [2; 4], applicants: List.filled(8, applicant) }
   seeds: List<Text> = [
     " spring",
     "spring ",

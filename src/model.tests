@@ -5,19 +5,19 @@ import random
 import sha256
 
 pub type SchoolName = ash | elm | oak | yew
-pub type GroupName = sibling | staff | near | twin
-pub type Surname = kim | lee | roy
+pub type GroupName = sibling | staff | near | music
+pub type FamilyName = kim | lee | roy
 
-// `groups` may repeat a school, or name one that isn't in `wishes`. Children who share a surname
+// `groups` may repeat a school, or name one that isn't in `wishes`. Children who share a family
 // are twins.
-pub data Family {
+pub data Applicant {
   wishes: List<SchoolName>,
   groups: List<(SchoolName, GroupName)>,
-  surname: Surname? = none,
+  family: FamilyName? = none,
 } where wishes.size > 0, groups.size <= 3
 
 pub type Seats = Int where 0 <= it <= 4
-pub data Town { seats: [Seats; 4], families: List<Family> } where families.size <= 12
+pub data Town { seats: [Seats; 4], applicants: List<Applicant> } where applicants.size <= 12
 
 // A row of a match's table, as far as the next round needs it.
 pub data Record { id: Text, school: SchoolName?, is_withdrawn: Bool, number: Int }
@@ -67,37 +67,38 @@ pub fn is_invisible(code: u32) -> Bool {
 // The schools differ in their groups, so that a name from the wrong school's list shows.
 fn own_groups(school: SchoolName) -> List<GroupName> {
   match school {
-    :ash => [:staff, :near, :twin]
-    :elm => [:twin, :staff]
-    :oak => [:near, :twin, :staff]
+    :ash => [:staff, :near, :music]
+    :elm => [:music, :staff]
+    :oak => [:near, :music, :staff]
     :yew => []
   }
 }
 
 fn groups_at(school: SchoolName) -> List<GroupName> { [GroupName.sibling] + own_groups(school) }
 
-fn ranked(family: Family) -> List<SchoolName> {
+fn ranked(applicant: Applicant) -> List<SchoolName> {
   var list = List<SchoolName>()
-  for school in family.wishes { list.push_unique(school) }
+  for school in applicant.wishes { list.push_unique(school) }
   list
 }
 
 // Generated towns are mostly small and quiet. In this one, long lists compete for a few seats.
 pub fn crowded_town(number: u32, has_twins: Bool = false) -> Town {
-  var rng = random.new(number), families = List<Family>()
+  var rng = random.new(number), applicants = List<Applicant>()
   for _ in 0..rng.between(6, 12) {
     wishes = rng.sample(SchoolName.all, rng.between(1, 4))
     groups =
       List.filled_by(rng.below(4), _ => (SchoolName.all[rng.below(4)], GroupName.all[rng.below(4)]))
-    surname: Surname? = if has_twins { Surname.all.get(rng.below(5)) } else { none }
-    families.push(Family { wishes, groups, surname })
+    family: FamilyName? = if has_twins { FamilyName.all.get(rng.below(5)) } else { none }
+    applicants.push(Applicant { wishes, groups, family })
   }
 
-  Town { seats: [rng.below(4), rng.below(4), rng.below(4), rng.below(4)], families }
+  Town { seats: [rng.below(4), rng.below(4), rng.below(4), rng.below(4)], applicants }
 }
 
-fn is_twin(town: Town, family: Family) -> Bool {
-  family.surname is not none and town.families.count(other => other.surname == family.surname) > 1
+fn is_twin(town: Town, applicant: Applicant) -> Bool {
+  applicant.family is not none
+    and town.applicants.count(other => other.family == applicant.family) > 1
 }
 
 // `order` also decides what each family of twins is called.
@@ -108,9 +109,9 @@ pub fn shuffled_files(town: Town, order: u32) -> Files {
   })
 
   var choices = List<Text>(), priorities = List<Text>()
-  for child, family in town.families {
-    for at, school in ranked(family) { choices.push("c{child},{at + 1},{school.name}") }
-    for (school, group) in family.groups {
+  for child, applicant in town.applicants {
+    for at, school in ranked(applicant) { choices.push("c{child},{at + 1},{school.name}") }
+    for (school, group) in applicant.groups {
       if groups_at(school).has(group) { priorities.push("{school.name},c{child},{group.name}") }
     }
   }
@@ -122,9 +123,9 @@ pub fn shuffled_files(town: Town, order: u32) -> Files {
 
   var twins = List<Text>()
   names = rng.sample([1, 2, 3, 4, 5], 3)
-  for child, family in town.families {
-    if family.surname is some(surname) and is_twin(town, family) {
-      twins.push("c{names[Int(surname)]},c{child}")
+  for child, applicant in town.applicants {
+    if applicant.family is some(family) and is_twin(town, applicant) {
+      twins.push("c{names[Int(family)]},c{child}")
     }
   }
 
@@ -140,7 +141,7 @@ pub fn shuffled_files(town: Town, order: u32) -> Files {
 // `trying` is the index in `list` of the school that the child is applying to.
 data Pupil {
   id: Text,
-  family: Family,
+  applicant: Applicant,
   list: List<SchoolName>,
   number: Int,
   record: Record?,
@@ -156,16 +157,16 @@ fn lottery_order(town: Town, seed: Str, past: Past, ids: [Text]) -> List<Text> {
   late = ids.filter(id => past.records.all(record => record.id != id))
   apart = past.records.sorted_by(record => record.number).map(record => record.id)
     + late.sorted_by(id => ticket(seed, id))
-  var surnames = Map<Text, Surname>(), called = List<Text>()
-  for child, family in town.families {
-    if family.surname is some(surname) { surnames[ids[child]] = surname }
+  var families = Map<Text, FamilyName>(), called = List<Text>()
+  for child, applicant in town.applicants {
+    if applicant.family is some(family) { families[ids[child]] = family }
   }
 
   for id in apart {
     called.push_unique(id)
-    if called.size < past.records.size or not surnames.has(id) { continue }
+    if called.size < past.records.size or not families.has(id) { continue }
     for other in apart {
-      if surnames.get(other) == surnames.get(id) { called.push_unique(other) }
+      if families.get(other) == families.get(id) { called.push_unique(other) }
     }
   }
 
@@ -173,27 +174,27 @@ fn lottery_order(town: Town, seed: Str, past: Past, ids: [Text]) -> List<Text> {
 }
 
 fn enroll(town: Town, seed: Str, past: Past) -> List<Pupil> {
-  ids = List.filled_by(town.families.size, child => "c{child}")
+  ids = List.filled_by(town.applicants.size, child => "c{child}")
   order = lottery_order(town, seed, past, ids)
   var pupils = List<Pupil>()
-  for child, family in town.families {
-    var list = ranked(family)
+  for child, applicant in town.applicants {
+    var list = ranked(applicant)
     for school in SchoolName.all {
-      if family.groups.has((school, :sibling)) { list.push_unique(school) }
+      if applicant.groups.has((school, :sibling)) { list.push_unique(school) }
     }
 
     id = ids[child]
     record = past.records.first_where(each => each.id == id)
     number = 1 + (order.find(id) else panic("every child is called"))
     is_withdrawn = past.withdrawn.has(id) or (record?.is_withdrawn else false)
-    pupils.push(Pupil { id, family, list, number, record, is_withdrawn })
+    pupils.push(Pupil { id, applicant, list, number, record, is_withdrawn })
   }
 
   pupils.sorted_by(pupil => pupil.id[..])
 }
 
 fn Pupil.group(self, school: SchoolName) -> GroupName? {
-  groups_at(school).first_where(group => @family.groups.has((school, group)))
+  groups_at(school).first_where(group => @applicant.groups.has((school, group)))
 }
 
 fn Pupil.holds(self, school: SchoolName) -> Bool { @record is some(last) and last.school == school }
@@ -262,7 +263,7 @@ fn match_table(pupils: [Pupil], is_later: Bool) -> Text {
 fn row(pupil: Pupil) -> Text {
   if pupil.is_withdrawn { return "{pupil.id},,withdrawn,,{pupil.number}" }
   school = pupil.list.get(pupil.trying) else return "{pupil.id},,,,{pupil.number}"
-  choice = ranked(pupil.family).find(school).map(at => "{at + 1}") else "unranked"
+  choice = ranked(pupil.applicant).find(school).map(at => "{at + 1}") else "unranked"
   "{pupil.id},{school.name},{choice},{pupil.group(school)?.name else ""},{pupil.number}"
 }
 
@@ -291,7 +292,7 @@ fn summary(town: Town, pupils: [Pupil]) -> Text {
     "Placed {placed} of {staying.size} {if staying.size == 1 { "child" } else { "children" }}."
   for school in SchoolName.all {
     seats = town.seats[Int(school)]
-    siblings = staying.count(pupil => pupil.family.groups.has((school, :sibling)))
+    siblings = staying.count(pupil => pupil.applicant.groups.has((school, :sibling)))
     if siblings > seats {
       text.add("\nNote: {school.name} has {siblings} sibling guarantee")
       text.add("{if siblings == 1 { "" } else { "s" }} for {seats_text(seats)}, ")
@@ -352,7 +353,12 @@ fn letter(town: Town, seed: Str, pupils: [Pupil], pupil: Pupil, is_later: Bool) 
   seat = pupil.list.get(pupil.trying).map(school => "a seat at {school.name}")
   var text = "Result for {pupil.id}: {seat else "no seat at any school that you ranked"}.\n\n"
   for at, school in pupil.list {
-    label = if pupil.family.wishes.has(school) { "Choice {at + 1}" } else { "Added for a sibling" }
+    label = if pupil.applicant.wishes.has(school) {
+      "Choice {at + 1}"
+    } else {
+      "Added for a sibling"
+    }
+
     text.add("{label}, {school.name}: {verdict(town, pupils, pupil, at, is_later)}\n")
   }
 
@@ -367,7 +373,7 @@ fn letter(town: Town, seed: Str, pupils: [Pupil], pupil: Pupil, is_later: Bool) 
     }
   )
   text.add("Yours is the SHA-256 of \"{seed}:{pupil.id}\":\n  {ticket(seed, pupil.id)}\n")
-  if not town.families.any(family => is_twin(town, family)) { return text }
+  if not town.applicants.any(applicant => is_twin(town, applicant)) { return text }
   if is_later {
     text.add("A twin's number from the last round can't change. If it was the last number, ")
     text.add("a new twin comes straight after it.\nOtherwise only twins who are new in this round ")
@@ -381,9 +387,9 @@ fn letter(town: Town, seed: Str, pupils: [Pupil], pupil: Pupil, is_later: Bool) 
 
 fn mistakes_in(town: Town) -> List<Text> {
   var found = List<Text>()
-  for child, family in town.families {
+  for child, applicant in town.applicants {
     unranked = SchoolName.all.filter(school => {
-      family.groups.has((school, :sibling)) and not family.wishes.has(school)
+      applicant.groups.has((school, :sibling)) and not applicant.wishes.has(school)
     })
 
     if unranked.size < 2 { continue }

@@ -63,7 +63,7 @@ test "crowded towns reach every kind of result, and agree with the model" {
   kinds: List<Text> = [
     ",ash,4,",
     ",unranked,sibling,",
-    ",3,twin,",
+    ",3,music,",
     ",oak,2,staff,",
     ",,,,12\n",
     "Note: ",
@@ -73,7 +73,7 @@ test "crowded towns reach every kind of result, and agree with the model" {
     "needs 1.\n  ",  // A second school is short too.
     "has no seats to offer",
     "filled its 3 seats",
-    "\"twin\" there.\n  So is the last child",
+    "\"music\" there.\n  So is the last child",
     "no priority group there.\n  So is the last child",
     "\"sibling\", which comes earlier",
     "\"staff\", which comes earlier",
@@ -149,29 +149,29 @@ fn records_in(table: Str) -> List<Record> {
 // A held school stays on the list, though at any rank.
 fn changed(town: Town, records: [Record], has_twins: Bool, edit rng: random.Rng) -> Town {
   other = model.crowded_town(u32(rng.below(1_000_000)), has_twins)
-  var seats = town.seats, families = town.families
+  var seats = town.seats, applicants = town.applicants
   for edit count in seats {
     if rng.below(4) == 0 { count = rng.below(5) }
   }
 
-  for child in 0..families.size {
+  for child in 0..applicants.size {
     if rng.below(5) > 0 { continue }
-    family = other.families[child % other.families.size]
-    var wishes = family.wishes
+    applicant = other.applicants[child % other.applicants.size]
+    var wishes = applicant.wishes
     if records.first_where(each => each.id == "c{child}") is some(record)
         and record.school is some(held) {
       wishes.insert(rng.below(wishes.size + 1), held)
     }
 
-    families[child] = model.Family { ..family, wishes }
+    applicants[child] = model.Applicant { ..applicant, wishes }
   }
 
-  families.extend(other.families.last_items(min(rng.below(3), 12 - families.size)))
-  Town { seats, families }
+  applicants.extend(other.applicants.last_items(min(rng.below(3), 12 - applicants.size)))
+  Town { seats, applicants }
 }
 
-fn family_of(town: Town, id: Str) -> read model.Family {
-  town.families[id[1..].to_int() else panic("an id is c and a number")]
+fn applicant_of(town: Town, id: Str) -> read model.Applicant {
+  town.applicants[id[1..].to_int() else panic("an id is c and a number")]
 }
 
 // What no later round may do to a family, checked on the tables alone and without the model.
@@ -182,7 +182,7 @@ fn expect_no_harm(town: Town, after: After, table: Str) {
     expect now.is_withdrawn == (was.is_withdrawn or after.withdrawn.has(was.id))
     if now.is_withdrawn or was.school is none or now.school == was.school { continue }
 
-    wishes = family_of(town, was.id).wishes
+    wishes = applicant_of(town, was.id).wishes
     better = wishes.first_where(school => school == now.school or school == was.school)
     expect better is some(school) and school == now.school
   }
@@ -194,7 +194,7 @@ data Numbered { family: Text, ticket: Text, number: Int, was: Int? }
 
 fn numbered_in(town: Town, seed: Str, last: [Record], table: Str) -> List<Numbered> {
   records_in(table).map(record => Numbered {
-    family: family_of(town, record.id).surname?.name else record.id,
+    family: applicant_of(town, record.id).family?.name else record.id,
     ticket: lottery.ticket(seed, record.id),
     number: record.number,
     was: last.first_where(each => each.id == record.id)?.number,
@@ -265,7 +265,7 @@ fn play_season(number: u32, has_twins: Bool = false) -> Text {
   for week in 0..5 {
     records = records_in(table)
     next = changed(town, records, has_twins, edit rng)
-    withdrawn = List.filled_by(rng.below(3), _ => "c{rng.below(next.families.size)}")
+    withdrawn = List.filled_by(rng.below(3), _ => "c{rng.below(next.applicants.size)}")
     after = After { table, withdrawn }
     found = printed(next, "week {week}", number, after)
     expect found == model.printed(next, "week {week}", Past { records, withdrawn })
@@ -301,7 +301,7 @@ test "seasons reach every kind of result" {
     "keeps this seat",
     "so it is guaranteed",
     "no seats to offer.\n  Your child is number 3 on",
-    "\"twin\" there.\n  Your child is number 2 on",
+    "\"music\" there.\n  Your child is number 2 on",
     "Late applicants",
   ]
   expect kinds.filter(kind => not all.contains(kind)) == []
@@ -320,14 +320,17 @@ test "seasons with twins agree with the model, take nothing away, and settle" (n
 }
 
 test "any twins among two kept and three late children agree with the model" {
-  family = model.Family { wishes: [:ash], groups: [] }
-  table = printed(Town { seats: [3; 4], families: [family, family] }, "June", 1).table
+  applicant = model.Applicant { wishes: [:ash], groups: [] }
+  table = printed(Town { seats: [3; 4], applicants: [applicant, applicant] }, "June", 1).table
   for number in 0..3.pow(5) {
-    families = List.filled_by(5, child => {
-      model.Family { ..family, surname: model.Surname.all.get(1 + number / 3.pow(child) % 3) }
+    applicants = List.filled_by(5, child => {
+      model.Applicant {
+        ..applicant,
+        family: model.FamilyName.all.get(1 + number / 3.pow(child) % 3),
+      }
     })
 
-    town = Town { seats: [3; 4], families }
+    town = Town { seats: [3; 4], applicants }
     (records, found) = (records_in(table), printed(town, "July", 1, After { table }))
     expect found == model.printed(town, "July", Past { records, withdrawn: [] })
     expect_true_of_twins(town, "July", records, found)
