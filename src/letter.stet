@@ -8,6 +8,22 @@ import ./waitlist { Waiting }
 
 const no_seats: Str = "The school has no seats to offer."
 
+// How a letter explains a number that was drawn in this round.
+data DrawRules { order: Text, twins: Text }
+
+const first_round_rules = DrawRules {
+  order: "The numbers follow the order of the tickets.",
+  twins: "Twins are numbered together, at the place of their lowest ticket.",
+}
+
+const later_round_rules = DrawRules {
+  order: "Late applicants come last, in the order of their tickets.",
+  twins: "A twin's number from the last round can't change. "
+    + "If it was the last number, a new twin comes straight after it.\n"
+    + "Otherwise only twins who are new in this round are numbered together, "
+    + "at the place of their lowest ticket.",
+}
+
 // What letters give for a school that was missed: a first round's cutoff, or in a later round, the
 // child's place on its waiting list. This is worked out once for all of them.
 pub type Grounds = cutoffs | waiting_lists(List<List<Waiting>>)
@@ -40,40 +56,21 @@ pub fn write(decided: Outcome, grounds: Grounds, placement: Placement) -> Text {
     }
   }
 
-  number = "{lottery_number(placement.drawn)} of {decided.placements.size}"
-  lines.append([
-    "",
-    "Your child's lottery number is {number}. Within a group, lower numbers go first.",
-    why_that_number(decided, placement),
-  ])
-  if decided.has_twins and placement.history.drawn is none {
-    lines.push(how_twins_are_numbered(decided))
-  }
-
+  lines.append(["", lottery_paragraph(decided, placement)])
   lines.join("\n") + "\n"
 }
 
-fn why_that_number(decided: Outcome, placement: Placement) -> Text {
-  if placement.history.drawn is not none { return "It is kept from the last round." }
-  order = if decided.is_later {
-    "Late applicants come last, in the order of their tickets."
-  } else {
-    "The numbers follow the order of the tickets."
-  }
+// Gives the child's number, and what the family needs in order to check it.
+fn lottery_paragraph(decided: Outcome, placement: Placement) -> Text {
+  number = "{lottery_number(placement.drawn)} of {decided.placements.size}"
+  opening = "Your child's lottery number is {number}. Within a group, lower numbers go first."
+  if placement.history.drawn is not none { return "{opening}\nIt is kept from the last round." }
 
+  rules = if decided.is_later { later_round_rules } else { first_round_rules }
   id = placement.child.id
-  "{order} Yours is the SHA-256 of \"{decided.seed}:{id}\":\n  {lottery.ticket(decided.seed, id)}"
-}
-
-fn how_twins_are_numbered(decided: Outcome) -> Text {
-  if not decided.is_later {
-    return "Twins are numbered together, at the place of their lowest ticket."
-  }
-
-  "A twin's number from the last round can't change. "
-    + "If it was the last number, a new twin comes straight after it.\n"
-    + "Otherwise only twins who are new in this round are numbered together, "
-    + "at the place of their lowest ticket."
+  ticket = "Yours is the SHA-256 of \"{decided.seed}:{id}\":\n  {lottery.ticket(decided.seed, id)}"
+  text = "{opening}\n{rules.order} {ticket}"
+  if decided.has_twins { "{text}\n{rules.twins}" } else { text }
 }
 
 fn headline(schools: [School], placement: Placement) -> Text {
