@@ -1,9 +1,9 @@
 // Explains one child's result to their family. All that it says of anybody else is
 // the group and the lottery number at which a school filled up.
 import ./district { School, sibling_group }
-import ./lottery
+import ./lottery { lottery_number }
 import ./matching { Choice, Group, Intake }
-import ./outcome { Outcome, Placement, lottery_number }
+import ./outcome { Outcome, Placement }
 import ./waitlist { Waiting }
 
 const no_seats: Str = "The school has no seats to offer."

@@ -1,8 +1,31 @@
-// The lottery. A child's ticket depends only on the seed and on their own id, so a family can check
-// it, and adding or removing a child never changes the order of the others' tickets. Twins are
-// brought together afterward, by together.stet.
+// How each child gets a lottery number. A child's ticket depends only on the seed and on their own
+// id, so a family can check it, and adding or removing a child never changes the order of the
+// others' tickets. Twins are brought together afterward.
+part lottery_rules, proofs/lottery
+
 import codec
 import sha256
+import ./numbering { is_numbering }
+import ./round { Round }
+import ./together
+
+// Returns how many children come before each one in the lottery.
+pub fn draw(data: Round, seed: Str) -> List<Size> {
+  claim is_lottery(data, seed, result)
+  claim if data.families.size == 0 { is_drawn_apart(data, seed, result) }
+
+  apart = positions_apart(data, seed)
+  if data.families.is_empty() { return apart }
+
+  families = joinable_families(data)
+  drawn = together.positions(apart, families)
+  proof joining_breaks_ties(data, seed, apart, families)
+  proof joining_keeps_numbers(data, seed, apart, drawn)
+  drawn
+}
+
+// Families see the lottery counted from 1.
+pub fn lottery_number(drawn: Size) -> Int { drawn + 1 }
 
 // Returns the SHA-256 digest of "SEED:CHILD", in hex. Changing this would change past results.
 pub fn ticket(seed: Str, child: Str) -> Text {
@@ -11,42 +34,21 @@ pub fn ticket(seed: Str, child: Str) -> Text {
   codec.hex(sha256.sha256("{seed}:{child}"))
 }
 
-// The rule as README.md gives it to families.
-pub spec fn published_ticket(seed: [u8], child: [u8]) -> [u8] {
-  opaque
-  codec.hex_of(sha256.sha256_of(seed + ":" + child))
-}
+// Returns the positions that the children would have without twins. Those who were in the last
+// round keep theirs, and the others follow in the order of their tickets.
+fn positions_apart(data: Round, seed: Str) -> List<Size> {
+  claim is_drawn_apart(data, seed, result)
 
-// The lower ticket wins. If two tickets were ever the same, the lower id would.
-pub spec fn wins(seed: [u8], child: [u8], other: [u8]) -> Bool {
-  (own, others) = (published_ticket(seed, child), published_ticket(seed, other))
-  if own == others { child < other } else { own < others }
-}
+  var new_ids = List<Text>()
+  for at, history in data.histories {
+    if history.drawn is none { new_ids.push(data.children[at].id) }
+  }
 
-// Returns the children in the order of their tickets, with the winner first.
-pub fn draw(seed: Str, children: [Text]) -> List<Text> {
-  claim is_permutation(result, children)
-  claim result.sorted((a, b) => wins(seed, a, b))
-
-  var entries = children.map(child => (ticket(seed, child), child))
-  entries.sort()
-  entries.map(((_, child)) => child)
-}
-
-// A child, and the position that they keep from the last round, if they were in it.
-pub data Entrant { id: Text, kept: Size? }
-
-// Returns how many children come before each one. Those who keep no position are drawn to follow
-// those who do.
-pub fn positions(seed: Str, entrants: [Entrant]) -> List<Size> {
-  proved require entrants.all_distinct(each => each.id), keep_first_positions(entrants)
-  claim is_draw(seed, entrants, result)
-
-  late = entrants.filter(each => each.kept is none)
-  first = entrants.size - late.size
-  by_id = positions_by_ticket(seed, late.map(each => each.id))
-  entrants.map(each => {
-    each.kept else (first + (by_id.get(each.id) else panic("every late child is drawn")))
+  first = data.children.size - new_ids.size
+  by_id = positions_by_ticket(seed, new_ids)
+  List.filled_by(data.children.size, at => {
+    if data.histories[at].drawn is some(drawn) { return drawn }
+    first + (by_id.get(data.children[at].id) else panic("every new child is drawn"))
   })
 }
 
@@ -58,7 +60,7 @@ fn positions_by_ticket(seed: Str, children: [Text]) -> Map<Text, Size> {
       and every other, others in result { (position < others) == wins(seed, child, other) }
   }
 
-  order = draw(seed, children)
+  order = in_ticket_order(seed, children)
   var by_id = Map<Text, Size>()
   for position, id in order {
     invariant every key, at in by_id { at < position and order[at] == key }
@@ -70,35 +72,25 @@ fn positions_by_ticket(seed: Str, children: [Text]) -> Map<Text, Size> {
   by_id
 }
 
-// The positions that are kept count up from 0, with no gap or repeat.
-pub spec fn keep_first_positions(entrants: [Entrant]) -> Bool {
-  every at, entrant in entrants {
-    if entrant.kept is some(kept) {
-      kept < entrants.count(each => each.kept is not none)
-        and every other_at, other in entrants { other.kept != kept or other_at == at }
-    }
-  }
+// Returns the children in the order of their tickets, with the winner first.
+fn in_ticket_order(seed: Str, children: [Text]) -> List<Text> {
+  claim is_permutation(result, children)
+  claim result.sorted((a, b) => wins(seed, a, b))
+
+  var entries = children.map(child => (ticket(seed, child), child))
+  entries.sort()
+  entries.map(((_, child)) => child)
 }
 
-// The last round's children keep their order, and the others follow in the order of their tickets.
-pub spec fn precedes(seed: [u8], child: [u8], kept: Size?, other: [u8], others: Size?) -> Bool {
-  match (kept, others) {
-    (some(a), some(b)) => a < b
-    (some(_), none) => true
-    (none, some(_)) => false
-    (none, none) => wins(seed, child, other)
-  }
-}
+// No number from the last round may change, so only the highest of those has room for a twin after
+// it.
+fn joinable_families(data: Round) -> List<Text?> {
+  claim result.size == data.children.size
+  claim every at, family in result { family == drawn_with(data, at) }
 
-// The positions count up from 0 in that order, and none that was kept has changed.
-pub spec fn is_draw(seed: [u8], entrants: [Entrant], drawn: [Size]) -> Bool {
-  drawn.size == entrants.size
-    and drawn.all_distinct(position => position)
-    and (every position in drawn { position < drawn.size })
-    and (every at, child in entrants { child.kept is none or child.kept == drawn[at] })
-    and every at, child in entrants {
-      every other_at, other in entrants {
-        (drawn[at] < drawn[other_at]) == precedes(seed, child.id, child.kept, other.id, other.kept)
-      }
-    }
+  kept = data.histories.count(each => each.drawn is not none)
+  List.filled_by(data.children.size, at => {
+    if data.histories[at].drawn is some(drawn) and drawn + 1 < kept { return none }
+    data.families.get(data.children[at].id)
+  })
 }

@@ -1,34 +1,37 @@
+import ./fixtures { district_of }
+
 // These answers were worked out with sha256sum and sort.
 test "a ticket is the digest of the seed and the id" {
   expect ticket("spring", "ann")
     == "e631dfc8f5b122bc66596faca482bb1c1466fd1ff339a26e75e9564407f44768"
   expect ticket("spring", "zoë")
     == "322e049bd45eabc57d6efafd2cb1e17f2f532516a96427dd0cfa29b26ffb68a7"
-  expect draw("spring", ["ann", "ben", "cy", "dee"]) == ["ben", "cy", "dee", "ann"]
+  expect in_ticket_order("spring", ["ann", "ben", "cy", "dee"]) == ["ben", "cy", "dee", "ann"]
 }
 
 test "the order in which the children are given doesn't matter" (seed: Text, children: List<Text>) {
-  expect draw(seed, children) == draw(seed, children.sorted())
-  expect draw(seed, children).sorted() == children.sorted()
+  expect in_ticket_order(seed, children) == in_ticket_order(seed, children.sorted())
+  expect in_ticket_order(seed, children).sorted() == children.sorted()
 }
 
 test "a latecomer doesn't change the order of the others" (seed: Text, ids: List<u8>) {
   children = ids.map(id => "{id}")
-  expect draw(seed, children + ["late"]).filter(child => child != "late") == draw(seed, children)
+  expect in_ticket_order(seed, children + ["late"]).filter(child => child != "late")
+    == in_ticket_order(seed, children)
 }
 
 test "over many seeds, each child wins about as often as the others" {
   var wins = Map<Text, Int>()
-  for seed in 0..3000 { wins.increment(draw("{seed}", ["a", "b", "c"])[0]) }
+  for seed in 0..3000 {
+    wins.increment(in_ticket_order("{seed}", ["a", "b", "c"])[0])
+  }
+
   expect wins.size == 3 and wins.all((_, count) => 900 < count < 1100)
 }
 
 test "late children follow those who keep their positions, in the order of their tickets" {
-  entrants = [
-    Entrant { id: "ann", kept: 0 },
-    Entrant { id: "dee", kept: none },
-    Entrant { id: "cy", kept: 1 },
-    Entrant { id: "ben", kept: none },
-  ]
-  expect positions("spring", entrants) == [0, 3, 1, 2]
+  data = district_of("Oak,1,\n", "ann,1,Oak\nben,1,Oak\ncy,1,Oak\ndee,1,Oak\n")
+  second =
+    round.later(data, "child\n", "last.csv", "child,school,choice,lottery\nben,,,2\ncy,,,1\n")
+  expect draw(second, "spring") == [3, 1, 0, 2]
 }

@@ -1,12 +1,11 @@
-// Draws the lottery for a round, runs the match, and puts the names back on its result.
-part promises, proofs/outcome, proofs/draw
+// Runs the match for a round in the order of its lottery, and puts the names back on its result.
+part promises, proofs/outcome
 
 import ./district { Child, School, sibling_group }
-import ./lottery { Entrant }
+import ./lottery { follows_tickets, is_lottery, wins_tie }
 import ./matching { Choice, Intake, Market, QuotasTooSmall, Shortfall, Standing }
 import ./numbering { positions_are_taken, child_at, is_numbering }
 import ./round { History, Round }
-import ./together
 
 // `placements` is sorted by the child's id, and `intakes` has an item for each of `schools`.
 pub type Outcome {
@@ -32,45 +31,6 @@ pub fn Outcome.find(self, id: Str) -> read Placement? {
 
   placement = try @placements.get(@placements.partition_point(each => each.child.id < id))
   if placement.child.id == id { placement } else { none }
-}
-
-// Families see the lottery counted from 1.
-pub fn lottery_number(drawn: Size) -> Int { drawn + 1 }
-
-fn entrants_of(data: Round) -> List<Entrant> {
-  List.filled_by(data.children.size, at => Entrant {
-    id: data.children[at].id,
-    kept: data.histories[at].drawn,
-  })
-}
-
-// No number from the last round may change, so only the highest of those has room for a twin after
-// it.
-fn joinable_families(data: Round) -> List<Text?> {
-  claim result.size == data.children.size
-  claim every at, family in result { family == drawn_with(data, at) }
-
-  kept = data.histories.count(each => each.drawn is not none)
-  List.filled_by(data.children.size, at => {
-    if data.histories[at].drawn is some(drawn) and drawn + 1 < kept { return none }
-    data.families.get(data.children[at].id)
-  })
-}
-
-// Returns how many children come before each one in the lottery.
-fn draw(data: Round, seed: Str) -> List<Size> {
-  claim is_lottery(data, seed, result)
-  claim if data.families.size == 0 { lottery.is_draw(seed, entrants_of(data), result) }
-
-  apart = lottery.positions(seed, entrants_of(data))
-  prove is_drawn_apart(data, seed, apart)
-  if data.families.is_empty() { return apart }
-
-  families = joinable_families(data)
-  drawn = together.positions(apart, families)
-  proof joining_breaks_ties(data, seed, apart, families)
-  proof joining_keeps_numbers(data, seed, apart, drawn)
-  drawn
 }
 
 // A held seat is guaranteed just as a sibling's is.
@@ -100,6 +60,7 @@ pub fn decide(data: Round, seed: Str) -> Outcome {
   claim never panics
 
   // Each child gets their own result back, with the lottery number that they kept or else drew.
+  // The lottery's terms are defined in lottery_rules.stet.
   claim if succeeds {
     result.seed == seed
       and result.is_later == data.is_later
@@ -115,7 +76,7 @@ pub fn decide(data: Round, seed: Str) -> Outcome {
 
   // Without twins, nothing but the tickets orders those who are drawn.
   claim if succeeds and data.families.size == 0 {
-    lottery.is_draw(seed, entrants_of(data), result.placements.map(each => each.drawn))
+    lottery.is_drawn_apart(data, seed, result.placements.map(each => each.drawn))
   }
 
   // These terms are defined in promises.stet.
@@ -182,7 +143,7 @@ pub fn decide(data: Round, seed: Str) -> Outcome {
     }
   }
 
-  drawn = draw(data, seed)
+  drawn = lottery.draw(data, seed)
   market = market_of(data, drawn)
   assignment = matching.assign(market) catch e {
     proof refusal_carries_over(data, seed, drawn, market, e.shortfalls)
@@ -227,34 +188,6 @@ pub fn decide(data: Round, seed: Str) -> Outcome {
   decided
 }
 
-// Nobody comes between twins who are numbered together, except another of them.
-pub proof fn twins_are_consecutive(
-  data: Round,
-  seed: Text,
-  drawn: [Size],
-  twin: Size,
-  between: Size,
-  other: Size,
-) {
-  require is_lottery(data, seed, drawn), twin < drawn.size, between < drawn.size, other < drawn.size
-  require are_together(data, twin, other), drawn[twin] < drawn[between] < drawn[other]
-  claim are_together(data, twin, between)
-}
-
-// Children who aren't twins keep their order among themselves.
-pub proof fn others_keep_their_order(
-  data: Round,
-  seed: Text,
-  drawn: [Size],
-  child: Size,
-  rival: Size,
-) {
-  require is_lottery(data, seed, drawn), child < drawn.size, rival < drawn.size
-  require not data.families.has(data.children[child].id),
-    not data.families.has(data.children[rival].id)
-  claim (drawn[child] < drawn[rival]) == wins_apart(data, seed, child, rival)
-}
-
 // A round in which nothing has changed has a match, and moves nobody, whatever its seed.
 pub proof fn unchanged_round_moves_nobody(data: Round, seed: Text, next: Round, next_seed: Text) {
   require lists_no_school_twice(data)
@@ -263,7 +196,7 @@ pub proof fn unchanged_round_moves_nobody(data: Round, seed: Text, next: Round, 
   }
 
   if match_of(data, seed) is some(decided) and repeats(decided, next) {
-    kept_numbers_decide(next, next_seed)
+    lottery.kept_numbers_decide(next, next_seed)
     prove is_rerun(data, seed, ranks_of(decided), next, next_seed)
     still_just(data, seed, ranks_of(decided), next, next_seed)
     if match_of(next, next_seed) is some(again) {

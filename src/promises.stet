@@ -1,6 +1,7 @@
 // The rules of a match again, as a family would check them in an appeal: by ids and tickets, with
 // no renumbering. None of this runs. `ranks` has an item for each of the round's children, which
 // is the index of the choice that they got, or the size of their list if they got none.
+// What it means to win a tie is in lottery_rules.stet.
 part of outcome
 
 pub spec fn ranks_of(decided: Outcome) -> [Size] { decided.placements.map(each => each.rank) }
@@ -29,56 +30,6 @@ pub spec fn holds(data: Round, child: Int, school: Int) -> Bool {
 
 pub spec fn is_guaranteed(data: Round, child: Int, choice: Choice) -> Bool {
   choice.group == sibling_group or holds(data, child, choice.school)
-}
-
-// Whether the child would come before the rival in the lottery, if there were no twins.
-pub spec fn wins_apart(data: Round, seed: [u8], child: Int, rival: Int) -> Bool {
-  0 <= child < data.children.size
-    and 0 <= rival < data.children.size
-    and lottery.precedes(
-      seed,
-      data.children[child].id,
-      data.histories[child].drawn,
-      data.children[rival].id,
-      data.histories[rival].drawn,
-    )
-}
-
-// The family that the lottery numbers this child with. A number that's kept from the last round has
-// no room for a twin after it, unless it's the highest.
-pub spec fn drawn_with(data: Round, child: Int) -> Text? {
-  if not (0 <= child < data.children.size) { return none }
-  kept = data.histories.count(each => each.drawn is not none)
-  if data.histories[child].drawn is some(drawn) and drawn != kept - 1 { return none }
-  data.families.get(data.children[child].id)
-}
-
-pub spec fn are_together(data: Round, child: Int, other: Int) -> Bool {
-  child == other
-    or (drawn_with(data, child) is not none and drawn_with(data, child) == drawn_with(data, other))
-}
-
-// Twins keep their order between them. Anybody else comes after them if one of them would have come
-// before that rival, and before all of the rival's twins.
-pub spec fn wins_tie(data: Round, seed: [u8], child: Int, rival: Int) -> Bool {
-  opaque
-  if are_together(data, child, rival) { return wins_apart(data, seed, child, rival) }
-  any lead in 0..data.children.size {
-    are_together(data, child, lead) and beats_twins(data, seed, lead, rival)
-  }
-}
-
-pub spec fn beats_twins(data: Round, seed: [u8], child: Int, rival: Int) -> Bool {
-  every other in 0..data.children.size {
-    if are_together(data, rival, other) { wins_apart(data, seed, child, other) }
-  }
-}
-
-// The positions count up from 0 in the order that breaks ties, and none that was kept has changed.
-pub spec fn is_lottery(data: Round, seed: [u8], drawn: [Size]) -> Bool {
-  is_numbering(drawn)
-    and follows_tickets(data, seed, drawn)
-    and every at, history in data.histories { history.drawn is none or history.drawn == drawn[at] }
 }
 
 // Whether this child, at the school that they got, has priority over a rival in some group there.

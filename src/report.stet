@@ -1,8 +1,9 @@
 // What the enrollment office is shown.
 import csv
 import ./district { School, sibling_group }
+import ./lottery { lottery_number }
 import ./matching { Group, Shortfall }
-import ./outcome { Outcome, Placement, lottery_number }
+import ./outcome { Outcome, Placement }
 import ./round { Round }
 import ./sheet { Problem }
 import ./waitlist

@@ -18,14 +18,6 @@ spec fn is_market_of(data: Round, drawn: [Size], market: Market) -> Bool {
     }
 }
 
-spec fn follows_tickets(data: Round, seed: [u8], drawn: [Size]) -> Bool {
-  drawn.size == data.children.size and every at in 0..drawn.size {
-    every other in 0..drawn.size {
-      (drawn[at] < drawn[other]) == wins_tie(data, seed, at, other)
-    }
-  }
-}
-
 spec fn is_same_match(drawn: [Size], by_draw: [Size], by_id: [Size]) -> Bool {
   by_draw.size == drawn.size
     and by_id.size == drawn.size

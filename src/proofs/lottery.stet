@@ -1,22 +1,9 @@
-// Why renumbering the positions gives the lottery that promises.stet describes by ids and tickets.
+// Why renumbering the positions gives the lottery that lottery_rules.stet describes.
 // `apart` has the positions that the children would have had without twins.
-part of outcome
-
-spec fn is_drawn_apart(data: Round, seed: [u8], apart: [Size]) -> Bool {
-  apart.size == data.children.size
-    and is_numbering(apart)
-    and (every at, history in data.histories {
-      history.drawn is none or history.drawn == apart[at]
-    })
-    and every child in 0..apart.size {
-      every rival in 0..apart.size {
-        (apart[child] < apart[rival]) == wins_apart(data, seed, child, rival)
-      }
-    }
-}
+part of lottery
 
 // Twins neither help nor hurt a child who keeps their number.
-proof fn kept_numbers_decide(data: Round, seed: [u8]) {
+pub proof fn kept_numbers_decide(data: Round, seed: [u8]) {
   claim every child in 0..data.children.size {
     every rival in 0..data.children.size {
       if data.histories[child].drawn is not none {
