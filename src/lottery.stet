@@ -7,7 +7,6 @@ import codec
 import sha256
 import ./numbering { is_numbering }
 import ./round { Round }
-import ./together
 
 // Returns how many children come before each one in the lottery.
 pub fn draw(data: Round, seed: Str) -> List<Size> {
@@ -18,7 +17,7 @@ pub fn draw(data: Round, seed: Str) -> List<Size> {
   if data.families.is_empty() { return apart }
 
   families = joinable_families(data)
-  drawn = together.positions(apart, families)
+  drawn = join_twins(apart, families)
   proof joining_breaks_ties(data, seed, apart, families)
   proof joining_keeps_numbers(data, seed, apart, drawn)
   drawn
@@ -93,4 +92,66 @@ fn joinable_families(data: Round) -> List<Text?> {
     if data.histories[at].drawn is some(drawn) and drawn + 1 < kept { return none }
     data.families.get(data.children[at].id)
   })
+}
+
+// `apart` has the position that each child would have had, and `families` has none for a child who
+// is numbered alone. The first of a family keeps their place in the order, and the others follow.
+fn join_twins(apart: [Size], families: [Text?]) -> List<Size> {
+  proved require families.size == apart.size and is_numbering(apart)
+  claim result.size == apart.size and is_numbering(result)
+  claim every child in 0..apart.size {
+    every rival in 0..apart.size {
+      (result[child] < result[rival]) == goes_first(apart, families, child, rival)
+    }
+  }
+
+  leads = lead_positions(apart, families)
+  sorted_positions(List.filled_by(apart.size, at => (leads[at], apart[at])))
+}
+
+// Returns, for each child, the lowest position in their family.
+fn lead_positions(apart: [Size], families: [Text?]) -> List<Size> {
+  proved require families.size == apart.size
+  claim are_leads(apart, families, result)
+
+  var lowest = Map<Text, Size>()
+  for at, family in families {
+    invariant every done in 0..at {
+      if families[done] is some(known) { lowest.get(known) is some(low) and low <= apart[done] }
+    }
+
+    invariant every known, low in lowest {
+      any done in 0..at { families[done] == known and apart[done] == low }
+    }
+
+    name = family else continue
+    lowest[name] = min(apart[at], lowest.get(name) else apart[at])
+  }
+
+  List.filled_by(apart.size, at => if families[at] is some(name) {
+    lowest[name]
+  } else {
+    apart[at]
+  })
+}
+
+// Returns the position that each key would have if they were sorted.
+fn sorted_positions(keys: [(Size, Size)]) -> List<Size> {
+  proved require keys.all_distinct(key => key)
+  claim result.size == keys.size and is_numbering(result)
+  claim every at in 0..keys.size {
+    every other in 0..keys.size { (result[at] < result[other]) == (keys[at] < keys[other]) }
+  }
+
+  var order = List.filled_by(keys.size, at => Size(at))
+  order.sort_by(at => keys[at])
+
+  var drawn = List.filled(keys.size, Size(0))
+  for position, at in order {
+    invariant every done in 0..position { drawn[order[done]] == done }
+
+    drawn[at] = position
+  }
+
+  drawn
 }
