@@ -1,6 +1,7 @@
 import ./fixtures { district_of }
 import ./report
 import ./round
+import ./twins { Families }
 
 // With the seed "spring", the lottery's order is ben, cy, dee, ann.
 fn letter_for(id: Str) -> Text {
@@ -10,7 +11,7 @@ fn letter_for(id: Str) -> Text {
       + "ben,1,Oak\ncy,1,Oak\ncy,2,Elm\ndee,1,Elm\n",
     "Oak,ben,staff\nOak,ann,near\nYew,dee,sibling\n",
   )
-  decided = outcome.decide(round.first(data), "spring")
+  decided = outcome.decide(round.first(data, Families()), "spring")
   write(
     decided,
     grounds_for(decided),
@@ -58,7 +59,7 @@ test "late choices and groups keep their own numbers and names" {
     "ben,1,s11\n" + numbers.map(number => "ann,{number},s{number}\n").join(""),
     "s11,ben,g10\ns11,ann,g11\ns12,ann,g12\n",
   )
-  decided = outcome.decide(round.first(data), "spring")
+  decided = outcome.decide(round.first(data, Families()), "spring")
   expect report.places(decided).lines()[1..] == ["ann,s12,12,g12,2", "ben,s11,1,g10,1"]
   expect write(decided, grounds_for(decided), decided.placements[0]).contains("""
     Choice 11, s11: no seat.

@@ -1,5 +1,6 @@
 import random
 import ./fixtures { district_of }
+import ./twins { Families }
 
 // These answers were worked out with sha256sum and sort.
 test "a ticket is the digest of the seed and the id" {
@@ -32,8 +33,13 @@ test "over many seeds, each child wins about as often as the others" {
 
 test "late children follow those who keep their positions, in the order of their tickets" {
   data = district_of("Oak,1,\n", "ann,1,Oak\nben,1,Oak\ncy,1,Oak\ndee,1,Oak\n")
-  second =
-    round.later(data, "child\n", "last.csv", "child,school,choice,lottery\nben,,,2\ncy,,,1\n")
+  second = round.later(
+    data,
+    "child\n",
+    "last.csv",
+    "child,school,choice,lottery\nben,,,2\ncy,,,1\n",
+    Families(),
+  )
   expect draw(second, "spring") == [3, 1, 0, 2]
 }
 

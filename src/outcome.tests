@@ -4,7 +4,7 @@ import random
 import ./letter
 import ./model { Past, Printed, Record, SchoolName, Town }
 import ./report
-import ./twins
+import ./twins { Families }
 
 // The table that the last round printed, and the ids in withdrawn.csv.
 data After { table: Text, withdrawn: List<Text> = [] }
@@ -93,7 +93,7 @@ fn seats_if_renamed(town: Town, digits: [Int]) -> List<Text?>? {
   }
 
   data = district.read(texts[0], texts[1], texts[2]).district catch _ { return none }
-  decided = decide(round.first(data), "spring") catch _ { return none }
+  decided = decide(round.first(data, Families()), "spring") catch _ { return none }
   decided.placements.map(each => each.seat().map(seat => copy data.schools[seat.school].id[1..]))
 }
 
@@ -125,7 +125,7 @@ test "any sign in a name gets from the files to the match, and only a semicolon 
     ).district
     expect data.schools[0].groups == ["sibling", "{group}2", "{group}1"]
 
-    rows = csv.rows(report.places(decide(round.first(data), "spring")), ',')
+    rows = csv.rows(report.places(decide(round.first(data, Families()), "spring")), ',')
     expect rows.all(row => row.all(cell => not cell.starts_with("=") and not cell.starts_with("@")))
     shown = rows[1..].map(row => row[..4].map(cell => csv.unescape_formula(cell)))
     expect shown.size == 2
@@ -356,9 +356,9 @@ test "any name gets from one round's table into the next" {
     "school,child,group\n",
   ).district
 
-  var decided = decide(round.first(data), "spring")
+  var decided = decide(round.first(data, Families()), "spring")
   for _ in 0..2 {
-    next = round.later(data, "child\n", "last.csv", report.places(decided))
+    next = round.later(data, "child\n", "last.csv", report.places(decided), Families())
     for at, placement in decided.placements {
       expect next.histories[at]
         == History { drawn: placement.drawn, was: placement.child.id, held: at }

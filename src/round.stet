@@ -66,7 +66,7 @@ pub spec fn has_no_repeat(histories: [History]) -> Bool {
   }
 }
 
-pub fn first(take data: District, families: Families = Families()) -> Round {
+pub fn first(take data: District, families: Families) -> Round {
   claim not result.is_later and result.schools == data.schools and result.children == data.children
   claim result.families == families
 
@@ -82,7 +82,7 @@ pub fn later(
   withdrawn_text: Str,
   table_file: Str,
   table_text: Str,
-  families: Families = Families(),
+  families: Families,
 ) -> Round {
   claim if succeeds {
     result.is_later

@@ -4,7 +4,7 @@ import ./fixtures { district_of, problems_in }
 // is on ben's list only for a sibling.
 fn round_after(rows: Str, withdrawn: Str = "child\n") -> Round {
   data = district_of("Elm,1,\nOak,1,\n", "ann,1,Oak\nben,1,Elm\ncy,1,Elm\n", "Oak,ben,sibling\n")
-  later(data, withdrawn, "last.csv", "child,school,choice,lottery\n{rows}")
+  later(data, withdrawn, "last.csv", "child,school,choice,lottery\n{rows}", Families())
 }
 
 fn problems(rows: Str, withdrawn: Str = "child\n") -> List<Text> {
