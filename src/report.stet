@@ -12,10 +12,13 @@ import ./waitlist
 pub fn places(decided: Outcome) -> Text {
   var out = csv.Writer.for_people(',', line_ending: :lf)
   header: [Text; 6] = ["child", "school", "choice", "group", "lottery", "was"]
-  width = if decided.is_later { header.size } else { header.size - 1 }
-  out.write_row(header[..width])
+
+  // A first round has no `was`. Its rows are cut short of that cell, so that a row can be an array
+  // in any round, and needs no list allocated for it.
+  columns = if decided.is_later { header.size } else { header.size - 1 }
+  out.write_row(header[..columns])
   for placement in decided.placements {
-    out.write_row(place_cells(decided.schools, placement)[..width])
+    out.write_row(place_cells(decided.schools, placement)[..columns])
   }
 
   out.take_text()
