@@ -354,6 +354,7 @@ fn read_priorities(
   })
 
   prove kept == seen.size
+  prove are_all_that_were_read(text, seen)
   mistakes.refuse_undecided(schools, children)
   seen
 }

@@ -40,6 +40,12 @@ fn positions_apart(data: Round, seed: Str) -> List<Size> {
 
   var new_ids = List<Text>()
   for at, history in data.histories {
+    invariant new_ids.size == data.histories[..at].count(each => each.drawn is none)
+    invariant new_ids.all_distinct(id => id)
+    invariant every child in 0..data.children.size {
+      new_ids.has(data.children[child].id) == (child < at and data.histories[child].drawn is none)
+    }
+
     if history.drawn is none { new_ids.push(data.children[at].id) }
   }
 
