@@ -19,6 +19,8 @@ fn groups_in(cell: Str) -> List<Text>? {
   parse_groups(cell) catch _ { return none }
 }
 
+// A proof's text may have any length, but `groups_in` is ordinary code, and takes only one that
+// could be in memory. Hence the test of the size, which every real cell passes.
 spec fn is_school_of(row: Row, school: School) -> Bool {
   school.id == row.0
     and row.1.bytes.parse_digits(10) == school.seats

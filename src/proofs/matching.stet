@@ -175,7 +175,7 @@ proof fn placed_is_shortlisted(
   child: Int,
 ) {
   require is_right_shortlist(market, ranks, moving, school, shortlist)
-  require is_placed(market, ranks, child, school), child != moving, ranks.size <= 1 << 56
+  require is_placed(market, ranks, child, school), child != moving
   claim shortlist.count_of(Standing { group: group_of(market, ranks, child), drawn: child }) > 0
 }
 
@@ -186,7 +186,7 @@ proof fn at_the_end(
   shortlist: [Standing],
   intake: Intake,
 ) {
-  require is_right_shortlist(market, ranks, nobody, school, shortlist), ranks.size <= 1 << 56
+  require is_right_shortlist(market, ranks, nobody, school, shortlist)
   require intake.admitted == shortlist.size, intake.last == shortlist.first()
   require every each in shortlist { not is_behind(each, shortlist[0]) }
   claim is_fair_at(market, ranks, school)
