@@ -65,11 +65,12 @@ pub proof fn row_order_changes_nothing(a: Reading, b: Reading) {
 
   same_schools(a.school_rows, b.school_rows, a.district.schools, b.district.schools)
 
-  // Each district has the other's children, and both lists are sorted.
+  // Every child of the first district is in the second.
   prove every one in a.district.children { b.district.children.has(one) } by {
     is_in_both(a, b, one)
   }
 
+  // The same holds the other way around, and both lists are sorted.
   prove every one in b.district.children { a.district.children.has(one) } by {
     is_in_both(b, a, one)
   }
