@@ -1,19 +1,43 @@
 # Ranked Place Matcher
 
-A command that matches children to schools by deferred acceptance. It honors each school's priority
-groups and sibling guarantees, breaks ties by a lottery that anyone can repeat, and explains each
-family's result. It also runs later rounds, and prints waiting lists.
+This command assigns children to schools for a district's enrollment office. It reads the families'
+ranked choices and each school's seats and priority groups, and prints who goes where. It honors
+sibling guarantees, and breaks ties by a lottery that anyone can repeat. It also explains each family's
+result in a letter, prints waiting lists, and runs later rounds.
 
-## Running it
+It works by *deferred acceptance*. Every child applies to their favorite school. Each school keeps, for
+the moment, as many applicants as it has seats, taking those with the highest priority, and turns the
+rest away. Those children apply to their next choice, where they may displace someone of lower priority.
+When nobody is left to move, the seats become final. So no child misses a school that they prefer while
+it has an empty seat or has admitted someone with lower priority.
+
+## Running a match
+
+The folder `example` has three files, which are shown here side by side:
+
+    schools.csv               choices.csv          priorities.csv
+
+    school,seats,groups       child,rank,school    school,child,group
+    Elm,2,walk zone           ann,1,Oak            Oak,dee,sibling
+    Maple,2,                  ann,2,Elm            Oak,eve,staff
+    Oak,2,staff; walk zone    ann,3,Maple          Oak,ann,walk zone
+                              ben,1,Oak            Elm,cy,walk zone
+                              ben,2,Elm            Maple,gus,sibling
+                              cy,1,Elm
+                              cy,2,Oak
+                              dee,1,Oak
+                              eve,1,Oak
+                              eve,2,Maple
+                              finn,1,Oak
+                              finn,2,Elm
+                              gus,1,Oak
+
+From the top of the project, build the program, and give it the folder and a seed for the lottery:
 
     stet build -o tmp/place-matcher
-    tmp/place-matcher match example --seed spring        # the match, as CSV
-    tmp/place-matcher explain example ann --seed spring  # a letter to one family
-    tmp/place-matcher explain example --seed spring      # a letter to every family
-    tmp/place-matcher waitlist example --seed spring     # each school's waiting list, as CSV
+    tmp/place-matcher match example --seed spring
 
-`example` is a folder with the first three files below. The match goes to standard output, and a count of
-the children placed to standard error:
+It prints the match to standard output, and a count of the children placed to standard error:
 
     child,school,choice,group,lottery
     ann,Maple,3,,6
@@ -24,11 +48,28 @@ the children placed to standard error:
     finn,Elm,2,,1
     gus,Maple,unranked,sibling,7
 
-Here ben got no seat, and gus got a guaranteed seat at a school that the family didn't rank. A letter
-goes through the child's choices. For each one that they missed, it gives their group there, and the
-group or the lottery number at which the school filled up. It names no other child.
+Oak's two seats go to dee, who has a sibling there, and to eve, whose group `staff` comes before ann's
+`walk zone`. So ann, ben and finn try Elm. There cy is in the walk zone, and finn wins the other seat
+with lottery number 1. ann goes on to her third choice, Maple, which has room, but ben has run out of
+choices and gets no seat. gus misses Oak too, and gets the seat that a sibling guarantees him at Maple,
+though his family didn't rank it.
 
-If the quotas can't cover the guarantees, there is no match. With no seats at Oak, it would say:
+Two more commands take the same folder and seed:
+
+    tmp/place-matcher explain example ann --seed spring  # a letter to one family
+    tmp/place-matcher explain example --seed spring      # a letter to every family
+    tmp/place-matcher waitlist example --seed spring     # each school's waiting list, as CSV
+
+A letter goes through the child's choices. For each one that they missed, it gives their group there,
+and the group or the lottery number at which the school filled up. It names no other child.
+
+If the quotas can't cover the guarantees, there is no match. Here Oak has no seat for dee:
+
+    mkdir -p tmp/short && cp example/*.csv tmp/short
+    sed 's/^Oak,2/Oak,0/' example/schools.csv > tmp/short/schools.csv
+    tmp/place-matcher match tmp/short --seed spring
+
+The program then names each school that is short:
 
     No match is issued, because the quotas can't cover the sibling guarantees.
       Oak is 1 seat short: it has 0 and needs 1.
@@ -39,7 +80,7 @@ is given with its line.
 
 ## The files
 
-They are UTF-8 CSV with a header row. Rows and columns may be in any order, and other columns are
+The files are UTF-8 CSV with a header row. Rows and columns may be in any order, and other columns are
 ignored, except in a later round's withdrawn.csv. A line break inside any cell is refused, even in the
 header or a note, because two stray quotes would otherwise hide the rows between them.
 
@@ -48,7 +89,7 @@ header or a note, because two stray quotes would otherwise hide the rows between
 | schools.csv | `school,seats,groups` | A school, its quota, and its priority groups with the best first, as in `staff; walk zone`. `groups` may be empty. |
 | choices.csv | `child,rank,school` | One of a child's choices. `child` is a unique id, and its ranks count up from 1, the favorite. |
 | priorities.csv | `school,child,group` | A child who is in one of a school's groups, or in `sibling` if they have a sibling enrolled there. |
-| twins.csv (optional) | `family,child` | A twin. Children with exactly the same `family` are twins, even if there are three or more. |
+| twins.csv (optional) | `family,child` | A twin. `family` is a unique id, and children who share it are twins, even if there are three or more. |
 
 Each school puts siblings first, then its groups in order, and then everybody else. A child who is in
 several groups counts in the best.
@@ -62,7 +103,7 @@ or more such schools, the files are refused, and the family has to rank them.
 ## The lottery
 
 A child's ticket is the SHA-256 digest of the seed, a colon and their id. The lowest ticket is lottery
-number 1, and within a group, lower numbers go first. To check a ticket:
+number 1, and within a group, lower numbers go first. Anyone can work out a ticket:
 
     printf '%s' 'spring:ann' | sha256sum
 
@@ -76,11 +117,22 @@ the same files and seed.
 
 Twins get the best of their tickets, and consecutive lottery numbers. The one who would have come first
 stays at that place in the order, and the others come straight after, in the order that they would have
-had. With this twins.csv in the example, ben is still number 2, and ann is 3 and not 6:
+had. Here ann and ben are twins:
 
-    family,child
-    Lee,ann
-    Lee,ben
+    mkdir -p tmp/twins && cp example/*.csv tmp/twins
+    printf 'family,child\nF1042,ann\nF1042,ben\n' > tmp/twins/twins.csv
+    tmp/place-matcher match tmp/twins --seed spring
+
+ben is still number 2, and ann is now 3 and not 6, though that isn't enough to change a seat:
+
+    child,school,choice,group,lottery
+    ann,Maple,3,,3
+    ben,,,,2
+    cy,Elm,1,walk zone,4
+    dee,Oak,1,sibling,6
+    eve,Oak,1,staff,5
+    finn,Elm,2,,1
+    gus,Maple,unranked,sibling,7
 
 Only the lottery changes. Each twin has their own choices, groups and guarantees, so twins may still be
 split, as at a school's last seat. If there are any twins, every letter that gives a ticket ends by
@@ -98,7 +150,7 @@ from every school, so any other column is refused, even an unnamed one. Seats, c
 may have changed. Here eve withdraws, and hal applies late:
 
     tmp/place-matcher match example --seed spring > tmp/first.csv
-    mkdir tmp/june && cp example/*.csv tmp/june
+    mkdir -p tmp/june && cp example/*.csv tmp/june
     printf 'child\neve\n' > tmp/june/withdrawn.csv
     echo hal,1,Maple >> tmp/june/choices.csv
     tmp/place-matcher match tmp/june --seed spring --after tmp/first.csv
@@ -141,6 +193,8 @@ In any round, `waitlist` lists for each school, even one with no seats, every ch
 their result, by group and then lottery number. Give it the same arguments as that round's `match`:
 
     tmp/place-matcher waitlist tmp/june --seed spring --after tmp/first.csv
+
+In the second round above, three children are still waiting:
 
     school,position,child,group,lottery
     Elm,1,ben,,2
