@@ -215,94 +215,61 @@ In the second round above, three children are still waiting:
 - An older round's table can't be recognized as the wrong FILE, nor can one that lost only the rows with
   its highest lottery numbers. The seats and withdrawals that it lacks are lost with no warning, and
   the children whom it lacks count as late.
+- A million children with ten choices each took about 7 seconds and 900 MB to match, in a first or a
+  later round. Their waiting lists took about 11 seconds, and their letters 10 to 17. If every child is
+  a twin, add up to 3 seconds.
 
 ## What's proved, and what's tested
 
-The proofs cover the way from the rows of the files to each child's result. They start after a file
-has been cut into cells, and stop before the result is put into words. Reading twins.csv, withdrawn.csv
-and the last round's table is only tested, so the rules below hold for the twins, withdrawals, held
-seats and lottery numbers as they were read.
+`stet prove --thorough` checks the proofs, and `stet test --thorough --scripts` runs the tests. The
+proofs start after a file has been cut into cells, and stop before the result is put into words. Below,
+a child *prefers* a school if it's earlier on their list, and a guarantee is a sibling's or a held seat.
 
-**Proved of the rows,** whenever the files are accepted (src/rows.stet has the exact terms):
+**The first three files are proved to be read rightly,** whenever they are accepted. The district has
+just the schools, seats and children that the rows give. Each child's list has their ranked schools in
+order, and then at most one sibling's school, with the child in their best group at each. No priority
+row names anything unknown, and the same rows in any order give the same district.
 
-- The district has just the schools, seats and children that the rows give.
-- Each child's list has the schools that they ranked, in order. If they have a sibling at a school that
-  they didn't rank, it comes last, and there is at most one such school. Below, to *prefer* a school is
-  to have it earlier on this list.
-- At each school on their list, a child is in the best group that a row gives them.
-- No priority row names a school, a group or a child that the district lacks.
-- The same rows in any order give the same district. A first round's result depends only on that,
-  the twins and the seed.
+**The lottery is proved** to follow the tickets and the rules above for twins and late children, with
+no gap or repeat. In a later round at least one number is kept, and no kept number changes.
 
-**Proved of a first round,** for any district and seed (`decide` in src/outcome.stet, with its terms in
-src/promises.stet):
+**The match is proved** to keep these rules, for any district and seed:
 
-- Each child gets their own result. The lottery numbers follow the tickets and the rule for twins
-  that are described above, with no gap or repeat, and it's those numbers that break ties.
-- Twins' numbers are consecutive, and children who aren't twins are in the order of their tickets among
-  themselves. Without twins, the tickets alone give the numbers.
 - No child misses a school that they prefer while it has an empty seat, or has admitted someone with
-  lower priority.
-- A child with a sibling at a school gets that school, or one that they prefer.
-- No school is over its quota, and each child gets one school on their list, or none.
-- No other match that keeps those rules, with the same seed, is better for any child.
-- A match is refused only if none keeps those rules with that seed. A school's shortfall is then the
-  number of seats by which it would go over its quota, if no school turned a sibling away.
-- Each school's cutoff is the group and lottery number of the last child whom it admitted. If a child
-  missed a school that has seats, it's full, and that last child has higher priority.
+  lower priority who didn't hold a seat there. The lottery numbers break ties.
+- A child with a guarantee gets that school or one that they prefer, unless they have withdrawn. A
+  withdrawn child gets no seat.
+- No school is over its quota, and each child gets one school on their own list, or none.
+- No other match that keeps those rules with the same seed is better for any child.
+- A match is refused only if none keeps those rules with that seed. A shortfall is then the number of
+  seats by which a school would go over its quota if it honored every guarantee that is still needed.
+- A first round's cutoffs are the group and number of the last child whom each school admitted.
+- If nothing has changed since the last round, there is a match and nobody moves, whatever the seed.
+- A waiting list has just the children who prefer that school to their result, by group and number.
 - Drawing the lottery and matching always end, and never panic, given enough memory.
 
-**Proved of a later round:**
+**The command is proved** to run the match at most once, on the district that it read and with the seed
+unchanged, and only if it found no withdrawn.csv or handed that file's text to the code that reads a
+later round. Apart from its help, it writes to standard output only once it has a match.
 
-- A child who holds a seat gets it, or a school that they prefer. A withdrawn child gets no seat and
-  has no list. Everybody else has the list that the district gives them.
-- At least one number was read, and none that was read changes. Late children follow in the order of
-  their tickets, with twins together as far as "Later rounds" says. There is no gap or repeat, and it's
-  these numbers that break ties.
-- No child misses a school that they prefer while it has an empty seat, or has admitted someone with
-  lower priority who didn't hold a seat there.
-- All that is said above of siblings, quotas, the best match, refusals and ending still holds, with a
-  held seat counting as a sibling's.
-- If the files are accepted, and nothing has changed since the last round, there is a match and nobody
-  moves, whatever the seed.
+**Everything else is only tested,** which includes the following:
 
-**Proved of the waiting lists** (src/waitlist.stet): each has just the children who prefer that school
-to their result, by group and then lottery number.
+- Parsing the command line, cutting the files into cells and a `groups` cell into names, accepting good
+  files in any order, and refusing line breaks, invisible characters and look-alike sibling groups are
+  only tested.
+- Reading twins.csv, withdrawn.csv and the last round's table is only tested. So the rules above hold
+  for the twins, withdrawals, held seats and lottery numbers as they were read.
+- It's only tested that renaming a school or a family changes no seat, and that nobody is on a waiting
+  list twice.
+- All that is printed is only tested, and so are the exit codes. That includes whether a letter is
+  true, is for the child who was asked for, and names no other child.
+- It's only tested that reading and printing don't panic.
 
-**Proved of the command:** it runs the match at most once, on the district that it read and with the
-seed unchanged. It does so only if it found no withdrawn.csv in the folder, or handed that file's text
-to the code that reads a later round. Apart from its help, it writes to standard output only once it
-has a match. Looking up an id finds that child's result and no other, but it's only tested that
-`explain` then prints letters for just the children who were named.
+The tests compare all that is printed, word for word, with a plain model (src/model.tests), on generated
+districts over as many as six rounds. Scripts run 200,000 children through the built program for three
+rounds and with twins, and check a report of 240,000 mistakes.
 
-**Only tested:**
-
-- Parsing the command line, opening the right files, cutting them into rows and cells, dropping spaces
-  and empty rows, and cutting a `groups` cell into names, and so which of a school's own groups is best,
-  and that one with "sibling" in its name is refused.
-- That good files are accepted, and that the order of the rows doesn't decide whether they are. The
-  messages for mistakes give line numbers, so those do depend on the order.
-- Reading twins.csv: who is whose twin, that this reaches the lottery, and which files are refused. So
-  it's only tested that the order of its rows and the families' names change no result.
-- Reading withdrawn.csv and the last round's table: who has withdrawn, who holds which seat and has
-  which number, and which tables are refused. So it's only tested that one round's result reaches the
-  next, and that no cell of withdrawn.csv is ignored.
-- That each line is read as a row of its own, and that a line break in a cell, or an invisible
-  character in an id or a seed, is refused.
-- That renaming a school changes nobody's seat in a first round, nor whether a match is issued.
-- That nobody is on a waiting list twice, and that a letter gives the same position as the list.
-- All that is printed: the match's table, the waiting lists, the summary, the refusal and the letters.
-  So it's only tested that a letter gives the right school's cutoff, is true in what it says of twins,
-  and names no other child. The exit codes are only tested too.
-- That reading and printing don't panic. Indexes and sums there are checked at run time.
-
-The tests compare all that is printed, word for word, with a plain model (src/model.tests) on generated
-districts in shuffled rows, over as many as six rounds. The reader is tested on generated layouts of a
-file. A script runs 200,000 children through the built program for three rounds. It checks each row of
-the first against the files, and each row of a later one against the round before. It then checks
-every lottery number with half of the children as twins. Another script checks the report of 240,000
-mistakes, line for line.
-
-A million children with ten choices each took about 7 seconds and 900 MB to match, in a first or a
-later round. Their waiting lists took about 10 seconds, and their letters up to 13. If every child is a
-twin, add about 3 seconds.
+The exact terms of the proofs are in src/rows.stet for the files, src/lottery_rules.stet for the lottery
+and src/promises.stet for the match. The claims that use them are on `Reading` in src/district.stet and
+`decide` in src/outcome.stet. The waiting lists and the command have theirs in src/waitlist.stet and
+src/main.stet.
