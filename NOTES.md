@@ -70,17 +70,15 @@ None.
 ### Later rounds
 - A later round's seed only orders its late children, and needn't be the last round's.
 - A late child who has already withdrawn still takes a lottery number.
-- A withdrawn twin still counts as one of the family, in twins.csv and in the lottery.
+- A withdrawn twin still counts toward the two children that a family needs in twins.csv.
 - A withdrawn child holds no seat, so their school in the last round's table needn't be on their list,
   or in schools.csv. `was` gives it all the same.
-- In the last round's table, only a `choice` of exactly `withdrawn` means anything. Any other is
-  ignored, since the family may have changed their ranks.
+- In the last round's table, a `choice` isn't checked against the child's ranks, which may have changed.
 - A held seat at an unranked school is refused once the sibling's row is gone, until the family ranks
   that school.
 
 ### What is printed
 - Children are printed in the byte order of their ids, unless `explain` names them.
-- A cell of the match that a spreadsheet would run as a formula, such as `=1+1`, gets a `'` before it.
 - A child with siblings at several schools counts toward a shortfall only at the first on their list.
 - `match` notes each school that has more guarantees than seats, when they fit all the same. Held
   seats don't count toward that note. `waitlist` prints no count or note.

@@ -204,20 +204,59 @@ In the second round above, three children are still waiting:
 
 ## Limits
 
-- A shortfall counts only the guarantees that are still needed, and so may depend on the seed.
-- One lottery serves all schools.
+**Some mistakes in the files can't be noticed.**
+
+- A lost row of priorities.csv silently costs a child their priority or guarantee. The summary gives no
+  count of guarantees to check against the office's own.
 - A group with a name such as `brothers` is accepted, and guarantees nothing.
+- Only the exact file names are looked for, including their case on a disk where that matters. A
+  misnamed twins.csv means no twins, and without `--after`, a misnamed withdrawn.csv goes unnoticed too.
+- Two pairs of twins with the same `family` are numbered as quadruplets, which can take a seat from
+  another child. So use a unique id, and not a surname.
 - Ids that differ in case, in how an accent is typed, or by letters that look alike are different
   children.
-- A letter gives the last admitted child's group and lottery number, so someone who knows all of the
-  ids can tell who that is.
-- A spreadsheet has to import the ids as text, or it will change one such as `007`.
+- Spaces that look alike, such as a no-break space or a blank Braille cell, aren't refused. In a seed
+  one draws a different lottery, and inside an id it makes another child with their own ticket.
+
+**The lottery has some effects that a family may not expect.**
+
+- One lottery serves all schools, so a child has the same number at each.
+- A shortfall counts only the guarantees that are still needed, and so may depend on the seed.
+- A withdrawn twin's ticket still counts for the family. Nothing can check that children are twins, so
+  a made-up one gives a second ticket.
+
+**A later round trusts its FILE, and keeps every promise in it.**
+
 - An older round's table can't be recognized as the wrong FILE, nor can one that lost only the rows with
   its highest lottery numbers. The seats and withdrawals that it lacks are lost with no warning, and
   the children whom it lacks count as late.
-- A million children with ten choices each took about 7 seconds and 900 MB to match, in a first or a
-  later round. Their waiting lists took about 11 seconds, and their letters 10 to 17. If every child is
-  a twin, add up to 3 seconds.
+- A held seat is taken on trust from FILE. If a school is moved from one child's row to another's who
+  also lists it, the seat moves with it, with no warning.
+- A withdrawal in FILE hangs on the exact word `withdrawn` in `choice`, so taking the child out of
+  withdrawn.csv doesn't undo it. Any other word there, even `Withdrawn`, silently does, unless
+  withdrawn.csv still lists them.
+- One late child with a sibling at a school whose seats are all held can stop the round for everybody,
+  until that school gets another seat or one is freed. So can a family that moves a sibling's school
+  above the seat that it holds.
+- A later round can split twins who were together, by moving just one to a school that they prefer,
+  and the seat that was left may go to another child. The family can prevent that only by dropping the
+  better school from their lists beforehand.
+
+**Take care with what is printed.**
+
+- Nothing ties the letters or the waiting lists to the match that was issued, because each command
+  matches afresh. Give them exactly that match's files, seed and FILE, and not the table that it
+  printed, or they will describe a different match with no warning.
+- A letter gives the last admitted child's group and lottery number, so someone who knows all of the
+  ids can tell who that is.
+- A spreadsheet has to import the ids as text, or it will change one such as `007`.
+- The tables add a `'` to a cell that a spreadsheet might run as a formula, such as `=1+1`, and to some
+  others, so `'007` becomes `''007` and `a;+` becomes `a;'+`. `--after` reads these back rightly, but
+  another system that imports the match won't.
+
+A million children with ten choices each took about 7 seconds and 900 MB to match, in a first or a
+later round. Their waiting lists took about 11 seconds, and their letters 10 to 17. If every child is a
+twin, add up to 3 seconds.
 
 ## What's proved, and what's tested
 
