@@ -4,7 +4,7 @@ part promises, proofs/outcome
 import ./district { Child, School, sibling_group }
 import ./lottery { follows_tickets, is_lottery, wins_tie }
 import ./matching { Choice, Intake, Market, QuotasTooSmall, Shortfall, Standing }
-import ./numbering { positions_are_taken, child_at, is_numbering }
+import ./numbering { child_at, is_numbering, positions_are_taken }
 import ./round { History, Round }
 
 // `placements` is sorted by the child's id, and `intakes` has an item for each of `schools`.
