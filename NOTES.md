@@ -73,7 +73,7 @@ None.
 - A withdrawn twin still counts toward the two children that a family needs in twins.csv.
 - A withdrawn child holds no seat, so their school in the last round's table needn't be on their list,
   or in schools.csv. `was` gives it all the same.
-- In the last round's table, a `choice` isn't checked against the child's ranks, which may have changed.
+- In the last round's table, `choice` isn't checked against the child's ranks, which may have changed.
 - A held seat at an unranked school is refused once the sibling's row is gone, until the family ranks
   that school.
 

@@ -282,20 +282,22 @@ no gap or repeat. In a later round at least one number is kept, and no kept numb
 - No other match that keeps those rules with the same seed is better for any child.
 - A match is refused only if none keeps those rules with that seed. A shortfall is then the number of
   seats by which a school would go over its quota if it honored every guarantee that is still needed.
-- A first round's cutoffs are the group and number of the last child whom each school admitted.
+- In a first round, each school's cutoff is the group and number of the last child whom it admitted.
 - If nothing has changed since the last round, there is a match and nobody moves, whatever the seed.
 - A waiting list has just the children who prefer that school to their result, by group and number.
 - Drawing the lottery and matching always end, and never panic, given enough memory.
 
 **The command is proved** to run the match at most once, on the district that it read and with the seed
 unchanged, and only if it found no withdrawn.csv or handed that file's text to the code that reads a
-later round. Apart from its help, it writes to standard output only once it has a match.
+later round. Apart from its help, it writes to standard output only once it has a match. Looking up an id
+finds that child's result and no other.
 
-**Everything else is only tested,** which includes the following:
+**The rest is only tested.**
 
-- Parsing the command line, cutting the files into cells and a `groups` cell into names, accepting good
-  files in any order, and refusing line breaks, invisible characters and look-alike sibling groups are
-  only tested.
+- Parsing the command line and cutting the files into cells are only tested. So is cutting a `groups`
+  cell into names, which decides the order of a school's own groups.
+- It's only tested that good files are accepted in any order, and that line breaks, invisible
+  characters and a school's own groups with "sibling" in their names are refused.
 - Reading twins.csv, withdrawn.csv and the last round's table is only tested. So the rules above hold
   for the twins, withdrawals, held seats and lottery numbers as they were read.
 - It's only tested that renaming a school or a family changes no seat, and that nobody is on a waiting
